@@ -1,0 +1,64 @@
+// A meeting as its organizer describes it. This is all that's saved, and the rest is worked out
+// from it.
+import json { Json }
+
+pub const minutes_per_day = 24 * 60
+
+pub type Minutes = Int where 1 <= it <= minutes_per_day
+pub type SlideCount = Int where 0 <= it <= 999
+pub type SecondsPerSlide = Int where 1 <= it <= 3600
+pub type Hour = Int where 0 <= it < 24
+pub type MinuteOfHour = Int where 0 <= it < 60
+
+// Names are printed as they are, so they can't hold anything that would disturb a terminal.
+pub type Name = Text where is_name(it), "must be one line of text, and not blank"
+
+fn is_name(text: Str) -> Bool {
+  not text.is_blank() and not text.chars.any(char => char.is_unsafe_to_print())
+}
+
+pub table Kind  | is_spoken: Bool {
+  talk          | true
+  discussion    | true
+  demonstration | true
+  reading       | false
+}
+
+pub data Segment {
+  title: Name,
+  kind: Kind,
+  // This doesn't include looking time, which the planner adds.
+  minutes: Minutes,
+  topic: Name,
+  slides: SlideCount = 0,
+  is_unbroken: Bool = false,
+}
+
+pub data Interpreter {
+  name: Name,
+  // This counts only the minutes that are signed.
+  longest_turn: Minutes = 20,
+  // This is by the clock, from the end of one of their turns to the start of their next.
+  shortest_rest: Minutes = 10,
+  prepared_topics: List<Name> = [],
+}
+
+// One of the two interpreters.
+pub type Who = first | second
+
+pub data Team {
+  first: Interpreter = Interpreter { name: "Interpreter 1" },
+  second: Interpreter = Interpreter { name: "Interpreter 2" },
+}
+
+pub data StartTime { hour: Hour, minute: MinuteOfHour }
+
+pub data Meeting {
+  title: Name = "Meeting",
+  start: StartTime = StartTime { hour: 10, minute: 0 },
+  seconds_per_slide: SecondsPerSlide = 30,
+  team: Team = Team {},
+  segments: List<Segment> = [],
+}
+
+pub Meeting is Json { is_saved = true }
