@@ -9,6 +9,7 @@ fn screen_after(keys: Str) -> Text {
   frame.text()
 }
 
-test "the screen lists the segments" {
-  expect screen_after("").contains("The new cache (talk, 15 min)")
+test "the screen lists the segments, with their looking time" {
+  expect screen_after("").contains("10:04  Looking time")
+  expect screen_after("").contains("10:07  The new cache (talk, 15 min)")
 }
