@@ -46,9 +46,20 @@ pub data Interpreter {
 // One of the two interpreters.
 pub type Who = first | second
 
+pub fn Who.other(self) -> Who {
+  if self is :first { :second } else { :first }
+}
+
 pub data Team {
   first: Interpreter = Interpreter { name: "Interpreter 1" },
   second: Interpreter = Interpreter { name: "Interpreter 2" },
+}
+
+pub fn Team.member(self, who: Who) -> edit Interpreter {
+  match who {
+    :first => @first
+    :second => @second
+  }
 }
 
 pub data StartTime { hour: Hour, minute: MinuteOfHour }

@@ -1,0 +1,124 @@
+import ./meeting { Meeting }
+import ./samples { SmallMeeting, meeting_of, segment }
+import ./timeline
+
+fn turns_for(meeting: Meeting) -> List<Turn> {
+  best_turns(timeline.spoken_minutes(meeting, timeline.slots_of(meeting)), meeting.team)
+}
+
+fn lengths(meeting: Meeting) -> List<Int> { turns_for(meeting).map(turn => turn.length()) }
+
+test "a meeting in which nobody speaks has no turns" {
+  expect lengths(meeting_of([])) == []
+  expect lengths(meeting_of([segment(:reading, 30)])) == []
+}
+
+test "a handover comes early, so that it falls between segments" {
+  expect lengths(meeting_of([segment(:talk, 5), segment(:talk, 20)])) == [5, 20]
+}
+
+test "a segment is split only if it has to be, and isn't unbroken" {
+  expect lengths(meeting_of([segment(:talk, 40)])) == [20, 20]
+  expect lengths(meeting_of([segment(:talk, 40, is_unbroken: true)])) == [20]
+}
+
+test "looking time doesn't count toward a turn" {
+  var meeting = meeting_of([segment(:talk, 10), segment(:talk, 10)])
+  meeting.segments[1].slides = 8
+  expect lengths(meeting) == [20]
+}
+
+test "the first turn goes to whoever leaves the other fresh for a long demonstration" {
+  var meeting = meeting_of([segment(:talk, 10), segment(:demonstration, 30, is_unbroken: true)])
+  meeting.team.first.longest_turn = 30
+  expect turns_for(meeting).map(turn => turn.who) == [:second, :first]
+}
+
+test "after a long enough silence, the same interpreter can take another turn" {
+  talk = segment(:talk, 20, is_unbroken: true)
+  var meeting = meeting_of([talk, segment(:reading, 10), talk])
+  meeting.team.second.longest_turn = 5
+  expect turns_for(meeting).map(turn => turn.who) == [:first, :first]
+
+  meeting.segments[1].minutes = 9
+  expect lengths(meeting).sum() < 40
+}
+
+test "one interpreter's rest can span two turns of the other" {
+  long = segment(:talk, 20, is_unbroken: true)
+  short = segment(:talk, 10, is_unbroken: true)
+  var meeting = meeting_of([long, short, segment(:reading, 10), short, long])
+  meeting.team.first.shortest_rest = 30
+  meeting.team.second.longest_turn = 10
+  expect turns_for(meeting).map(turn => turn.who) == [:first, :second, :second, :first]
+}
+
+// The rest of this file is a slow model, which tries every set of turns. It shares no code with the
+// timeline or the search.
+
+data ModelMinute { at: Int, is_first: Bool, is_unbroken: Bool }
+
+fn model_minutes(meeting: Meeting) -> List<ModelMinute> {
+  var minutes = List<ModelMinute>(), now = 0
+  for part in meeting.segments {
+    if part.kind is :reading {
+      now += part.minutes
+      continue
+    }
+
+    now += (part.slides * meeting.seconds_per_slide + 59) / 60
+    for offset in 0..part.minutes {
+      minutes.push(ModelMinute { at: now, is_first: offset == 0, is_unbroken: part.is_unbroken })
+      now += 1
+    }
+  }
+
+  minutes
+}
+
+fn may_follow(turns: [Turn], turn: Turn, minutes: [ModelMinute], team: Team) -> Bool {
+  limits = if turn.who is :first { team.first } else { team.second }
+  first = minutes[turn.start]
+  turn.start == (turns.last()?.end else 0)
+    and 1 <= turn.end - turn.start <= limits.longest_turn
+    and (first.is_first or not first.is_unbroken)
+    and turns.all(earlier => {
+      earlier.who != turn.who or first.at - minutes[earlier.end - 1].at > limits.shortest_rest
+    })
+}
+
+// Less is better.
+fn score(turns: [Turn], minutes: [ModelMinute]) -> List<Int> {
+  [
+    minutes.size - (turns.last()?.end else 0),
+    turns.count(turn => not minutes[turn.start].is_first),
+    turns.size,
+  ]
+}
+
+fn best_score(turns: [Turn], minutes: [ModelMinute], team: Team) -> List<Int> {
+  var best = score(turns, minutes)
+  start = turns.last()?.end else 0
+  for end in start + 1..=minutes.size {
+    for who in Who.all {
+      turn = Turn { who, start, end }
+      if may_follow(turns, turn, minutes, team) {
+        rival = best_score(turns + [turn], minutes, team)
+        if rival < best { best = rival }
+      }
+    }
+  }
+
+  best
+}
+
+test "the turns keep the limits, and no others get further or are better" (small: SmallMeeting) {
+  meeting = small.meeting()
+  turns = turns_for(meeting)
+  minutes = model_minutes(meeting)
+  for index, turn in turns {
+    expect may_follow(turns[..index], turn, minutes, meeting.team)
+  }
+
+  expect score(turns, minutes) == best_score([], minutes, meeting.team)
+}
