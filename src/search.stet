@@ -5,8 +5,12 @@
 // such time. There are usually just two.
 import ./cost { Cost }
 import ./meeting { Team, Who }
-import ./timeline { SpokenMinute }
-import ./turns { Turn }
+import ./timeline { SpokenMinute, is_in_order }
+import ./turns {
+  Turn, are_allowed, covered, get_furthest, keep_limits, longest_turn, rested_at, time_at,
+}
+
+part proofs/search
 
 // A way to cover everything before some position, after which `who` may begin a turn.
 data Opening {
@@ -24,19 +28,29 @@ data Link { position: Size, index: Size }
 // Returns the best turns that keep the limits. If none can cover the whole meeting, they cover as
 // much of its beginning as any can.
 pub fn best_turns(spoken: [SpokenMinute], team: Team) -> List<Turn> {
-  var openings = List<List<Opening>>()
-  for _ in spoken { openings.push(next_openings(openings, spoken, team)) }
+  proved require is_in_order(spoken)
+  claim keep_limits(result, spoken, team)
+  claim get_furthest(result, spoken, team)
 
-  last = best_last_turn(openings, spoken, team) else return []
-  trace_back(
-    openings,
-    last,
-    reach(last.position, openings[last.position][last.index].who, spoken, team),
-  )
+  var openings = List<List<Opening>>()
+  while openings.size < spoken.size {
+    invariant openings.size <= spoken.size
+    invariant are_reached(openings, spoken, team) and are_complete(openings, spoken, team)
+
+    openings.push(next_openings(openings, spoken, team))
+  }
+
+  (last, end) = best_last_turn(openings, spoken, team)
+  proof no_turns_pass(end, openings, spoken, team)
+  trace_back(openings, last else return [], end, spoken, team)
 }
 
 // Returns the openings at the position that follows those in `openings`.
 fn next_openings(openings: [List<Opening>], spoken: [SpokenMinute], team: Team) -> List<Opening> {
+  proved require openings.size < spoken.size
+  claim every opening in result { is_reached(opening, openings.size, openings, spoken, team) }
+  claim misses_none(result, openings.size, openings, spoken, team)
+
   end = openings.size
   if spoken[end].boundary is :inside_unbroken { return [] }
   if end == 0 {
@@ -49,9 +63,30 @@ fn next_openings(openings: [List<Opening>], spoken: [SpokenMinute], team: Team) 
   }
 
   var found = List<Opening>()
-  longest_turn = max(team.first.longest_turn, team.second.longest_turn)
-  for start in max(end - longest_turn, 0)..end {
+  longest = max(team.first.longest_turn, team.second.longest_turn)
+  for start in max(end - longest, 0)..end {
+    invariant every kept in found { is_reached(kept, end, openings, spoken, team) }
+    invariant every done in 0..start {
+      every opening in openings[done] {
+        follows_up(found, opening, done, end, :first, spoken, team)
+          and follows_up(found, opening, done, end, :second, spoken, team)
+      }
+    }
+
+    spec found_before = found
     for index, opening in openings[start] {
+      invariant every kept in found { is_reached(kept, end, openings, spoken, team) }
+      invariant every who: Who {
+        every time: Int {
+          if offers(found_before, who, time) { offers(found, who, time) }
+        }
+      }
+
+      invariant every done in 0..index {
+        follows_up(found, openings[start][done], start, end, :first, spoken, team)
+          and follows_up(found, openings[start][done], start, end, :second, spoken, team)
+      }
+
       turn = Turn { who: opening.who, start, end }
       for who in Who.all {
         other_rested_at = hand_over(opening, turn, who, spoken, team) else continue
@@ -83,6 +118,14 @@ fn hand_over(opening: Opening, turn: Turn, next: Who, spoken: [SpokenMinute], te
 }
 
 fn keep_cheapest(edit found: List<Opening>, opening: Opening) {
+  claim every kept in found { kept == opening or (old found).has(kept) }
+  claim offers(found, opening.who, opening.other_rested_at)
+  claim every who: Who {
+    every time: Int {
+      if offers(old found, who, time) { offers(found, who, time) }
+    }
+  }
+
   index = found.find_where(rival => {
     rival.who == opening.who and rival.other_rested_at == opening.other_rested_at
   }) else return found.push(opening)
@@ -90,17 +133,20 @@ fn keep_cheapest(edit found: List<Opening>, opening: Opening) {
   if opening.cost < found[index].cost { found[index] = opening }
 }
 
-// Where a turn that begins at `start` has to end, at the latest.
-fn reach(start: Size, who: Who, spoken: [SpokenMinute], team: Team) -> Size {
-  min(start + team.member(who).longest_turn, spoken.size)
-}
+// Returns the opening from which one more turn gets furthest, and where that turn ends. Of several,
+// it returns the cheapest.
+fn best_last_turn(openings: [List<Opening>], spoken: [SpokenMinute], team: Team) -> (Link?, Size) {
+  proved require openings.size == spoken.size
+  claim none_pass(result.1, openings, spoken, team)
+  claim is_last_turn(result.0, result.1, openings, spoken, team)
 
-// Returns the opening from which one more turn gets furthest, and of those the cheapest.
-fn best_last_turn(openings: [List<Opening>], spoken: [SpokenMinute], team: Team) -> Link? {
-  var best: Link? = none, best_end = 0, best_cost = Cost {}
+  var best: Link? = none, best_end: Size = 0, best_cost = Cost {}
   for start, here in openings {
+    invariant none_pass(best_end, openings[..start], spoken, team)
+    invariant is_last_turn(best, best_end, openings, spoken, team)
+
     for index, opening in here {
-      end = reach(start, opening.who, spoken, team)
+      end = min(start + team.member(opening.who).longest_turn, spoken.size)
       cost = opening.cost.with_turn(Turn { who: opening.who, start, end }, spoken)
       if end > best_end or (end == best_end and cost < best_cost) {
         (best, best_end, best_cost) = (Link { position: start, index }, end, cost)
@@ -108,20 +154,37 @@ fn best_last_turn(openings: [List<Opening>], spoken: [SpokenMinute], team: Team)
     }
   }
 
-  best
+  (best, best_end)
 }
 
 // Returns the turns that lead to the opening at `last`, and then the one from there to `end`.
-fn trace_back(openings: [List<Opening>], last: Link, end: Size) -> List<Turn> {
+fn trace_back(
+  openings: [List<Opening>],
+  last: Link,
+  end: Size,
+  spoken: [SpokenMinute],
+  team: Team,
+) -> List<Turn> {
+  proved require is_in_order(spoken) and are_reached(openings, spoken, team)
+  proved require is_last_turn(last, end, openings, spoken, team)
+  claim keep_limits(result, spoken, team) and covered(result) == end
+
   var link = last
-  var turns: List<Turn> = [
-    Turn { who: openings[last.position][last.index].who, start: last.position, end },
-  ]
-  while openings[link.position][link.index].previous is some(previous) {
-    who = openings[previous.position][previous.index].who
+  var turns: List<Turn> = [Turn { who: opening_at(link, openings).who, start: link.position, end }]
+  while opening_at(link, openings).previous is some(previous) {
+    invariant has_link(openings, link)
+      and covered(turns) == end
+      and are_allowed(turns, spoken, team)
+    invariant can_follow(turns, openings[link.position][link.index], link.position, spoken)
+
+    who = opening_at(previous, openings).who
     turns.insert(0, Turn { who, start: previous.position, end: link.position })
     link = previous
   }
 
   turns
+}
+
+fn opening_at(link: Link, openings: [List<Opening>]) -> Opening {
+  openings[link.position][link.index]
 }
