@@ -1,13 +1,60 @@
 // What makes one set of turns better than another, when both keep the limits.
+import ./meeting { Interpreter, Meeting, Who }
 import ./timeline { SpokenMinute }
 import ./turns { Turn }
 
 // Less is better. Each field only breaks ties in the ones above it.
-pub data Cost { handovers_inside_segments: Int = 0, turns: Int = 0 }
+pub data Cost {
+  handovers_inside_segments: Int = 0,
+  unprepared_minutes: Int = 0,
+  turns: Int = 0,
+  // Turns that follow one of the same interpreter's, after a long silence.
+  repeats: Int = 0,
+  // The sum of the squares of the turns' lengths, which is least when they're equal.
+  unevenness: Int = 0,
+}
 
 pub Cost is Ordered
 
-pub fn Cost.with_turn(self, turn: Turn, spoken: [SpokenMinute]) -> Cost {
-  is_inside = spoken[turn.start].boundary is not :between_segments
-  Cost { handovers_inside_segments: @handovers_inside_segments + Int(is_inside), turns: @turns + 1 }
+// Gives the cost of any turn in one meeting, in constant time.
+pub type Scorer {
+  is_inside_segment: List<Bool>,
+  // For each position, how many of the minutes before it that interpreter hasn't prepared for.
+  first_unprepared: List<Int>,
+  second_unprepared: List<Int>,
+}
+
+pub fn Scorer.new(meeting: Meeting, spoken: [SpokenMinute]) -> Scorer {
+  Scorer {
+    is_inside_segment: spoken.map(minute => minute.boundary is not :between_segments),
+    first_unprepared: unprepared_totals(meeting.team.first, meeting, spoken),
+    second_unprepared: unprepared_totals(meeting.team.second, meeting, spoken),
+  }
+}
+
+fn unprepared_totals(
+  interpreter: Interpreter,
+  meeting: Meeting,
+  spoken: [SpokenMinute],
+) -> List<Int> {
+  is_prepared = meeting.segments.map(segment => interpreter.has_prepared(segment.topic))
+  var totals: List<Int> = [0]
+  for position, minute in spoken {
+    totals.push(totals[position] + Int(not is_prepared[minute.segment]))
+  }
+
+  totals
+}
+
+// Adds a turn to the cost of those before it. `next` has the turn after it, if there is one.
+pub fn Scorer.add_turn(self, before: Cost, turn: Turn, next: Who?) -> Cost {
+  unprepared = if turn.who is :first { @first_unprepared[..] } else { @second_unprepared[..] }
+  Cost {
+    handovers_inside_segments: before.handovers_inside_segments
+      + Int(@is_inside_segment[turn.start]),
+    unprepared_minutes: before.unprepared_minutes + unprepared[turn.end] - unprepared[turn.start],
+    turns: before.turns + 1,
+    repeats: before.repeats + Int(next == turn.who),
+    unevenness: before.unevenness + turn.length() * turn.length(),
+  }
 }

@@ -1,6 +1,7 @@
 // A meeting as its organizer describes it. This is all that's saved, and the rest is worked out
 // from it.
 import json { Json }
+import unicode
 
 pub const minutes_per_day = 24 * 60
 
@@ -42,6 +43,12 @@ pub data Interpreter {
   shortest_rest: Minutes = 10,
   prepared_topics: List<Name> = [],
 }
+
+pub fn Interpreter.has_prepared(self, topic: Str) -> Bool {
+  @prepared_topics.any(prepared => is_same_topic(prepared, topic))
+}
+
+fn is_same_topic(a: Str, b: Str) -> Bool { unicode.name_key(a) == unicode.name_key(b) }
 
 // One of the two interpreters.
 pub type Who = first | second

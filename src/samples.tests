@@ -8,6 +8,7 @@ pub fn review() -> Meeting {
   json.try_decode<Meeting>(review_json) else panic("it's valid")
 }
 
+// The segment's title and topic are the name of its kind.
 pub fn segment(kind: Kind, minutes: Minutes, is_unbroken: Bool = false) -> Segment {
   Segment { title: kind.name, kind, minutes, topic: kind.name, is_unbroken }
 }
@@ -19,9 +20,20 @@ pub fn meeting_of(segments: [Segment]) -> Meeting {
 }
 
 // A generated meeting that's small enough to try every set of turns, with limits that often bind.
-pub data SmallMeeting { segments: List<SmallSegment>, first: SmallLimits, second: SmallLimits }
+pub data SmallMeeting {
+  segments: List<SmallSegment>,
+  first: SmallInterpreter,
+  second: SmallInterpreter,
+}
+
 pub data SmallSegment { kind: Kind, minutes: FewMinutes, slides: FewSlides, is_unbroken: Bool }
-pub data SmallLimits { longest_turn: FewMinutes, shortest_rest: FewMinutes }
+
+pub data SmallInterpreter {
+  longest_turn: FewMinutes,
+  shortest_rest: FewMinutes,
+  prepared: List<Kind>,
+}
+
 pub type FewMinutes = Int where 1 <= it <= 4
 pub type FewSlides = Int where 0 <= it <= 3
 
@@ -35,6 +47,11 @@ pub fn SmallMeeting.meeting(self) -> Meeting {
   }
 }
 
-fn SmallLimits.interpreter(self, name: Str) -> Interpreter {
-  Interpreter { name, longest_turn: @longest_turn, shortest_rest: @shortest_rest }
+fn SmallInterpreter.interpreter(self, name: Str) -> Interpreter {
+  Interpreter {
+    name,
+    longest_turn: @longest_turn,
+    shortest_rest: @shortest_rest,
+    prepared_topics: @prepared.map(kind => kind.name),
+  }
 }

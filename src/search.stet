@@ -3,7 +3,7 @@
 // When a turn begins, all that matters about the past is when the other interpreter will be rested.
 // So for each minute, the search keeps the cheapest way to get there for each interpreter and each
 // such time. There are usually just two.
-import ./cost { Cost }
+import ./cost { Cost, Scorer }
 import ./meeting { Team, Who }
 import ./timeline { SpokenMinute, is_in_order }
 import ./turns {
@@ -27,7 +27,7 @@ data Link { position: Size, index: Size }
 
 // Returns the best turns that keep the limits. If none can cover the whole meeting, they cover as
 // much of its beginning as any can.
-pub fn best_turns(spoken: [SpokenMinute], team: Team) -> List<Turn> {
+pub fn best_turns(spoken: [SpokenMinute], team: Team, scorer: Scorer) -> List<Turn> {
   proved require is_in_order(spoken)
   claim keep_limits(result, spoken, team)
   claim get_furthest(result, spoken, team)
@@ -37,16 +37,21 @@ pub fn best_turns(spoken: [SpokenMinute], team: Team) -> List<Turn> {
     invariant openings.size <= spoken.size
     invariant are_reached(openings, spoken, team) and are_complete(openings, spoken, team)
 
-    openings.push(next_openings(openings, spoken, team))
+    openings.push(next_openings(openings, spoken, team, scorer))
   }
 
-  (last, end) = best_last_turn(openings, spoken, team)
+  (last, end) = best_last_turn(openings, spoken, team, scorer)
   proof no_turns_pass(end, openings, spoken, team)
   trace_back(openings, last else return [], end, spoken, team)
 }
 
 // Returns the openings at the position that follows those in `openings`.
-fn next_openings(openings: [List<Opening>], spoken: [SpokenMinute], team: Team) -> List<Opening> {
+fn next_openings(
+  openings: [List<Opening>],
+  spoken: [SpokenMinute],
+  team: Team,
+  scorer: Scorer,
+) -> List<Opening> {
   proved require openings.size < spoken.size
   claim every opening in result { is_reached(opening, openings.size, openings, spoken, team) }
   claim misses_none(result, openings.size, openings, spoken, team)
@@ -90,7 +95,7 @@ fn next_openings(openings: [List<Opening>], spoken: [SpokenMinute], team: Team) 
       turn = Turn { who: opening.who, start, end }
       for who in Who.all {
         other_rested_at = hand_over(opening, turn, who, spoken, team) else continue
-        cost = opening.cost.with_turn(turn, spoken)
+        cost = scorer.add_turn(opening.cost, turn, who)
         previous = Link { position: start, index }
         keep_cheapest(edit found, Opening { who, other_rested_at, cost, previous })
       }
@@ -135,7 +140,12 @@ fn keep_cheapest(edit found: List<Opening>, opening: Opening) {
 
 // Returns the opening from which one more turn gets furthest, and where that turn ends. Of several,
 // it returns the cheapest.
-fn best_last_turn(openings: [List<Opening>], spoken: [SpokenMinute], team: Team) -> (Link?, Size) {
+fn best_last_turn(
+  openings: [List<Opening>],
+  spoken: [SpokenMinute],
+  team: Team,
+  scorer: Scorer,
+) -> (Link?, Size) {
   proved require openings.size == spoken.size
   claim none_pass(result.1, openings, spoken, team)
   claim is_last_turn(result.0, result.1, openings, spoken, team)
@@ -147,7 +157,7 @@ fn best_last_turn(openings: [List<Opening>], spoken: [SpokenMinute], team: Team)
 
     for index, opening in here {
       end = min(start + team.member(opening.who).longest_turn, spoken.size)
-      cost = opening.cost.with_turn(Turn { who: opening.who, start, end }, spoken)
+      cost = scorer.add_turn(opening.cost, Turn { who: opening.who, start, end }, none)
       if end > best_end or (end == best_end and cost < best_cost) {
         (best, best_end, best_cost) = (Link { position: start, index }, end, cost)
       }

@@ -3,7 +3,8 @@ import ./samples { SmallMeeting, meeting_of, segment }
 import ./timeline
 
 fn turns_for(meeting: Meeting) -> List<Turn> {
-  best_turns(timeline.spoken_minutes(meeting, timeline.slots_of(meeting)), meeting.team)
+  spoken = timeline.spoken_minutes(meeting, timeline.slots_of(meeting))
+  best_turns(spoken, meeting.team, Scorer.new(meeting, spoken))
 }
 
 fn lengths(meeting: Meeting) -> List<Int> { turns_for(meeting).map(turn => turn.length()) }
@@ -53,10 +54,28 @@ test "one interpreter's rest can span two turns of the other" {
   expect turns_for(meeting).map(turn => turn.who) == [:first, :second, :second, :first]
 }
 
+test "a topic goes to the interpreter who has prepared for it, however it's capitalized" {
+  var meeting = meeting_of([segment(:talk, 5), segment(:discussion, 5)])
+  meeting.team.first.prepared_topics = ["Discussion"]
+  meeting.team.second.prepared_topics = ["TALK"]
+  expect turns_for(meeting).map(turn => turn.who) == [:second, :first]
+}
+
+test "preparation doesn't cause a handover inside a segment" {
+  var meeting = meeting_of([segment(:talk, 25)])
+  meeting.team.first.prepared_topics = ["talk"]
+  meeting.team.second.longest_turn = 25
+  expect turns_for(meeting) == [Turn { who: :second, start: 0, end: 25 }]
+}
+
+test "a long talk is shared evenly" {
+  expect lengths(meeting_of([segment(:talk, 45)])) == [15, 15, 15]
+}
+
 // The rest of this file is a slow model, which tries every set of turns. It shares no code with the
 // timeline or the search.
 
-data ModelMinute { at: Int, is_first: Bool, is_unbroken: Bool }
+data ModelMinute { at: Int, is_first: Bool, is_unbroken: Bool, topic: Text }
 
 fn model_minutes(meeting: Meeting) -> List<ModelMinute> {
   var minutes = List<ModelMinute>(), now = 0
@@ -68,7 +87,13 @@ fn model_minutes(meeting: Meeting) -> List<ModelMinute> {
 
     now += (part.slides * meeting.seconds_per_slide + 59) / 60
     for offset in 0..part.minutes {
-      minutes.push(ModelMinute { at: now, is_first: offset == 0, is_unbroken: part.is_unbroken })
+      minutes.push(ModelMinute {
+        at: now,
+        is_first: offset == 0,
+        is_unbroken: part.is_unbroken,
+        topic: part.topic,
+      })
+
       now += 1
     }
   }
@@ -88,28 +113,42 @@ fn may_follow(turns: [Turn], turn: Turn, minutes: [ModelMinute], team: Team) -> 
 }
 
 // Less is better.
-fn score(turns: [Turn], minutes: [ModelMinute]) -> List<Int> {
+fn score(turns: [Turn], minutes: [ModelMinute], team: Team) -> List<Int> {
   [
     minutes.size - (turns.last()?.end else 0),
     turns.count(turn => not minutes[turn.start].is_first),
+    turns.sum(turn => {
+      topics = if turn.who is :first {
+        team.first.prepared_topics
+      } else {
+        team.second.prepared_topics
+      }
+
+      minutes[turn.start..turn.end].count(minute => not topics.has(minute.topic))
+    }),
     turns.size,
+    turns.count(turn => turns.any(next => next.start == turn.end and next.who == turn.who)),
+    turns.sum(turn => (turn.end - turn.start).pow(2)),
   ]
 }
 
-fn best_score(turns: [Turn], minutes: [ModelMinute], team: Team) -> List<Int> {
-  var best = score(turns, minutes)
+// Lowers `best` to the score of the best turns that begin with these.
+fn try_all(turns: [Turn], edit best: List<Int>, minutes: [ModelMinute], team: Team) {
+  so_far = score(turns, minutes, team)
+  if so_far < best { best = so_far }
+
+  // More turns can only add to the rest of the score.
+  if best[0] == 0 and so_far[1..] >= best[1..] { return }
+
   start = turns.last()?.end else 0
-  for end in start + 1..=minutes.size {
+  for end in reverse start + 1..minutes.size + 1 {
     for who in Who.all {
       turn = Turn { who, start, end }
       if may_follow(turns, turn, minutes, team) {
-        rival = best_score(turns + [turn], minutes, team)
-        if rival < best { best = rival }
+        try_all(turns + [turn], edit best, minutes, team)
       }
     }
   }
-
-  best
 }
 
 test "the turns keep the limits, and no others get further or are better" (small: SmallMeeting) {
@@ -120,5 +159,7 @@ test "the turns keep the limits, and no others get further or are better" (small
     expect may_follow(turns[..index], turn, minutes, meeting.team)
   }
 
-  expect score(turns, minutes) == best_score([], minutes, meeting.team)
+  var best = score([], minutes, meeting.team)
+  try_all([], edit best, minutes, meeting.team)
+  expect score(turns, minutes, meeting.team) == best
 }
