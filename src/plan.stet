@@ -1,0 +1,90 @@
+// A meeting with its times and turns worked out. A Plan holds its own meeting and can't be edited,
+// so it's never out of date.
+import ./cost { Scorer }
+import ./meeting { Meeting, Who }
+import ./search
+import ./timeline { Slot, SpokenMinute, are_slots_of, are_spoken_minutes, never_overlap }
+import ./turns { Turn, covered, get_furthest, keep_limits }
+
+pub type Plan {
+  pub readonly meeting: Meeting,
+  pub readonly slots: List<Slot>,
+  pub readonly spoken: List<SpokenMinute>,
+  pub readonly turns: List<Turn>,
+}
+  claim are_slots_of(@slots, @meeting) and never_overlap(@slots)
+  claim are_spoken_minutes(@spoken, @meeting.segments, @slots)
+  claim keep_limits(@turns, @spoken, @meeting.team)
+  claim get_furthest(@turns, @spoken, @meeting.team)
+
+pub fn Plan.new(take meeting: Meeting) -> Plan {
+  claim result.meeting == old meeting
+
+  slots = timeline.slots_of(meeting)
+  spoken = timeline.spoken_minutes(meeting, slots)
+  turns = search.best_turns(spoken, meeting.team, Scorer.new(meeting, spoken))
+  Plan { meeting, slots, spoken, turns }
+}
+
+// The whole meeting's length, in minutes.
+pub fn Plan.length(self) -> Int { @slots.last()?.ends else 0 }
+
+pub fn Plan.starts(self, turn: Turn) -> Int { @spoken[turn.start].at }
+
+pub fn Plan.ends(self, turn: Turn) -> Int { @spoken[turn.end - 1].at + 1 }
+
+// The first minute that no choice of turns can cover. `tired` has just signed their longest turn.
+pub data Failure { at: Int, segment: Size, tired: Who, cause: Cause }
+
+pub type Cause =
+  // The segment is unbroken, and longer than either interpreter's longest turn.
+  | too_long
+  // The segment is unbroken, and whoever could sign all of it can't be rested when it starts.
+  | nobody_fresh
+  // A handover is allowed here, but the other interpreter hasn't had their rest.
+  | still_resting
+
+// Returns none if the turns cover the whole meeting.
+pub fn Plan.failure(self) -> Failure? {
+  claim (result is none) == (covered(@turns) == @spoken.size)
+  claim if result is some(failure) {
+    minute = @spoken[covered(@turns)]
+    failure.at == minute.at and failure.segment == minute.segment
+  }
+
+  // It only gives up if there really is no way.
+  claim if result is not none {
+    every rival: List<Turn> {
+      if keep_limits(rival, @spoken, @meeting.team) { covered(rival) < @spoken.size }
+    }
+  }
+
+  if @spoken.is_empty() { return none }
+  last = @turns.last() else panic("anyone can sign the first minute")
+  minute = @spoken.get(last.end) else return none
+
+  segment = @meeting.segments[minute.segment]
+  team = @meeting.team
+  is_long = segment.minutes > max(team.first.longest_turn, team.second.longest_turn)
+  cause: Cause = if segment.is_unbroken and is_long {
+    :too_long
+  } else if minute.boundary is :inside_unbroken {
+    :nobody_fresh
+  } else {
+    :still_resting
+  }
+
+  Failure { at: minute.at, segment: minute.segment, tired: last.who, cause }
+}
+
+// These two say by the clock what must never happen, without the marks that the search goes by.
+
+pub proof fn no_turn_begins_inside_an_unbroken_segment(plan: Plan, turn: Turn, index: Size) {
+  require plan.turns.has(turn), index < plan.slots.size, plan.meeting.segments[index].is_unbroken
+  claim not plan.slots[index].starts < plan.starts(turn) < plan.slots[index].ends
+}
+
+pub proof fn looking_time_is_never_interpreted(plan: Plan, minute: SpokenMinute, slot: Slot) {
+  require plan.spoken.has(minute), plan.slots.has(slot)
+  claim not slot.opens <= minute.at < slot.starts
+}

@@ -1,0 +1,52 @@
+import ./samples { SmallMeeting, meeting_of, review, segment }
+import ./wording
+
+fn explanation(meeting: Meeting) -> Text? {
+  plan = Plan.new(meeting)
+  wording.failure(plan, try plan.failure())
+}
+
+test "a meeting that can be interpreted has no failure" {
+  expect explanation(review()) is none
+  expect explanation(meeting_of([])) is none
+  expect explanation(meeting_of([segment(:talk, 20, is_unbroken: true)])) is none
+}
+
+test "an unbroken segment that's too long for both" {
+  var meeting = review()
+  meeting.segments[2].minutes = 26
+  expect explanation(meeting)
+    == "The turns fail at 10:48, in “Failover, live”. It's 26 min and "
+      + "unbroken, but Ben can sign for 25 min and Ana for 20. Shorten it, or allow a handover inside it."
+}
+
+test "two long unbroken segments that need the same interpreter" {
+  long = segment(:demonstration, 30, is_unbroken: true)
+  var meeting = meeting_of([long, long])
+  meeting.team.first.longest_turn = 30
+  expect explanation(meeting)
+    == "The turns fail at 10:50, in “demonstration”. It's unbroken, and "
+      + "nobody who could sign all 30 min can be rested by 10:30. Move it, or put silent reading before it."
+
+  meeting.segments.insert(1, segment(:reading, 10))
+  expect explanation(meeting) is none
+}
+
+test "a rest that's longer than the other's turn" {
+  var meeting = meeting_of([segment(:discussion, 90)])
+  meeting.team.first.shortest_rest = 25
+  expect explanation(meeting)
+    == "The turns fail at 11:00, in “discussion”. Ben has signed for 20 min, "
+      + "and Ana hasn't had 25 min of rest. Put silent reading before that time."
+}
+
+test "what a failure says about the interpreters is true" (small: SmallMeeting) {
+  plan = Plan.new(small.meeting())
+  failure = plan.failure() else return
+  last = plan.turns[plan.turns.size - 1]
+  expect last.length() == plan.meeting.team.member(failure.tired).longest_turn
+  if failure.cause is :still_resting {
+    rest = plan.meeting.team.member(failure.tired.other()).shortest_rest
+    expect plan.turns.any(turn => turn.who != failure.tired and failure.at - plan.ends(turn) < rest)
+  }
+}
