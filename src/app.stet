@@ -1,6 +1,8 @@
 // The state of the interface, and what the user can do to it.
 import ./meeting { Meeting }
+import ./plan { Plan }
 
-pub data App { meeting: Meeting, selected: Size = 0 }
+// The whole App is copied at each key, so what's large in it is frozen.
+pub data App { plan: Frozen<Plan>, selected: Size = 0 }
 
-pub fn App.new(take meeting: Meeting) -> App { App { meeting } }
+pub fn App.new(take meeting: Meeting) -> App { App { plan: Frozen.of(Plan.new(meeting)) } }

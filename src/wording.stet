@@ -1,8 +1,29 @@
 // Words that the screen and the printed sheets share.
 import ./clock
+import ./meeting { Who }
 import ./plan { Failure, Plan }
 
 pub fn time(plan: Plan, elapsed: Int) -> Text { clock.time_of_day(plan.meeting.start, elapsed) }
+
+pub fn span(plan: Plan) -> Text { "{time(plan, 0)} to {time(plan, plan.length())}" }
+
+// An interpreter's limits, and how much the plan asks of them.
+pub fn workload(plan: Plan, who: Who) -> Text {
+  interpreter = plan.meeting.team.member(who)
+  turns = plan.turns.filter(turn => turn.who == who)
+  "{interpreter.name} signs {turns.sum(turn => turn.length())} min in {turns.size.with_noun("turn", "turns")} "
+    + "(limits: {interpreter.longest_turn} min a turn, {interpreter.shortest_rest} min of rest)"
+}
+
+pub fn success(plan: Plan) -> Text {
+  if plan.turns.is_empty() { return "There's nothing to interpret yet." }
+  inside = plan.turns.count(turn => plan.spoken[turn.start].boundary is not :between_segments)
+  if inside == 0 {
+    return "The turns fit the limits, with no handover inside a segment."
+  }
+
+  "The turns fit the limits, with {inside.with_noun("handover", "handovers")} inside a segment."
+}
 
 // Says where the turns fail, why, and what would help.
 pub fn failure(plan: Plan, failure: Failure) -> Text {

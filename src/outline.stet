@@ -1,0 +1,109 @@
+// Draws the outline: a table of the segments, with their looking time and who signs them. Color is
+// never the only sign of anything.
+import extra/term_ui as ui
+import extra/tui { Style }
+import ./meeting { Who }
+import ./plan { Plan }
+import ./stretches { Stretch }
+import ./wording
+
+pub const alarm = Style { color: :red, bold: true }
+pub const muted = Style { dim: true }
+
+pub table style_of(who: Who) -> Style {
+  :first  => Style { color: :cyan }
+  :second => Style { color: :yellow }
+}
+
+data Row {
+  time: Text,
+  minutes: Text,
+  title: Text,
+  kind: Text = "",
+  prepared: Text = "",
+  signer: Text = "",
+  style: Style = Style {},
+  signer_style: Style = Style {},
+}
+
+const headings = Row {
+  time: "Time",
+  minutes: "Min",
+  title: "Segment",
+  kind: "Kind",
+  prepared: "Prepared",
+  signer: "Signed by",
+  style: muted,
+  signer_style: muted,
+}
+
+// Returns the segment that's selected now.
+pub fn show(plan: Plan, selected: Size) -> Size {
+  time_width = wording.time(plan, plan.length()).size
+
+  // The list keeps its last column for a scrollbar.
+  ui.row(() => {
+    draw(headings, time_width)
+    ui.label("", width: :fixed(1))
+  })
+
+  ui.list("outline", plan.slots.size, selected, segment => {
+    for stretch in stretches.of_segment(plan, segment) { draw(row_for(stretch, plan), time_width) }
+  })
+}
+
+fn draw(row: Row, time_width: Size) {
+  ui.row(gap: 1, () => {
+    ui.label(row.time, style: row.style, width: :fixed(time_width))
+    ui.label(row.minutes, style: row.style, align: :right, width: :fixed(4))
+    ui.label(row.title, style: row.style, width: :fill)
+    ui.label(row.kind, style: row.style, width: :fixed(13))
+    ui.label(row.prepared, style: row.style, width: :fixed(8))
+    ui.label(row.signer, style: row.signer_style, width: :fixed(11))
+  })
+}
+
+fn row_for(stretch: Stretch, plan: Plan) -> Row {
+  segment = plan.meeting.segments[stretch.segment]
+  var row = Row {
+    time: wording.time(plan, stretch.at),
+    minutes: "{stretch.minutes}",
+    title: "  continues",
+  }
+
+  if stretch.at == plan.slots[stretch.segment].starts {
+    row.title = if segment.is_unbroken { "[unbroken] {segment.title}" } else { segment.title }
+    row.kind = segment.kind.name
+    row.prepared = prepared_for(segment.topic, plan)
+  }
+
+  match stretch.activity {
+    :looking => {
+      row.title = "Looking time, {segment.slides.with_noun("slide", "slides")}"
+      row.style = Style { italic: true }
+    }
+    :reading => {}
+    :signed(signing) => {
+      row.signer =
+        "{if signing.begins_turn { "▸" } else { " " }} {plan.meeting.team.member(signing.who).name}"
+      row.signer_style = style_of(signing.who)
+    }
+    :uncovered => {
+      is_first = plan.failure()?.at == stretch.at
+      row.signer = if is_first { "✗ FAILS" } else { "  ?" }
+      row.signer_style = alarm
+    }
+  }
+
+  row
+}
+
+fn prepared_for(topic: Str, plan: Plan) -> Text {
+  team = plan.meeting.team
+  match (team.first.has_prepared(topic), team.second.has_prepared(topic)) {
+    (true, true) => "both"
+    (true, false) => team.first.name
+    (false, true) => team.second.name
+    (false, false) => ""
+  }
+}
