@@ -1,8 +1,83 @@
 // The state of the interface, and what the user can do to it.
-import ./meeting { Meeting }
+import ./meeting { Meeting, Minutes, Segment, Who, minutes_per_day }
 import ./plan { Plan }
 
 // The whole App is copied at each key, so what's large in it is frozen.
-pub data App { plan: Frozen<Plan>, selected: Size = 0 }
+pub type App {
+  pub readonly plan: Frozen<Plan>,
+  // This goes up at each change to the meeting, including an undo.
+  pub readonly revision: Int = 0,
+  past: List<Version> = [],
+  pub selected: Size = 0,
+  // A message that stays until the next key.
+  pub notice: Text = "",
+}
+
+data Version { meeting: Frozen<Meeting>, selected: Size }
 
 pub fn App.new(take meeting: Meeting) -> App { App { plan: Frozen.of(Plan.new(meeting)) } }
+
+pub fn App.selected_segment(self) -> Segment? { @plan.meeting.segments.get(@selected) }
+
+// Every change to the meeting comes through here, so that it's planned, saved and can be undone.
+fn App.change(edit self, apply: fn(edit Meeting)) {
+  var meeting = @plan.meeting
+  apply(edit meeting)
+  if meeting == @plan.meeting { return }
+  @past.push(Version { meeting: Frozen.of(@plan.meeting), selected: @selected })
+  @replan(meeting)
+}
+
+fn App.replan(edit self, take meeting: Meeting) {
+  @plan = Frozen.of(Plan.new(meeting))
+  @revision += 1
+}
+
+pub fn App.undo(edit self) {
+  version = @past.pop() else return @notify("There's nothing to undo.")
+  @replan(version.meeting.value)
+  @selected = version.selected
+}
+
+pub fn App.notify(edit self, message: Str) { @notice = message }
+
+// Changes the selected segment, if there is one.
+fn App.change_segment(edit self, apply: fn(edit Segment)) {
+  index = @selected
+  if @selected_segment() is none { return }
+  @change((edit meeting) => apply(edit meeting.segments[index]))
+}
+
+pub fn App.toggle_unbroken(edit self) {
+  @change_segment((edit segment) => segment.is_unbroken = not segment.is_unbroken)
+}
+
+pub fn App.lengthen(edit self, by: Int) {
+  segment = @selected_segment() else return
+  minutes = Minutes.of(segment.minutes + by)
+    else return @notify("A segment lasts from 1 to {minutes_per_day} minutes.")
+
+  @change_segment((edit changed) => changed.minutes = minutes)
+}
+
+pub fn App.toggle_prepared(edit self, who: Who) {
+  segment = @selected_segment() else return
+  @change((edit meeting) => meeting.team.member(who).toggle_prepared(segment.topic))
+}
+
+// Swaps the selected segment with the one that's `step` places on, and keeps it selected.
+pub fn App.move(edit self, step: Int) {
+  from = @selected
+  to = from + step
+  if not 0 <= to < @plan.meeting.segments.size { return }
+  @change((edit meeting) => meeting.segments.swap(from, to))
+  @selected = to
+}
+
+pub fn App.delete(edit self) {
+  index = @selected
+  segment = @selected_segment() else return
+  @change((edit meeting) => _ = meeting.segments.remove(index))
+  if index > 0 and @selected_segment() is none { @selected = index - 1 }
+  @notify("Deleted “{segment.title}”. Press u to undo.")
+}

@@ -48,6 +48,14 @@ pub fn Interpreter.has_prepared(self, topic: Str) -> Bool {
   @prepared_topics.any(prepared => is_same_topic(prepared, topic))
 }
 
+pub fn Interpreter.toggle_prepared(edit self, topic: Name) {
+  if @has_prepared(topic) {
+    @prepared_topics.retain(prepared => not is_same_topic(prepared, topic))
+  } else {
+    @prepared_topics.push(topic)
+  }
+}
+
 fn is_same_topic(a: Str, b: Str) -> Bool { unicode.name_key(a) == unicode.name_key(b) }
 
 // One of the two interpreters.

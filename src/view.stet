@@ -1,6 +1,6 @@
 // What the screen shows, and what each key does.
 import extra/term_ui as ui
-import extra/tui { Style }
+import extra/tui { Run, Style }
 import ./app { App }
 import ./meeting { Who }
 import ./outline
@@ -9,17 +9,59 @@ import ./wording
 
 // This runs again after every key, so it changes the state only inside a handler.
 pub fn show(edit app: App) {
+  ui.intercept_keys(_ => {
+    app.notice.clear()
+    false
+  })
+
   ui.column(padding: (1, 0), () => {
     heading(app.plan.value)
     ui.separator()
     app.selected = outline.show(app.plan.value, app.selected)
     ui.separator()
     verdict(app.plan.value)
-    ui.key_help()
+    if not app.notice.is_empty() { ui.text(app.notice, style: Style { bold: true }) }
+    hints(outline_hints)
   })
 
-  if ui.is_pressed(:char('q'), help: "quit") { ui.quit() }
+  outline_keys(edit app)
+  if ui.is_pressed(:char('q')) { ui.quit() }
 }
+
+const outline_hints = [
+  ("[ ]", "move"),
+  ("+ -", "minutes"),
+  ("b", "unbroken"),
+  ("1 2", "prepared"),
+  ("d", "delete"),
+  ("u", "undo"),
+  ("q", "quit"),
+]
+
+fn outline_keys(edit app: App) {
+  if ui.is_pressed(:char('[')) { app.move(-1) }
+  if ui.is_pressed(:char(']')) { app.move(1) }
+  if ui.is_pressed(:char('+')) or ui.is_pressed(:char('=')) { app.lengthen(1) }
+  if ui.is_pressed(:char('-')) { app.lengthen(-1) }
+  if ui.is_pressed(:char('b')) { app.toggle_unbroken() }
+  if ui.is_pressed(:char('1')) { app.toggle_prepared(:first) }
+  if ui.is_pressed(:char('2')) { app.toggle_prepared(:second) }
+  if ui.is_pressed(:char('d')) { app.delete() }
+  if ui.is_pressed(:char('u')) { app.undo() }
+}
+
+// Lists keys and what they do. Unlike `ui.key_help`, it wraps, so that every key can be seen.
+fn hints(keys: [(Str, Str)]) {
+  var runs = List<Run>()
+  for (key, action) in keys {
+    runs.push(Run { text: "{key} ".replace(" ", no_break_space), style: Style { bold: true } })
+    runs.push(Run { text: "{action.replace(" ", no_break_space)}  ", style: outline.muted })
+  }
+
+  ui.styled_text(runs)
+}
+
+const no_break_space = "\u{a0}"
 
 fn heading(plan: Plan) {
   ui.row(gap: 2, () => {

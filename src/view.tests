@@ -1,6 +1,8 @@
 // A Session runs the view with no terminal.
 import ./meeting { Meeting }
-import ./samples { review }
+import ./samples { meeting_of, review }
+
+const down = "\x1b[B"
 
 type Terminal { app: App, session: ui.Session }
 
@@ -33,4 +35,50 @@ test "the outline shows where the turns fail" {
   screen = terminal.press("")
   expect shows(screen, "10:48 1 continues ✗ FAILS")
   expect shows(screen, "The turns fail at 10:48, in “Failover, live”.")
+}
+
+fn meeting_after(keys: Str) -> Meeting {
+  var terminal = open(review())
+  _ = terminal.press(keys)
+  terminal.app.plan.meeting
+}
+
+fn titles_after(keys: Str) -> List<Text> { meeting_after(keys).segments.map(part => part.title) }
+
+test "a segment stays selected as it's moved, and stops at each end" {
+  expect titles_after("]]")[..3] == ["The new cache", "Failover, live", "Welcome"]
+  expect titles_after("]]]]]]]]")[5] == "Welcome"
+  expect meeting_after("]][[[") == review()
+}
+
+test "the plan follows each change" {
+  var terminal = open(review())
+  expect shows(terminal.press("{down}{down}+++"), "The turns fit")
+  expect shows(terminal.press("+"), "The turns fail at 10:48")
+  expect shows(terminal.press("b"), "The turns fit")
+}
+
+test "a segment can't be shortened to nothing, and the notice goes at the next key" {
+  var terminal = open(review())
+  expect shows(terminal.press("----"), "A segment lasts from 1 to 1440 minutes.")
+  expect terminal.app.plan.meeting.segments[0].minutes == 1
+  expect not shows(terminal.press(down), "A segment lasts")
+}
+
+test "preparation is noted for the topic, and so for each segment that has it" {
+  var terminal = open(review())
+  expect shows(terminal.press("{down.repeat(3)}1"), "Rollout questions discussion both")
+  expect shows(terminal.press("2"), "Rollout questions discussion Ana")
+}
+
+test "deleting goes on up from the last segment, and undo brings them all back" {
+  expect titles_after("{down.repeat(5)}dddd") == ["Welcome", "The new cache"]
+  expect titles_after("ddddddd").is_empty()
+  expect meeting_after("ddddddduuuuuu") == review()
+}
+
+test "no key does anything to an empty outline" {
+  var terminal = open(meeting_of([]))
+  expect shows(terminal.press("[]+-b12du"), "There's nothing to undo.")
+  expect terminal.app.revision == 0
 }
