@@ -11,6 +11,7 @@ pub type App {
   pub selected: Size = 0,
   // A message that stays until the next key.
   pub notice: Text = "",
+  pub save_warning: Text? = none,
 }
 
 data Version { meeting: Frozen<Meeting>, selected: Size }

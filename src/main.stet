@@ -7,41 +7,67 @@ import screen_io { ScreenIo }
 import terminal
 import extra/term_ui as ui
 import ./app { App }
-import ./folder
+import ./folder { Unusable }
 import ./meeting { Meeting }
 import ./view
 
 // Plans the handovers between two sign language interpreters, for the meeting that's kept in
-// FOLDER.
+// FOLDER. If there's none yet, it starts a new one.
 data Options { folder: cli.File }
 
 Options is cli.Cli { folder as "FOLDER" }
 
 // How long the program has to finish after a signal such as SIGTERM.
 const time_to_stop = 5s
+const retry_interval = 2s
 
-// Takes over the terminal, runs the view until it ends, and then puts the terminal back.
-fn run_on_screen(edit app: App) -> ui.Ending {
+// `saved` is the revision of the meeting that the folder holds, and `tried` is the last that a save
+// was tried for.
+data State { app: App, saved: Int = 0, tried: Int = 0 }
+
+fn save_changes(path: Path, edit state: State) {
+  if state.saved == state.app.revision { return }
+  state.tried = state.app.revision
+  folder.save(path, state.app.plan.meeting)
+  state.saved = state.app.revision
+}
+
+// After a failure, the warning stays on the screen until a later try works.
+fn autosave(path: Path, edit state: State) {
+  if state.saved == state.app.revision { return }
+  if state.tried != state.app.revision or ui.every("retry", retry_interval) {
+    state.app.save_warning = none
+    save_changes(path, edit state) catch e { state.app.save_warning = "Not saved: {e}" }
+  }
+}
+
+fn edit_meeting(path: Path) -> ui.Ending {
+  _lock = folder.reserve(path)
+  var state = State { app: App.new(folder.load(path) else Meeting {}) }
   (ending, received) = terminal.full_screen(time_to_stop, screen => with ScreenIo = screen.io() {
-    ui.run(edit app, (edit draft, edit provider) => with ui.View = edit provider {
-      view.show(edit draft)
+    ui.run(edit state, (edit draft, edit provider) => with ui.View = edit provider {
+      view.show(edit draft.app)
+      autosave(path, edit draft)
     })
-  })
+  }) catch e {
+    fail Unusable { message: "can't use the terminal: {e}" }
+  }
 
   // If a signal stopped the program, it exits by that signal once main has returned.
   if received is some(signal) { Signals.exit_with_signal(signal) }
+
+  save_changes(path, edit state) catch e {
+    Console.print(folder.to_json(state.app.plan.meeting))
+    fail Unusable { message: "can't save the meeting, so it's printed above: {e}" }
+  }
+
   ending
 }
 
 fn main() -> u8 {
   options = cli.read<Options>("handover") catch e { return cli.report(e) }
-  saved = folder.load(options.folder.path()) catch e {
+  ending = edit_meeting(options.folder.path()) catch e {
     return io.report(1, "handover: {e.message}")
-  }
-
-  var app = App.new(saved else Meeting {})
-  ending = run_on_screen(edit app) catch e {
-    return io.report(1, "handover: can't use the terminal: {e}")
   }
 
   match ending {

@@ -1,9 +1,10 @@
 // These tests run the real main on a simulated machine.
+import json
 import extra/tui
 import server/scenarios {
   HostProcess, becomes_true, read_file, run_command, start_command, write_file,
 }
-import ./samples { review_json }
+import ./samples { review, review_json }
 
 const meeting_file = "review/meeting.json"
 
@@ -59,5 +60,63 @@ test "it says so if there's no terminal" with scenarios {
   with_review(() => {
     result = run_command("review")
     expect result.exit_code == 1 and result.stderr.contains("can't use the terminal")
+  })
+}
+
+fn saved_meeting() -> Meeting? { json.try_decode<Meeting>(try read_file(meeting_file)) }
+
+fn saved_segments() -> Int? { saved_meeting()?.segments.size }
+
+test "a change is saved at once, and survives a power cut" with scenarios {
+  with_review(() => {
+    press(open_review(), "d", "Deleted")
+    scenarios.power_loss()
+    expect saved_segments() == 5
+  })
+}
+
+test "an undo is saved too" with scenarios {
+  with_review(() => {
+    process = open_review()
+    press(process, "d", "Deleted")
+    process.type_text("uq")
+    expect process.wait_for_exit(1s) == 0 and saved_meeting() == review()
+  })
+}
+
+test "a save that fails is shown, and tried again" with scenarios {
+  with_review(() => {
+    process = open_review()
+    scenarios.set_disk_fault(:full)
+    press(process, "d", "Not saved")
+    expect saved_meeting() == review()
+
+    scenarios.set_disk_fault(:ok)
+    expect becomes_true(3s, () => not screen(process).contains("Not saved"))
+    expect saved_segments() == 5
+  })
+}
+
+test "a meeting that still can't be saved is printed at the end" with scenarios {
+  with_review(() => {
+    process = open_review()
+    scenarios.set_disk_fault(:full)
+    process.type_text("dq")
+    expect process.wait_for_exit(1s) == 1 and saved_meeting() == review()
+    expect process.terminal_output().contains(`"title": "Next steps"`)
+  })
+}
+
+test "a second planner can't open the meeting until the first has gone" with scenarios {
+  with_review(() => {
+    first = open_review()
+    second = start_command("review", has_terminal: true)
+    second.type_text("dd")
+    press(first, "d", "Deleted")
+    expect second.wait_for_exit(1s) == 1 and saved_segments() == 5
+
+    first.signal(:term)
+    expect first.wait_for_exit(1s) is not none
+    press(open_review(), "d", "Deleted “The new cache”")
   })
 }

@@ -21,6 +21,7 @@ pub fn show(edit app: App) {
     ui.separator()
     verdict(app.plan.value)
     if not app.notice.is_empty() { ui.text(app.notice, style: Style { bold: true }) }
+    if app.save_warning is some(warning) { ui.text(warning, style: outline.alarm) }
     hints(outline_hints)
   })
 
