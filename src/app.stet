@@ -1,4 +1,5 @@
 // The state of the interface, and what the user can do to it.
+import ./drafts { SegmentDraft }
 import ./meeting { Meeting, Minutes, Segment, Who, minutes_per_day }
 import ./plan { Plan }
 
@@ -9,10 +10,15 @@ pub type App {
   pub readonly revision: Int = 0,
   past: List<Version> = [],
   pub selected: Size = 0,
+  pub form: Form? = none,
+  // What was wrong with the form when it was last submitted.
+  pub readonly mistake: Text = "",
   // A message that stays until the next key.
   pub notice: Text = "",
   pub save_warning: Text? = none,
 }
+
+pub type Form = new_segment(SegmentDraft) | segment(SegmentDraft)
 
 data Version { meeting: Frozen<Meeting>, selected: Size }
 
@@ -81,4 +87,43 @@ pub fn App.delete(edit self) {
   @change((edit meeting) => _ = meeting.segments.remove(index))
   if index > 0 and @selected_segment() is none { @selected = index - 1 }
   @notify("Deleted “{segment.title}”. Press u to undo.")
+}
+
+pub fn App.begin_new_segment(edit self) { @form = :new_segment(SegmentDraft {}) }
+
+pub fn App.begin_editing_segment(edit self) {
+  @form = :segment(SegmentDraft.of(@selected_segment() else return))
+}
+
+pub fn App.close_form(edit self) {
+  @form = none
+  @mistake.clear()
+}
+
+// Applies the form and closes it. If something is wrong, it stays open, and this returns the name
+// of the field to correct.
+pub fn App.submit_form(edit self) -> Text? {
+  @apply(try @form) catch mistake {
+    @mistake = mistake.message
+    return mistake.field
+  }
+
+  @close_form()
+  none
+}
+
+fn App.apply(edit self, form: Form) {
+  match form {
+    :new_segment(draft) => @insert_after_selected(draft.finish())
+    :segment(draft) => {
+      finished = draft.finish()
+      @change_segment((edit segment) => segment = finished)
+    }
+  }
+}
+
+fn App.insert_after_selected(edit self, segment: Segment) {
+  index = if @selected_segment() is none { 0 } else { @selected + 1 }
+  @change((edit meeting) => meeting.segments.insert(index, segment))
+  @selected = index
 }

@@ -2,18 +2,10 @@
 // never the only sign of anything.
 import extra/term_ui as ui
 import extra/tui { Style }
-import ./meeting { Who }
 import ./plan { Plan }
 import ./stretches { Stretch }
+import ./styles { alarm, muted, style_of }
 import ./wording
-
-pub const alarm = Style { color: :red, bold: true }
-pub const muted = Style { dim: true }
-
-pub table style_of(who: Who) -> Style {
-  :first  => Style { color: :cyan }
-  :second => Style { color: :yellow }
-}
 
 data Row {
   time: Text,

@@ -1,10 +1,12 @@
 // What the screen shows, and what each key does.
 import extra/term_ui as ui
-import extra/tui { Run, Style }
+import extra/tui { Style }
 import ./app { App }
+import ./forms
 import ./meeting { Who }
 import ./outline
 import ./plan { Plan }
+import ./styles
 import ./wording
 
 // This runs again after every key, so it changes the state only inside a handler.
@@ -21,15 +23,18 @@ pub fn show(edit app: App) {
     ui.separator()
     verdict(app.plan.value)
     if not app.notice.is_empty() { ui.text(app.notice, style: Style { bold: true }) }
-    if app.save_warning is some(warning) { ui.text(warning, style: outline.alarm) }
-    hints(outline_hints)
+    if app.save_warning is some(warning) { ui.text(warning, style: styles.alarm) }
+    styles.hints(outline_hints)
   })
 
   outline_keys(edit app)
   if ui.is_pressed(:char('q')) { ui.quit() }
+  forms.show(edit app)
 }
 
 const outline_hints = [
+  ("a", "add"),
+  ("e", "edit"),
   ("[ ]", "move"),
   ("+ -", "minutes"),
   ("b", "unbroken"),
@@ -40,6 +45,8 @@ const outline_hints = [
 ]
 
 fn outline_keys(edit app: App) {
+  if ui.is_pressed(:char('a')) { app.begin_new_segment() }
+  if ui.is_pressed(:char('e')) or ui.is_pressed(:enter) { app.begin_editing_segment() }
   if ui.is_pressed(:char('[')) { app.move(-1) }
   if ui.is_pressed(:char(']')) { app.move(1) }
   if ui.is_pressed(:char('+')) or ui.is_pressed(:char('=')) { app.lengthen(1) }
@@ -51,19 +58,6 @@ fn outline_keys(edit app: App) {
   if ui.is_pressed(:char('u')) { app.undo() }
 }
 
-// Lists keys and what they do. Unlike `ui.key_help`, it wraps, so that every key can be seen.
-fn hints(keys: [(Str, Str)]) {
-  var runs = List<Run>()
-  for (key, action) in keys {
-    runs.push(Run { text: "{key} ".replace(" ", no_break_space), style: Style { bold: true } })
-    runs.push(Run { text: "{action.replace(" ", no_break_space)}  ", style: outline.muted })
-  }
-
-  ui.styled_text(runs)
-}
-
-const no_break_space = "\u{a0}"
-
 fn heading(plan: Plan) {
   ui.row(gap: 2, () => {
     ui.label(plan.meeting.title, style: Style { bold: true }, width: :fill)
@@ -71,13 +65,13 @@ fn heading(plan: Plan) {
   })
 
   for who in Who.all {
-    ui.label("{Int(who) + 1} {wording.workload(plan, who)}", style: outline.style_of(who))
+    ui.label("{Int(who) + 1} {wording.workload(plan, who)}", style: styles.style_of(who))
   }
 }
 
 fn verdict(plan: Plan) {
   if plan.failure() is some(failure) {
-    ui.text("✗ {wording.failure(plan, failure)}", style: outline.alarm)
+    ui.text("✗ {wording.failure(plan, failure)}", style: styles.alarm)
   } else {
     ui.label("✓ {wording.success(plan)}", style: Style { color: :green })
   }

@@ -1,8 +1,11 @@
 // A Session runs the view with no terminal.
-import ./meeting { Meeting }
+import ./meeting { Meeting, Segment }
 import ./samples { meeting_of, review }
 
 const down = "\x1b[B"
+const right = "\x1b[C"
+const escape = "\x1b"
+const erase_line = "\x15"
 
 type Terminal { app: App, session: ui.Session }
 
@@ -79,6 +82,39 @@ test "deleting goes on up from the last segment, and undo brings them all back" 
 
 test "no key does anything to an empty outline" {
   var terminal = open(meeting_of([]))
-  expect shows(terminal.press("[]+-b12du"), "There's nothing to undo.")
+  expect shows(terminal.press("[]+-b12edu"), "There's nothing to undo.")
   expect terminal.app.revision == 0
+}
+
+test "a new segment goes after the selected one, with all that was typed" {
+  meeting = meeting_after("{down}a Café q12 \t{right}{right}\t12\tCaching\t3\t \r")
+  expect meeting.segments[2] == Segment {
+    title: "Café q12",
+    kind: :demonstration,
+    minutes: 12,
+    topic: "Caching",
+    slides: 3,
+    is_unbroken: true,
+  }
+}
+
+test "a segment's topic starts as its title, and survives a new title" {
+  var terminal = open(meeting_of([]))
+  _ = terminal.press("aBudget\t\t5\r1")
+  expect shows(terminal.press("e plans\r"), "10:00 5 Budget plans talk Ana ▸ Ana")
+}
+
+test "a mistake keeps the form open, at the field to correct" {
+  var terminal = open(review())
+  expect shows(terminal.press("a\r"), "This can't be blank.")
+  _ = terminal.press("Plans\r")
+  minutes = each("", "0", "-1", "1441", "1.5", "99999999999999999999")
+  expect shows(terminal.press("{minutes}\r"), "Type a whole number from 1 to 1440.")
+  expect terminal.app.revision == 0
+  expect shows(terminal.press("{erase_line}7\r"), "10:04 7 Plans")
+}
+
+test "a form that's canceled or left as it was changes nothing" {
+  expect meeting_after("eabc{escape}") == review()
+  expect meeting_after("{down.repeat(each(0..6))}e\r") == review()
 }

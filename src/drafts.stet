@@ -1,0 +1,56 @@
+// What's typed into a form, and the checks that turn it into part of a meeting.
+import unicode
+import ./meeting { Kind, Minutes, Name, Segment, max_slides, minutes_per_day }
+
+// `field` is the name of the input that needs correcting.
+pub data Mistake { field: Text, message: Text }
+
+pub data SegmentDraft {
+  title: Text = "",
+  // A position in `Kind.all`.
+  kind: Size = 0,
+  minutes: Text = "",
+  topic: Text = "",
+  slides: Text = "",
+  is_unbroken: Bool = false,
+}
+
+pub fn SegmentDraft.of(segment: Segment) -> SegmentDraft {
+  SegmentDraft {
+    title: segment.title,
+    kind: Int(segment.kind),
+    minutes: "{segment.minutes}",
+    topic: segment.topic,
+    slides: if segment.slides == 0 { "" } else { "{segment.slides}" },
+    is_unbroken: segment.is_unbroken,
+  }
+}
+
+pub fn SegmentDraft.finish(self) -> Segment {
+  title = read_name(@title, "title")
+  Segment {
+    title,
+    kind: Kind.all[@kind],
+    minutes: read_minutes(@minutes, "minutes"),
+    topic: if is_blank(@topic) { title } else { read_name(@topic, "topic") },
+    slides: if is_blank(@slides) { 0 } else { read_number(@slides, "slides", 0, max_slides) },
+    is_unbroken: @is_unbroken,
+  }
+}
+
+fn is_blank(text: Str) -> Bool { unicode.trim(text).is_empty() }
+
+fn read_name(text: Str, field: Str) -> Name {
+  if is_blank(text) { fail Mistake { field, message: "This can't be blank." } }
+  Name.of(unicode.trim(text))
+    else fail Mistake { field, message: "This can't hold control characters." }
+}
+
+fn read_minutes(text: Str, field: Str) -> Minutes { read_number(text, field, 1, minutes_per_day) }
+
+fn read_number(text: Str, field: Str, low: Int, high: Int) -> Int {
+  claim if succeeds { low <= result <= high }
+
+  if unicode.trim(text).to_int() is some(number) and low <= number <= high { return number }
+  fail Mistake { field, message: "Type a whole number from {low} to {high}." }
+}

@@ -1,0 +1,56 @@
+// The dialogs in which things are typed.
+import extra/term_ui as ui
+import ./app { App }
+import ./drafts { SegmentDraft }
+import ./meeting { Kind }
+import ./styles
+
+// Draws the open form, if there is one.
+pub fn show(edit app: App) {
+  title = match (app.form else return) {
+    :new_segment(_) => "New segment"
+    :segment(_) => "Segment"
+  }
+
+  ui.dialog("form", title, width: :fixed(72), () => {
+    edit form = app.form else return
+    is_entered = match edit form {
+      :new_segment(draft) | :segment(draft) => segment_fields(edit draft)
+    }
+
+    ui.label(app.mistake, style: styles.alarm)
+    styles.hints([("Tab ↑ ↓", "field"), ("Enter", "done"), ("Esc", "cancel")])
+    if is_entered or ui.is_pressed(:enter) {
+      if app.submit_form() is some(field) { ui.focus(field) }
+    }
+
+    if ui.is_pressed(:escape) { app.close_form() }
+  })
+}
+
+// These return true if Enter is pressed in one of their inputs.
+
+fn segment_fields(edit draft: SegmentDraft) -> Bool {
+  var is_entered = false
+  input("title", "Title", edit draft.title, edit is_entered)
+  labeled("Kind (← →)", () => ui.tabs("kind", Kind.all.map(kind => kind.name), edit draft.kind))
+  input("minutes", "Minutes", edit draft.minutes, edit is_entered, "not counting looking time")
+  input("topic", "Topic", edit draft.topic, edit is_entered, "the same as the title")
+  input("slides", "Slides", edit draft.slides, edit is_entered, "none")
+  labeled(
+    "Unbroken (Space)",
+    () => ui.checkbox("unbroken", "no handover inside it", edit draft.is_unbroken),
+  )
+  is_entered
+}
+
+fn input(name: Str, label: Str, edit text: Text, edit is_entered: Bool, placeholder: Str = "") {
+  labeled(label, () => if ui.text_input(name, edit text, placeholder) { is_entered = true })
+}
+
+fn labeled(label: Str, control: fn()) {
+  ui.row(gap: 1, () => {
+    ui.label(label, width: :fixed(20))
+    control()
+  })
+}
