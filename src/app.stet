@@ -1,5 +1,5 @@
 // The state of the interface, and what the user can do to it.
-import ./drafts { SegmentDraft }
+import ./drafts { MeetingDraft, SegmentDraft, TeamDraft }
 import ./meeting { Meeting, Minutes, Segment, Who, minutes_per_day }
 import ./plan { Plan }
 
@@ -18,7 +18,11 @@ pub type App {
   pub save_warning: Text? = none,
 }
 
-pub type Form = new_segment(SegmentDraft) | segment(SegmentDraft)
+pub type Form =
+  | new_segment(SegmentDraft)
+  | segment(SegmentDraft)
+  | meeting(MeetingDraft)
+  | team(TeamDraft)
 
 data Version { meeting: Frozen<Meeting>, selected: Size }
 
@@ -95,6 +99,10 @@ pub fn App.begin_editing_segment(edit self) {
   @form = :segment(SegmentDraft.of(@selected_segment() else return))
 }
 
+pub fn App.begin_editing_meeting(edit self) { @form = :meeting(MeetingDraft.of(@plan.meeting)) }
+
+pub fn App.begin_editing_team(edit self) { @form = :team(TeamDraft.of(@plan.meeting.team)) }
+
 pub fn App.close_form(edit self) {
   @form = none
   @mistake.clear()
@@ -118,6 +126,14 @@ fn App.apply(edit self, form: Form) {
     :segment(draft) => {
       finished = draft.finish()
       @change_segment((edit segment) => segment = finished)
+    }
+    :meeting(draft) => {
+      finished = draft.finish(@plan.meeting)
+      @change((edit meeting) => meeting = finished)
+    }
+    :team(draft) => {
+      finished = draft.finish(@plan.meeting.team)
+      @change((edit meeting) => meeting.team = finished)
     }
   }
 }

@@ -1,6 +1,10 @@
 // What's typed into a form, and the checks that turn it into part of a meeting.
 import unicode
-import ./meeting { Kind, Minutes, Name, Segment, max_slides, minutes_per_day }
+import ./clock
+import ./meeting {
+  Interpreter, Kind, Meeting, Minutes, Name, Segment, Team, Who, max_seconds_per_slide, max_slides,
+  minutes_per_day,
+}
 
 // `field` is the name of the input that needs correcting.
 pub data Mistake { field: Text, message: Text }
@@ -35,6 +39,57 @@ pub fn SegmentDraft.finish(self) -> Segment {
     topic: if is_blank(@topic) { title } else { read_name(@topic, "topic") },
     slides: if is_blank(@slides) { 0 } else { read_number(@slides, "slides", 0, max_slides) },
     is_unbroken: @is_unbroken,
+  }
+}
+
+pub data MeetingDraft { title: Text, start: Text, seconds_per_slide: Text }
+
+pub fn MeetingDraft.of(meeting: Meeting) -> MeetingDraft {
+  MeetingDraft {
+    title: meeting.title,
+    start: clock.time_of_day(meeting.start, 0),
+    seconds_per_slide: "{meeting.seconds_per_slide}",
+  }
+}
+
+pub fn MeetingDraft.finish(self, before: Meeting) -> Meeting {
+  Meeting {
+    ..before,
+    title: read_name(@title, "title"),
+    start: clock.read(unicode.trim(@start))
+      else fail Mistake { field: "start", message: "Type a time such as 9:30 or 14:00." },
+    seconds_per_slide: read_number(@seconds_per_slide, "seconds", 1, max_seconds_per_slide),
+  }
+}
+
+pub data TeamDraft { first: InterpreterDraft, second: InterpreterDraft }
+pub data InterpreterDraft { name: Text, longest_turn: Text, shortest_rest: Text }
+
+pub fn TeamDraft.of(team: Team) -> TeamDraft {
+  TeamDraft { first: InterpreterDraft.of(team.first), second: InterpreterDraft.of(team.second) }
+}
+
+pub fn TeamDraft.finish(self, before: Team) -> Team {
+  Team {
+    first: @first.finish(before.first, :first),
+    second: @second.finish(before.second, :second),
+  }
+}
+
+fn InterpreterDraft.of(interpreter: Interpreter) -> InterpreterDraft {
+  InterpreterDraft {
+    name: interpreter.name,
+    longest_turn: "{interpreter.longest_turn}",
+    shortest_rest: "{interpreter.shortest_rest}",
+  }
+}
+
+fn InterpreterDraft.finish(self, before: Interpreter, who: Who) -> Interpreter {
+  Interpreter {
+    ..before,
+    name: read_name(@name, "{who.name} name"),
+    longest_turn: read_minutes(@longest_turn, "{who.name} turn"),
+    shortest_rest: read_minutes(@shortest_rest, "{who.name} rest"),
   }
 }
 

@@ -1,8 +1,8 @@
 // The dialogs in which things are typed.
 import extra/term_ui as ui
 import ./app { App }
-import ./drafts { SegmentDraft }
-import ./meeting { Kind }
+import ./drafts { InterpreterDraft, MeetingDraft, SegmentDraft, TeamDraft }
+import ./meeting { Kind, Who }
 import ./styles
 
 // Draws the open form, if there is one.
@@ -10,12 +10,16 @@ pub fn show(edit app: App) {
   title = match (app.form else return) {
     :new_segment(_) => "New segment"
     :segment(_) => "Segment"
+    :meeting(_) => "Meeting"
+    :team(_) => "Interpreters"
   }
 
   ui.dialog("form", title, width: :fixed(72), () => {
     edit form = app.form else return
     is_entered = match edit form {
       :new_segment(draft) | :segment(draft) => segment_fields(edit draft)
+      :meeting(draft) => meeting_fields(edit draft)
+      :team(draft) => team_fields(edit draft)
     }
 
     ui.label(app.mistake, style: styles.alarm)
@@ -41,6 +45,28 @@ fn segment_fields(edit draft: SegmentDraft) -> Bool {
     "Unbroken (Space)",
     () => ui.checkbox("unbroken", "no handover inside it", edit draft.is_unbroken),
   )
+  is_entered
+}
+
+fn meeting_fields(edit draft: MeetingDraft) -> Bool {
+  var is_entered = false
+  input("title", "Title", edit draft.title, edit is_entered)
+  input("start", "Starts at", edit draft.start, edit is_entered)
+  input("seconds", "Seconds per slide", edit draft.seconds_per_slide, edit is_entered)
+  is_entered
+}
+
+fn team_fields(edit draft: TeamDraft) -> Bool {
+  is_first_entered = interpreter_fields(edit draft.first, :first)
+  ui.separator()
+  interpreter_fields(edit draft.second, :second) or is_first_entered
+}
+
+fn interpreter_fields(edit draft: InterpreterDraft, who: Who) -> Bool {
+  var is_entered = false
+  input("{who.name} name", "Name", edit draft.name, edit is_entered)
+  input("{who.name} turn", "Longest turn (min)", edit draft.longest_turn, edit is_entered)
+  input("{who.name} rest", "Shortest rest (min)", edit draft.shortest_rest, edit is_entered)
   is_entered
 }
 

@@ -5,10 +5,11 @@ import unicode
 
 pub const minutes_per_day = 24 * 60
 pub const max_slides = 999
+pub const max_seconds_per_slide = 3600
 
 pub type Minutes = Int where 1 <= it <= minutes_per_day
 pub type SlideCount = Int where 0 <= it <= max_slides
-pub type SecondsPerSlide = Int where 1 <= it <= 3600
+pub type SecondsPerSlide = Int where 1 <= it <= max_seconds_per_slide
 pub type Hour = Int where 0 <= it < 24
 pub type MinuteOfHour = Int where 0 <= it < 60
 

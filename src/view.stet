@@ -19,7 +19,13 @@ pub fn show(edit app: App) {
   ui.column(padding: (1, 0), () => {
     heading(app.plan.value)
     ui.separator()
-    app.selected = outline.show(app.plan.value, app.selected)
+    if app.plan.slots.is_empty() {
+      ui.text(first_steps)
+      ui.spacer()
+    } else {
+      app.selected = outline.show(app.plan.value, app.selected)
+    }
+
     ui.separator()
     verdict(app.plan.value)
     if not app.notice.is_empty() { ui.text(app.notice, style: Style { bold: true }) }
@@ -32,6 +38,14 @@ pub fn show(edit app: App) {
   forms.show(edit app)
 }
 
+const first_steps = """
+  The outline is empty.
+
+  Press m to name the meeting and say when it starts.
+  Press i to name the interpreters and enter their limits.
+  Press a to add a talk, a discussion, a demonstration or silent reading.
+  """
+
 const outline_hints = [
   ("a", "add"),
   ("e", "edit"),
@@ -41,6 +55,8 @@ const outline_hints = [
   ("1 2", "prepared"),
   ("d", "delete"),
   ("u", "undo"),
+  ("i", "interpreters"),
+  ("m", "meeting"),
   ("q", "quit"),
 ]
 
@@ -55,6 +71,8 @@ fn outline_keys(edit app: App) {
   if ui.is_pressed(:char('1')) { app.toggle_prepared(:first) }
   if ui.is_pressed(:char('2')) { app.toggle_prepared(:second) }
   if ui.is_pressed(:char('d')) { app.delete() }
+  if ui.is_pressed(:char('i')) { app.begin_editing_team() }
+  if ui.is_pressed(:char('m')) { app.begin_editing_meeting() }
   if ui.is_pressed(:char('u')) { app.undo() }
 }
 

@@ -118,3 +118,23 @@ test "a form that's canceled or left as it was changes nothing" {
   expect meeting_after("eabc{escape}") == review()
   expect meeting_after("{down.repeat(each(0..6))}e\r") == review()
 }
+
+test "the meeting's start and time for each slide move the outline" {
+  var terminal = open(review())
+  expect shows(terminal.press("m\t{erase_line}25:00\r"), "Type a time such as 9:30")
+  screen = terminal.press("{erase_line}23:55\t{erase_line}60\r")
+  expect shows(screen, "23:59 5 Looking time, 5 slides 00:04+1 15 The new cache")
+}
+
+test "new limits are planned for, and what's been prepared is kept" {
+  var terminal = open(review())
+  _ = terminal.press("i\t\t\tji\t{erase_line}0\t\r")
+  screen = terminal.press("{erase_line}21\r")
+  expect shows(screen, "Benji can sign for 21 min and Ana for 20")
+  expect terminal.app.plan.meeting.team.second.prepared_topics == ["Failover", "Rollout"]
+}
+
+test "an empty outline says how to begin" {
+  var terminal = open(Meeting {})
+  expect shows(terminal.press(""), "Press a to add a talk")
+}
