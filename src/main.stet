@@ -1,4 +1,4 @@
-// handover FOLDER
+// handover FOLDER [--print agenda|turns]
 //
 // Plans a meeting's handovers between two sign language interpreters.
 import cli
@@ -9,17 +9,23 @@ import extra/term_ui as ui
 import ./app { App }
 import ./folder { Unusable }
 import ./meeting { Meeting }
+import ./plan { Plan }
+import ./sheets { Sheet }
 import ./view
 
 // Plans the handovers between two sign language interpreters, for the meeting that's kept in
 // FOLDER. If there's none yet, it starts a new one.
-data Options { folder: cli.File }
+data Options {
+  folder: cli.File,
+  print: Sheet?,  // print the agenda or the turn sheet, and exit
+}
 
-Options is cli.Cli { folder as "FOLDER" }
+Options is cli.Cli { folder as "FOLDER", print as "--print" }
 
 // How long the program has to finish after a signal such as SIGTERM.
 const time_to_stop = 5s
 const retry_interval = 2s
+const turns_fail_code: u8 = 3
 
 // `saved` is the revision of the meeting that the folder holds, and `tried` is the last that a save
 // was tried for.
@@ -64,14 +70,27 @@ fn edit_meeting(path: Path) -> ui.Ending {
   ending
 }
 
-fn main() -> u8 {
-  options = cli.read<Options>("handover") catch e { return cli.report(e) }
-  ending = edit_meeting(options.folder.path()) catch e {
-    return io.report(1, "handover: {e.message}")
+// The sheet is printed even if the turns fail, since it says where.
+fn print_sheet(path: Path, sheet: Sheet) -> u8 {
+  meeting = folder.load(path) else fail Unusable { message: "that folder has no meeting.json" }
+  plan = Plan.new(meeting)
+  io.write_stdout(sheets.text(sheet, plan)) catch e {
+    fail Unusable { message: "can't print the sheet: {e}" }
   }
 
-  match ending {
+  if plan.failure() is none { 0 } else { turns_fail_code }
+}
+
+fn run(options: Options) -> u8 {
+  path = options.folder.path()
+  if options.print is some(sheet) { return print_sheet(path, sheet) }
+  match edit_meeting(path) {
     :quit => 0
     :interrupted => 130  // as a shell reports Ctrl-C
   }
+}
+
+fn main() -> u8 {
+  options = cli.read<Options>("handover") catch e { return cli.report(e) }
+  run(options) catch e { io.report(1, "handover: {e.message}") }
 }

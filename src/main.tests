@@ -2,7 +2,7 @@
 import json
 import extra/tui
 import server/scenarios {
-  HostProcess, becomes_true, read_file, run_command, start_command, write_file,
+  CommandResult, HostProcess, becomes_true, read_file, run_command, start_command, write_file,
 }
 import ./samples { review, review_json }
 
@@ -118,5 +118,24 @@ test "a second planner can't open the meeting until the first has gone" with sce
     first.signal(:term)
     expect first.wait_for_exit(1s) is not none
     press(open_review(), "d", "Deleted “The new cache”")
+  })
+}
+
+test "--print prints a sheet, even while the meeting is open" with scenarios {
+  with_review(() => {
+    _ = open_review()
+    expect run_command("review --print agenda")
+      == CommandResult { stdout: sheets.text(:agenda, Plan.new(review())) }
+    expect run_command("review --print turns").stdout.contains("Turn 1: Ana")
+  })
+}
+
+test "--print exits with 3 if the turns fail, and with 1 if there's no meeting" with scenarios {
+  with_review(() => {
+    write_file(meeting_file, review_json.replace(`"minutes": 22`, `"minutes": 26`))
+    result = run_command("review --print agenda")
+    expect result.exit_code == 3 and result.stdout.contains("The turns fail at 10:48")
+    expect run_command("elsewhere --print agenda")
+      == CommandResult { exit_code: 1, stderr: "handover: that folder has no meeting.json\n" }
   })
 }

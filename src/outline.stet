@@ -31,7 +31,7 @@ const headings = Row {
 
 // Returns the segment that's selected now.
 pub fn show(plan: Plan, selected: Size) -> Size {
-  time_width = wording.time(plan, plan.length()).size
+  time_width = wording.time_width(plan)
 
   // The list keeps its last column for a scrollbar.
   ui.row(() => {

@@ -5,6 +5,9 @@ import ./plan { Failure, Plan }
 
 pub fn time(plan: Plan, elapsed: Int) -> Text { clock.time_of_day(plan.meeting.start, elapsed) }
 
+// The most columns that any of the plan's times takes.
+pub fn time_width(plan: Plan) -> Size { time(plan, plan.length()).size }
+
 pub fn span(plan: Plan) -> Text { "{time(plan, 0)} to {time(plan, plan.length())}" }
 
 // An interpreter's limits, and how much the plan asks of them.
