@@ -10,12 +10,19 @@ pub type App {
   pub readonly revision: Int = 0,
   past: List<Version> = [],
   pub selected: Size = 0,
+  pub page: Page = :outline,
   pub form: Form? = none,
   // What was wrong with the form when it was last submitted.
   pub readonly mistake: Text = "",
   // A message that stays until the next key.
   pub notice: Text = "",
   pub save_warning: Text? = none,
+}
+
+pub table Page | title: Str {
+  outline      | "Outline"
+  agenda       | "Agenda"
+  turns        | "Turn sheet"
 }
 
 pub type Form =

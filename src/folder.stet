@@ -2,6 +2,8 @@
 import io
 import json
 import ./meeting { Meeting }
+import ./plan { Plan }
+import ./sheets { Sheet }
 
 pub data Unusable { message: LogLine }
 
@@ -20,6 +22,12 @@ pub fn load(folder: Path) -> Meeting? {
 pub fn save(folder: Path, meeting: Meeting) { io.save("{folder}/meeting.json", to_json(meeting)) }
 
 pub fn to_json(meeting: Meeting) -> Text { json.pretty(json.encode(meeting)) + "\n" }
+
+pub fn save_sheets(folder: Path, plan: Plan) {
+  for sheet in Sheet.all {
+    io.save("{folder}/{sheet.file_name}", sheets.text(sheet, plan))
+  }
+}
 
 // Makes the folder if it's new, and keeps other planners out of it until the result is dropped.
 // Otherwise each would save over the other's changes.

@@ -47,12 +47,17 @@ fn autosave(path: Path, edit state: State) {
   }
 }
 
+fn print_to_folder(path: Path, edit app: App) {
+  folder.save_sheets(path, app.plan.value) catch e { return app.notify("Not printed: {e}") }
+  app.notify("Printed {Sheet.all.map(sheet => sheet.file_name).join(" and ")} in {path.display()}.")
+}
+
 fn edit_meeting(path: Path) -> ui.Ending {
   _lock = folder.reserve(path)
   var state = State { app: App.new(folder.load(path) else Meeting {}) }
   (ending, received) = terminal.full_screen(time_to_stop, screen => with ScreenIo = screen.io() {
     ui.run(edit state, (edit draft, edit provider) => with ui.View = edit provider {
-      view.show(edit draft.app)
+      if view.show(edit draft.app) is :print { print_to_folder(path, edit draft.app) }
       autosave(path, edit draft)
     })
   }) catch e {

@@ -139,3 +139,19 @@ test "--print exits with 3 if the turns fail, and with 1 if there's no meeting" 
       == CommandResult { exit_code: 1, stderr: "handover: that folder has no meeting.json\n" }
   })
 }
+
+test "p prints both sheets into the folder, as the meeting now stands" with scenarios {
+  with_review(() => {
+    press(open_review(), "dp", "Printed agenda.txt and turns.txt in review.")
+    expect read_file("review/agenda.txt") == run_command("review --print agenda").stdout
+    expect read_file("review/turns.txt") == run_command("review --print turns").stdout
+  })
+}
+
+test "it says so if the sheets can't be printed" with scenarios {
+  with_review(() => {
+    process = open_review()
+    scenarios.set_disk_fault(:full)
+    press(process, "p", "Not printed")
+  })
+}

@@ -1,41 +1,66 @@
 // What the screen shows, and what each key does.
 import extra/term_ui as ui
 import extra/tui { Style }
-import ./app { App }
+import ./app { App, Page }
 import ./forms
 import ./meeting { Who }
 import ./outline
 import ./plan { Plan }
+import ./sheets { Sheet }
 import ./styles
 import ./wording
 
+// What the user has asked for, if it reaches outside the screen.
+pub type Request = nothing | print
+
 // This runs again after every key, so it changes the state only inside a handler.
-pub fn show(edit app: App) {
+pub fn show(edit app: App) -> Request {
   ui.intercept_keys(_ => {
     app.notice.clear()
     false
   })
 
   ui.column(padding: (1, 0), () => {
-    heading(app.plan.value)
+    heading(edit app)
     ui.separator()
-    if app.plan.slots.is_empty() {
-      ui.text(first_steps)
-      ui.spacer()
-    } else {
-      app.selected = outline.show(app.plan.value, app.selected)
+    match app.page {
+      :outline => outline_page(edit app)
+      :agenda => sheet_page(:agenda, app.plan.value)
+      :turns => sheet_page(:turns, app.plan.value)
     }
 
     ui.separator()
     verdict(app.plan.value)
     if not app.notice.is_empty() { ui.text(app.notice, style: Style { bold: true }) }
     if app.save_warning is some(warning) { ui.text(warning, style: styles.alarm) }
-    styles.hints(outline_hints)
+    if app.page is :outline { styles.hints(outline_hints) }
+    styles.hints(page_hints)
   })
 
-  outline_keys(edit app)
+  if app.page is :outline { outline_keys(edit app) }
   if ui.is_pressed(:char('q')) { ui.quit() }
   forms.show(edit app)
+  if ui.is_pressed(:char('p')) { :print } else { :nothing }
+}
+
+fn outline_page(edit app: App) {
+  for who in Who.all {
+    ui.label("{Int(who) + 1} {wording.workload(app.plan.value, who)}", style: styles.style_of(who))
+  }
+
+  ui.separator()
+  if app.plan.slots.is_empty() {
+    ui.text(first_steps)
+    ui.spacer()
+  } else {
+    app.selected = outline.show(app.plan.value, app.selected)
+  }
+}
+
+fn sheet_page(sheet: Sheet, plan: Plan) {
+  text = sheets.text(sheet, plan)
+  lines = text.lines()
+  ui.scroll_list(sheet.name, lines.size, index => ui.text(lines[index]))
 }
 
 const first_steps = """
@@ -57,8 +82,9 @@ const outline_hints = [
   ("u", "undo"),
   ("i", "interpreters"),
   ("m", "meeting"),
-  ("q", "quit"),
 ]
+
+const page_hints = [("↑ ↓", "scroll"), ("← →", "page"), ("p", "print both sheets"), ("q", "quit")]
 
 fn outline_keys(edit app: App) {
   if ui.is_pressed(:char('a')) { app.begin_new_segment() }
@@ -76,15 +102,15 @@ fn outline_keys(edit app: App) {
   if ui.is_pressed(:char('u')) { app.undo() }
 }
 
-fn heading(plan: Plan) {
+fn heading(edit app: App) {
   ui.row(gap: 2, () => {
-    ui.label(plan.meeting.title, style: Style { bold: true }, width: :fill)
-    ui.label(wording.span(plan))
-  })
+    ui.label(app.plan.meeting.title, style: Style { bold: true }, width: :fill)
+    ui.label(wording.span(app.plan.value))
 
-  for who in Who.all {
-    ui.label("{Int(who) + 1} {wording.workload(plan, who)}", style: styles.style_of(who))
-  }
+    var position: Size = Int(app.page)
+    ui.tabs("page", Page.all.map(page => page.title), edit position, takes_focus: false)
+    app.page = Page.all[position]
+  })
 }
 
 fn verdict(plan: Plan) {

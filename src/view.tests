@@ -3,6 +3,7 @@ import ./meeting { Meeting, Segment }
 import ./samples { meeting_of, review }
 
 const down = "\x1b[B"
+const left = "\x1b[D"
 const right = "\x1b[C"
 const escape = "\x1b"
 const erase_line = "\x15"
@@ -17,7 +18,7 @@ fn open(meeting: Meeting, size: (Int, Int) = (80, 24)) -> Terminal {
 fn Terminal.press(edit self, keys: Str) -> Text {
   @session.send_keys(keys)
   edit app = @app
-  frame = @session.render((edit provider) => with ui.View = edit provider { show(edit app) })
+  frame = @session.render((edit provider) => with ui.View = edit provider { _ = show(edit app) })
   frame.text()
 }
 
@@ -137,4 +138,12 @@ test "new limits are planned for, and what's been prepared is kept" {
 test "an empty outline says how to begin" {
   var terminal = open(Meeting {})
   expect shows(terminal.press(""), "Press a to add a talk")
+}
+
+test "the sheets can be read on the screen, where the outline's keys do nothing" {
+  var terminal = open(review())
+  expect shows(terminal.press("{down}{right}d"), "Handover: pause while Ben takes over")
+  expect shows(terminal.press(right), "Turn 1: Ana")
+  expect shows(terminal.press(down.repeat(10)), "Turn 5: Ana")
+  expect shows(terminal.press("{left}{left}d"), "Deleted “The new cache”")
 }
