@@ -1,8 +1,8 @@
 // Finds the best turns, by dynamic programming over the spoken minutes.
 //
 // When a turn begins, all that matters about the past is when the other interpreter will be rested.
-// So for each minute, the search keeps the cheapest way to get there for each interpreter and each
-// such time. There are usually just two.
+// So for each minute, the search keeps a way to get there unless another is as cheap and has them
+// rested as soon. That usually leaves one for each interpreter.
 import ./cost { Cost, Scorer }
 import ./meeting { Team, Who }
 import ./timeline { SpokenMinute, is_in_order }
@@ -97,7 +97,7 @@ fn next_openings(
         other_rested_at = hand_over(opening, turn, who, spoken, team) else continue
         cost = scorer.add_turn(opening.cost, turn, who)
         previous = Link { position: start, index }
-        keep_cheapest(edit found, Opening { who, other_rested_at, cost, previous })
+        keep_unbeaten(edit found, Opening { who, other_rested_at, cost, previous })
       }
     }
   }
@@ -122,7 +122,7 @@ fn hand_over(opening: Opening, turn: Turn, next: Who, spoken: [SpokenMinute], te
   if next_rested_at <= now { max(other_rested_at, now) } else { none }
 }
 
-fn keep_cheapest(edit found: List<Opening>, opening: Opening) {
+fn keep_unbeaten(edit found: List<Opening>, opening: Opening) {
   claim every kept in found { kept == opening or (old found).has(kept) }
   claim offers(found, opening.who, opening.other_rested_at)
   claim every who: Who {
@@ -131,11 +131,13 @@ fn keep_cheapest(edit found: List<Opening>, opening: Opening) {
     }
   }
 
-  index = found.find_where(rival => {
-    rival.who == opening.who and rival.other_rested_at == opening.other_rested_at
-  }) else return found.push(opening)
+  if found.any(rival => is_as_good(rival, opening)) { return }
+  found.retain(rival => not is_as_good(opening, rival))
+  found.push(opening)
+}
 
-  if opening.cost < found[index].cost { found[index] = opening }
+fn is_as_good(a: Opening, b: Opening) -> Bool {
+  a.who == b.who and a.other_rested_at <= b.other_rested_at and a.cost <= b.cost
 }
 
 // Returns the opening from which one more turn gets furthest, and where that turn ends. Of several,

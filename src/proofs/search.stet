@@ -1,5 +1,5 @@
 // Why the search is right. Each opening that it keeps can be reached within the limits, and each
-// way to go on from an opening leads to one that it keeps.
+// way to go on from an opening leads to one that it keeps, or to a better one.
 part of search
 
 // A turn from `opening` at `start` to `end` is within the limits, and `next` can begin one there.
@@ -53,7 +53,7 @@ spec fn is_reached(
 
 spec fn offers(found: [Opening], who: Who, other_rested_at: Int) -> Bool {
   any opening in found {
-    opening.who == who and opening.other_rested_at == other_rested_at
+    opening.who == who and opening.other_rested_at <= other_rested_at
   }
 }
 
@@ -116,7 +116,7 @@ spec fn matches(
   opening.who == turn.who
     and (opening.other_rested_at <= time_at(turn.start, spoken) or any earlier in 0..index {
       turns[earlier].who != turn.who
-        and opening.other_rested_at == rested_at(turns[earlier], spoken, team)
+        and opening.other_rested_at <= rested_at(turns[earlier], spoken, team)
     })
 }
 
