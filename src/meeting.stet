@@ -68,8 +68,8 @@ pub fn Who.other(self) -> Who {
 }
 
 pub data Team {
-  first: Interpreter = Interpreter { name: "Interpreter 1" },
-  second: Interpreter = Interpreter { name: "Interpreter 2" },
+  first: Interpreter = Interpreter { name: "First" },
+  second: Interpreter = Interpreter { name: "Second" },
 }
 
 pub fn Team.member(self, who: Who) -> edit Interpreter {

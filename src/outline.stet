@@ -29,28 +29,41 @@ const headings = Row {
   signer_style: muted,
 }
 
+data Layout { time_width: Size, is_wide: Bool }
+
+// A narrower table leaves out the kind and who has prepared, so that the titles can be read.
+const wide_columns = 68
+
 // Returns the segment that's selected now.
 pub fn show(plan: Plan, selected: Size) -> Size {
-  time_width = wording.time_width(plan)
+  var now_selected = selected
+  ui.with_size((columns, _) => {
+    layout = Layout { time_width: wording.time_width(plan), is_wide: columns >= wide_columns }
 
-  // The list keeps its last column for a scrollbar.
-  ui.row(() => {
-    draw(headings, time_width)
-    ui.label("", width: :fixed(1))
+    // The list keeps its last column for a scrollbar.
+    ui.row(() => {
+      draw(headings, layout)
+      ui.label("", width: :fixed(1))
+    })
+
+    now_selected = ui.list("outline", plan.slots.size, selected, segment => {
+      for stretch in stretches.of_segment(plan, segment) { draw(row_for(stretch, plan), layout) }
+    })
   })
 
-  ui.list("outline", plan.slots.size, selected, segment => {
-    for stretch in stretches.of_segment(plan, segment) { draw(row_for(stretch, plan), time_width) }
-  })
+  now_selected
 }
 
-fn draw(row: Row, time_width: Size) {
+fn draw(row: Row, layout: Layout) {
   ui.row(gap: 1, () => {
-    ui.label(row.time, style: row.style, width: :fixed(time_width))
+    ui.label(row.time, style: row.style, width: :fixed(layout.time_width))
     ui.label(row.minutes, style: row.style, align: :right, width: :fixed(4))
     ui.label(row.title, style: row.style, width: :fill)
-    ui.label(row.kind, style: row.style, width: :fixed(13))
-    ui.label(row.prepared, style: row.style, width: :fixed(8))
+    if layout.is_wide {
+      ui.label(row.kind, style: row.style, width: :fixed(13))
+      ui.label(row.prepared, style: row.style, width: :fixed(8))
+    }
+
     ui.label(row.signer, style: row.signer_style, width: :fixed(11))
   })
 }
@@ -76,8 +89,8 @@ fn row_for(stretch: Stretch, plan: Plan) -> Row {
     }
     :reading => {}
     :signed(signing) => {
-      row.signer =
-        "{if signing.begins_turn { "▸" } else { " " }} {plan.meeting.team.member(signing.who).name}"
+      mark = if signing.begins_turn { "▸" } else { " " }
+      row.signer = "{mark} {wording.numbered_name(plan, signing.who)}"
       row.signer_style = style_of(signing.who)
     }
     :uncovered => {
@@ -94,8 +107,8 @@ fn prepared_for(topic: Str, plan: Plan) -> Text {
   team = plan.meeting.team
   match (team.first.has_prepared(topic), team.second.has_prepared(topic)) {
     (true, true) => "both"
-    (true, false) => team.first.name
-    (false, true) => team.second.name
+    (true, false) => wording.numbered_name(plan, :first)
+    (false, true) => wording.numbered_name(plan, :second)
     (false, false) => ""
   }
 }

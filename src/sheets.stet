@@ -20,7 +20,8 @@ pub fn text(sheet: Sheet, plan: Plan) -> Text {
   lines.join("\n") + "\n"
 }
 
-const page_width = 78
+// This fits beside the margins and the scrollbar of an 80-column screen.
+const page_width = 76
 
 // For the team: what happens when, and when to keep quiet.
 fn agenda(plan: Plan) -> List<Text> {

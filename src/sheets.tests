@@ -22,7 +22,8 @@ test "the example's agenda" {
     In looking time, show the slides and say nothing. Nobody can study a slide
     while watching an interpreter.
 
-    In a demonstration, explain each step first, and then show it without talking.
+    In a demonstration, explain each step first, and then show it without
+    talking.
     """
   expect text(:agenda, Plan.new(review())) == "{expected}\n"
 }

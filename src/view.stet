@@ -84,7 +84,12 @@ const outline_hints = [
   ("m", "meeting"),
 ]
 
-const page_hints = [("↑ ↓", "scroll"), ("← →", "page"), ("p", "print both sheets"), ("q", "quit")]
+const page_hints = [
+  ("↑ ↓", "up and down"),
+  ("← →", "page"),
+  ("p", "print both sheets"),
+  ("q", "quit"),
+]
 
 fn outline_keys(edit app: App) {
   if ui.is_pressed(:char('a')) { app.begin_new_segment() }

@@ -28,8 +28,8 @@ fn shows(screen: Str, words: Str) -> Bool { screen.words().list().join(" ").cont
 test "the outline shows the looking time, and who signs what" {
   var terminal = open(review())
   screen = terminal.press("")
-  expect shows(screen, "10:04 3 Looking time, 5 slides 10:07 15 The new cache talk Ana Ana")
-  expect shows(screen, "10:23 22 [unbroken] Failover, live demonstration Ben ▸ Ben")
+  expect shows(screen, "10:04 3 Looking time, 5 slides 10:07 15 The new cache talk 1 Ana 1 Ana")
+  expect shows(screen, "10:23 22 [unbroken] Failover, live demonstration 2 Ben ▸ 2 Ben")
 }
 
 test "the outline shows where the turns fail" {
@@ -72,7 +72,7 @@ test "a segment can't be shortened to nothing, and the notice goes at the next k
 test "preparation is noted for the topic, and so for each segment that has it" {
   var terminal = open(review())
   expect shows(terminal.press("{down.repeat(3)}1"), "Rollout questions discussion both")
-  expect shows(terminal.press("2"), "Rollout questions discussion Ana")
+  expect shows(terminal.press("2"), "Rollout questions discussion 1 Ana")
 }
 
 test "deleting goes on up from the last segment, and undo brings them all back" {
@@ -102,7 +102,7 @@ test "a new segment goes after the selected one, with all that was typed" {
 test "a segment's topic starts as its title, and survives a new title" {
   var terminal = open(meeting_of([]))
   _ = terminal.press("aBudget\t\t5\r1")
-  expect shows(terminal.press("e plans\r"), "10:00 5 Budget plans talk Ana ▸ Ana")
+  expect shows(terminal.press("e plans\r"), "10:00 5 Budget plans talk 1 Ana ▸ 1 Ana")
 }
 
 test "a mistake keeps the form open, at the field to correct" {
@@ -146,4 +146,31 @@ test "the sheets can be read on the screen, where the outline's keys do nothing"
   expect shows(terminal.press(right), "Turn 1: Ana")
   expect shows(terminal.press(down.repeat(10)), "Turn 5: Ana")
   expect shows(terminal.press("{left}{left}d"), "Deleted “The new cache”")
+}
+
+test "a narrow screen keeps the titles and who signs" {
+  var terminal = open(review(), (50, 24))
+  expect shows(terminal.press(""), "10:00 4 Welcome ▸ 1 Ana")
+}
+
+test "a screen of any size can be drawn" (columns: u8, rows: u8, page: Page, has_form: Bool) {
+  var terminal = open(review(), (Int(columns), Int(rows)))
+  terminal.app.page = page
+  _ = terminal.press(if has_form { "a" } else { "" })
+}
+
+test "whatever is pressed or clicked, a segment stays selected and undo leads back" (
+  choices: List<u8>,
+) {
+  var terminal = open(review())
+  _ = terminal.press("")
+  for choice in choices.first_items(60) {
+    events = terminal.session.active_events()
+    terminal.session.send_event(events[choice % events.size])
+    _ = terminal.press("")
+    expect terminal.app.selected < max(terminal.app.plan.slots.size, 1)
+  }
+
+  for _ in 0..terminal.app.revision { terminal.app.undo() }
+  expect terminal.app.plan.meeting == review()
 }

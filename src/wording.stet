@@ -8,6 +8,11 @@ pub fn time(plan: Plan, elapsed: Int) -> Text { clock.time_of_day(plan.meeting.s
 // The most columns that any of the plan's times takes.
 pub fn time_width(plan: Plan) -> Size { time(plan, plan.length()).size }
 
+// The number is the key for their preparation, and tells them apart if their names are cut short.
+pub fn numbered_name(plan: Plan, who: Who) -> Text {
+  "{Int(who) + 1} {plan.meeting.team.member(who).name}"
+}
+
 pub fn span(plan: Plan) -> Text { "{time(plan, 0)} to {time(plan, plan.length())}" }
 
 // An interpreter's limits, and how much the plan asks of them.
