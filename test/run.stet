@@ -2,6 +2,7 @@
 //
 // Keep this to starting, a key or two and quitting. Test whole screens with a ui.Session.
 import exec
+import io
 import net
 import settings
 import tasks
@@ -28,10 +29,19 @@ fn main() {
   :started(child) = exec.start("{program} review", options) else panic("it didn't start")
   terminal = Exec.stream(child, :input) else panic("it has no terminal")
   var screen = tui.Pane.new(80, 24, 0)
-  wait_for(terminal, edit screen, "Meeting")
+  wait_for(terminal, edit screen, "The outline is empty.")
+  terminal.add("aBudget\t\t40\t\t2\r".bytes)
+  wait_for(terminal, edit screen, "Looking time, 2 slides")
+  terminal.add("p".bytes)
+  wait_for(terminal, edit screen, "Printed")
   terminal.add("q".bytes)
 
   // Read to the end, since it can't end while the terminal's buffer is full.
   while tasks.limit_waits(10s, () => terminal.next()) is not none {}
   if not exec.wait_for_end(child) is :exited(0) { panic("it didn't end cleanly") }
+
+  if not io.read_text("review/meeting.json").contains("Budget") { panic("it wasn't saved") }
+  if not io.read_text("review/agenda.txt").contains("10:21           Handover") {
+    panic("the agenda has no handover")
+  }
 }
