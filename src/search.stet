@@ -31,6 +31,7 @@ pub fn best_turns(spoken: [SpokenMinute], team: Team, scorer: Scorer) -> List<Tu
   proved require is_in_order(spoken)
   claim keep_limits(result, spoken, team)
   claim get_furthest(result, spoken, team)
+  claim terminates
 
   var openings = List<List<Opening>>()
   while openings.size < spoken.size {
