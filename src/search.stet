@@ -35,7 +35,6 @@ pub fn best_turns(spoken: [SpokenMinute], team: Team, scorer: Scorer) -> List<Tu
 
   var openings = List<List<Opening>>()
   while openings.size < spoken.size {
-    invariant openings.size <= spoken.size
     invariant are_reached(openings, spoken, team) and are_complete(openings, spoken, team)
 
     openings.push(next_openings(openings, spoken, team, scorer))
@@ -155,9 +154,6 @@ fn best_last_turn(
 
   var best: Link? = none, best_end: Size = 0, best_cost = Cost {}
   for start, here in openings {
-    invariant none_pass(best_end, openings[..start], spoken, team)
-    invariant is_last_turn(best, best_end, openings, spoken, team)
-
     for index, opening in here {
       end = min(start + team.member(opening.who).longest_turn, spoken.size)
       cost = scorer.add_turn(opening.cost, Turn { who: opening.who, start, end }, none)

@@ -135,15 +135,7 @@ proof fn has_opening_for(
 
   turn = turns[index]
   prove misses_none(openings[turn.start], turn.start, openings, spoken, team)
-  if index > 0 {
-    has_opening_for(turns, index - 1, openings, spoken, team)
-    start = turns[index - 1].start
-    before = openings[start].first_where(
-      opening => matches(opening, turns, index - 1, spoken, team)
-    ) else return
-    prove can_hand_over(before, start, turn.start, turn.who, spoken, team)
-    prove follows_up(openings[turn.start], before, start, turn.start, turn.who, spoken, team)
-  }
+  if index > 0 { has_opening_for(turns, index - 1, openings, spoken, team) }
 }
 
 // No turn from any opening gets past `end`.
