@@ -19,3 +19,12 @@
 - Silence counts as rest. After a silence as long as their shortest rest, the same interpreter may start a new turn. A shorter one leaves the turn running.
 - All of a demonstration counts as interpreting time, since someone may speak at any point of it.
 - Silent reading gets no looking time, since nothing is being discussed.
+- Only the first failure is shown. The turns up to it are shown and printed too, and both sheets then carry a warning.
+- A segment's topic starts as its title. Preparation belongs to the topic, whatever its capitals, so it covers every segment with that topic. It's remembered if the topic goes out of use, or the interpreter is renamed.
+- The turn sheet marks an unprepared stretch only if the other interpreter has prepared for it.
+- A new meeting starts at 10:00, with 30 seconds for each slide, turns of up to 20 minutes and rests of at least 10.
+- A segment, a turn and a rest are each 1 to 1,440 whole minutes. A segment has up to 999 slides, and a slide gets 1 to 3,600 seconds. A time on the next day is written as 00:15+1.
+- agenda.txt and turns.txt change only when p is pressed, so they don't follow later edits.
+- Undo goes back to when the planner was opened.
+- Only one planner can have a folder open, though `--print` works meanwhile. Changes made to meeting.json by hand while it's open are overwritten at the next save.
+- A save that fails is tried again every two seconds. If it still fails at the end, the meeting is printed as JSON, and the program exits with 1.

@@ -1,6 +1,58 @@
 # Interpreter Handover Planner
 
-Outlines a meeting that two sign language interpreters take turns to interpret.
+A full-screen terminal program for outlining a meeting that two sign language interpreters take turns to interpret. You arrange the talks, discussions, demonstrations and silent reading. It inserts looking time before slides, chooses the handovers, and prints an agenda for the team and a turn sheet for the interpreters. If no turns fit the interpreters' limits, it shows where they fail and why.
+
+     Time   Min Segment                         Kind          Prepared Signed by
+     10:00    4 Welcome                         discussion             ▸ 1 Ana
+     10:04    3 Looking time, 5 slides
+     10:07   15 The new cache                   talk          1 Ana      1 Ana
+     10:22    1 Looking time, 2 slides
+     10:23   22 [unbroken] Failover, live       demonstration 2 Ben    ▸ 2 Ben
+     10:45    6 Rollout proposal                reading       2 Ben
+     10:51    9 Rollout questions               discussion    2 Ben    ▸ 1 Ana
+     11:00   21   continues                                            ▸ 2 Ben
+     11:21    5 Next steps                      discussion             ▸ 1 Ana
+
+A ▸ marks the start of a turn.
+
+## Running it
 
     stet build -o tmp/handover
-    tmp/handover example
+    cp -r example tmp/review
+    tmp/handover tmp/review                   # edit the example
+    tmp/handover tmp/standup                  # start a new meeting
+    tmp/handover tmp/review --print agenda    # or --print turns
+
+Each meeting has a folder, and every change is saved at once in its meeting.json. `--print` writes a sheet to standard output, and exits with 3 if the turns fail.
+
+| Key | What it does |
+|-|-|
+| ↑ ↓ | Select a segment, or scroll a sheet |
+| a, e, d | Add a segment after the selected one, edit it, or delete it |
+| [ ] | Move it earlier or later |
+| + - | Make it a minute longer or shorter |
+| b | Mark it unbroken, or clear the mark |
+| 1, 2 | Note that this interpreter has prepared for its topic, or hasn't |
+| i | Set each interpreter's name, longest turn and shortest rest |
+| m | Set the meeting's title, its start, and the looking time for each slide |
+| u | Undo |
+| ← → | Go between the outline, the agenda and the turn sheet |
+| p | Print both sheets into the folder, as agenda.txt and turns.txt |
+| q | Quit |
+
+Of all the turns that fit the limits, it picks those with the fewest handovers inside segments. Ties go to the fewest minutes signed unprepared, then the fewest turns, then taking turns alternately, and then the most even lengths.
+
+## What's proved
+These hold for every plan that the program makes (src/plan.stet, with the limits defined in src/turns.stet):
+- No turn begins inside an unbroken segment.
+- The turns run from the first spoken minute with no gap or overlap. None is longer than its interpreter's longest turn, and nobody begins one before they've had their rest.
+- If any turns on whole minutes can cover the meeting within those limits, the plan's do. If none can, the failure is placed at the first minute that none can reach.
+- Each spoken segment comes straight after looking time for all of its slides. Neither that nor silent reading is ever among the minutes that a turn counts.
+
+## What's only tested
+- That the turns are the best by the preferences above. They're compared with a search of every possibility, on small generated meetings.
+- The reason that's given for a failure, and that the screen and the sheets show the plan correctly.
+- The keys, the forms, undo and saving, including a full disk, a power cut and a second planner on the same folder.
+- That it doesn't crash. Arithmetic and indexes that aren't proved safe are checked as it runs.
+
+The ranges of numbers are checked when they're typed or read from the file.
