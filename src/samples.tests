@@ -1,6 +1,7 @@
 // Meetings for the other tests to use.
 import json
-import ./meeting { Interpreter, Kind, Meeting, Minutes, Segment, Team }
+import unicode
+import ./meeting { Interpreter, Kind, Meeting, Minutes, Segment, StartTime, Team }
 
 pub const review_json: Str = embed "../example/meeting.json"
 
@@ -21,29 +22,61 @@ pub fn meeting_of(segments: [Segment]) -> Meeting {
 
 // A generated meeting that's small enough to try every set of turns, with limits that often bind.
 pub data SmallMeeting {
+  start: StartTime,
+  seconds_per_slide: FewSeconds,
   segments: List<SmallSegment>,
   first: SmallInterpreter,
   second: SmallInterpreter,
 }
 
-pub data SmallSegment { kind: Kind, minutes: FewMinutes, slides: FewSlides, is_unbroken: Bool }
+pub data SmallSegment {
+  kind: Kind,
+  minutes: FewMinutes,
+  topic: Topic,
+  slides: FewSlides,
+  is_unbroken: Bool,
+}
 
 pub data SmallInterpreter {
   longest_turn: FewMinutes,
   shortest_rest: FewMinutes,
-  prepared: List<Kind>,
+  prepared: List<Topic>,
 }
 
 pub type FewMinutes = Int where 1 <= it <= 4
 pub type FewSlides = Int where 0 <= it <= 3
 
+// Looking time then falls on both sides of a rest.
+pub type FewSeconds = Int where 1 <= it <= 130
+
+// There are three topics, and two of them have two spellings.
+pub table Topic       | spelling: Str {
+  caching             | "Caching"
+  caching_in_capitals | "CACHING"
+  cafe                | "The café"
+  cafe_in_capitals    | "THE CAFÉ"
+  rollout             | "Rollout"
+}
+
+// The segments are titled "Part 1", "Part 2" and so on.
 pub fn SmallMeeting.meeting(self) -> Meeting {
-  Meeting {
-    team: Team { first: @first.interpreter("Ana"), second: @second.interpreter("Ben") },
-    segments: @segments.first_items(5).map(small => Segment {
-      ..segment(small.kind, small.minutes, small.is_unbroken),
+  var segments = List<Segment>()
+  for index, small in @segments.first_items(5) {
+    segments.push(Segment {
+      title: "Part {index + 1}",
+      kind: small.kind,
+      minutes: small.minutes,
+      topic: small.topic.spelling,
       slides: small.slides,
-    }),
+      is_unbroken: small.is_unbroken,
+    })
+  }
+
+  Meeting {
+    start: @start,
+    seconds_per_slide: @seconds_per_slide,
+    team: Team { first: @first.interpreter("Ana"), second: @second.interpreter("Ben") },
+    segments,
   }
 }
 
@@ -52,6 +85,11 @@ fn SmallInterpreter.interpreter(self, name: Str) -> Interpreter {
     name,
     longest_turn: @longest_turn,
     shortest_rest: @shortest_rest,
-    prepared_topics: @prepared.map(kind => kind.name),
+    prepared_topics: @prepared.first_items(2).map(topic => topic.spelling),
   }
+}
+
+// A plain version of `Interpreter.has_prepared`, for the models.
+pub fn knows(interpreter: Interpreter, topic: Str) -> Bool {
+  interpreter.prepared_topics.any(prepared => unicode.lower(prepared) == unicode.lower(topic))
 }

@@ -1,5 +1,5 @@
 import ./meeting { Meeting }
-import ./samples { SmallMeeting, meeting_of, segment }
+import ./samples { SmallMeeting, knows, meeting_of, segment }
 import ./timeline
 
 fn turns_for(meeting: Meeting) -> List<Turn> {
@@ -118,13 +118,8 @@ fn score(turns: [Turn], minutes: [ModelMinute], team: Team) -> List<Int> {
     minutes.size - (turns.last()?.end else 0),
     turns.count(turn => not minutes[turn.start].is_first),
     turns.sum(turn => {
-      topics = if turn.who is :first {
-        team.first.prepared_topics
-      } else {
-        team.second.prepared_topics
-      }
-
-      minutes[turn.start..turn.end].count(minute => not topics.has(minute.topic))
+      signer = if turn.who is :first { team.first } else { team.second }
+      minutes[turn.start..turn.end].count(minute => not knows(signer, minute.topic))
     }),
     turns.size,
     turns.count(turn => turns.any(next => next.start == turn.end and next.who == turn.who)),
