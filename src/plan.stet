@@ -3,8 +3,12 @@
 import ./cost { Scorer }
 import ./meeting { Meeting, Who }
 import ./search
-import ./timeline { Slot, SpokenMinute, are_slots_of, are_spoken_minutes, never_overlap }
-import ./turns { Turn, covered, get_furthest, keep_limits }
+import ./timeline {
+  Slot, SpokenMinute, are_slots_of, are_spoken_minutes, is_in_order, never_overlap,
+}
+import ./turns { Turn, covered, get_furthest, keep_limits, longest_turn, rested_at, time_at }
+
+part proofs/plan
 
 pub type Plan {
   pub readonly meeting: Meeting,
@@ -44,6 +48,41 @@ pub type Cause =
   // A handover is allowed here, but the other interpreter hasn't had their rest.
   | still_resting
 
+// What's said about the interpreters and the segment is so.
+pub spec fn is_explained(failure: Failure, plan: Plan) -> Bool {
+  team = plan.meeting.team
+  segment = plan.meeting.segments.get(failure.segment) else return false
+  slot = plan.slots.get(failure.segment) else return false
+  last = plan.turns.last() else return false
+  fits_someone =
+    segment.minutes <= longest_turn(:first, team) or segment.minutes <= longest_turn(:second, team)
+
+  last.who == failure.tired
+    and last.end - last.start == longest_turn(failure.tired, team)
+    and match failure.cause {
+      :too_long => segment.is_unbroken and not fits_someone
+      :nobody_fresh => segment.is_unbroken
+        and fits_someone
+        and nobody_can_begin(slot.starts, segment.minutes, plan)
+      :still_resting => (not segment.is_unbroken or (fits_someone and failure.at == slot.starts))
+        and any turn in plan.turns {
+          turn.who != failure.tired and failure.at < rested_at(turn, plan.spoken, team)
+        }
+    }
+}
+
+// Whatever turns come before it, nobody who may sign for this long can begin a turn at this time.
+pub spec fn nobody_can_begin(at: Int, minutes: Int, plan: Plan) -> Bool {
+  every rival: List<Turn> {
+    if keep_limits(rival, plan.spoken, plan.meeting.team) {
+      every turn in rival {
+        time_at(turn.start, plan.spoken) != at
+          or longest_turn(turn.who, plan.meeting.team) < minutes
+      }
+    }
+  }
+}
+
 // Returns none if the turns cover the whole meeting.
 pub fn Plan.failure(self) -> Failure? {
   claim (result is none) == (covered(@turns) == @spoken.size)
@@ -51,6 +90,8 @@ pub fn Plan.failure(self) -> Failure? {
     minute = @spoken[covered(@turns)]
     failure.at == minute.at and failure.segment == minute.segment
   }
+
+  claim if result is some(failure) { is_explained(failure, self) }
 
   // It only gives up if there really is no way.
   claim if result is not none {
@@ -62,6 +103,10 @@ pub fn Plan.failure(self) -> Failure? {
   if @spoken.is_empty() { return none }
   last = @turns.last() else panic("anyone can sign the first minute")
   minute = @spoken.get(last.end) else return none
+
+  proof last_turn_is_full(self)
+  proof other_is_resting(self)
+  proof nobody_can_begin_the_failing_segment(self)
 
   segment = @meeting.segments[minute.segment]
   team = @meeting.team

@@ -1,4 +1,5 @@
-import ./samples { SmallMeeting, meeting_of, review, segment }
+import ./meeting { Team }
+import ./samples { SmallMeeting, clock_time, meeting_of, review, segment }
 import ./wording
 
 fn explanation(meeting: Meeting) -> Text? {
@@ -18,6 +19,13 @@ test "an unbroken segment that's too long for both" {
   expect explanation(meeting)
     == "The turns fail at 10:48, in “Failover, live”. It's 26 min and "
       + "unbroken, but Ben can sign for 25 min and Ana for 20. Shorten it, or allow a handover inside it."
+}
+
+test "an unbroken segment that's too long for only one of them isn't called too long" {
+  long = segment(:demonstration, 30, is_unbroken: true)
+  var meeting = meeting_of([long, long])
+  meeting.team.member(each(Who.all)).longest_turn = 30
+  expect Plan.new(meeting).failure()?.cause == :nobody_fresh
 }
 
 test "two long unbroken segments that need the same interpreter" {
@@ -49,4 +57,29 @@ test "what a failure says about the interpreters is true" (small: SmallMeeting) 
     rest = plan.meeting.team.member(failure.tired.other()).shortest_rest
     expect plan.turns.any(turn => turn.who != failure.tired and failure.at - plan.ends(turn) < rest)
   }
+}
+
+// The claims are about the Failure, and this is about the words that it's put into.
+test "a failure is explained with the right names, limits and times" (small: SmallMeeting) {
+  meeting = small.meeting()
+  plan = Plan.new(meeting)
+  failure = plan.failure() else return
+  part = meeting.segments[failure.segment]
+  Team { first, second } = meeting.team
+  (tired, other) = if failure.tired is :first { (first, second) } else { (second, first) }
+  starts = plan.slots[failure.segment].starts
+
+  reason = if part.is_unbroken and [first, second].all(one => one.longest_turn < part.minutes) {
+    "It's {part.minutes} min and unbroken, but {tired.name} can sign for {tired.longest_turn} min "
+      + "and {other.name} for {other.longest_turn}."
+  } else if part.is_unbroken and failure.at > starts {
+    "It's unbroken, and nobody who could sign all {part.minutes} min can be rested by "
+      + "{clock_time(meeting, starts)}."
+  } else {
+    "{tired.name} has signed for {tired.longest_turn} min, and {other.name} hasn't had "
+      + "{other.shortest_rest} min of rest."
+  }
+
+  expect wording.failure(plan, failure)
+    .starts_with("The turns fail at {clock_time(meeting, failure.at)}, in “{part.title}”. {reason}")
 }

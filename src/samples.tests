@@ -93,3 +93,11 @@ fn SmallInterpreter.interpreter(self, name: Str) -> Interpreter {
 pub fn knows(interpreter: Interpreter, topic: Str) -> Bool {
   interpreter.prepared_topics.any(prepared => unicode.lower(prepared) == unicode.lower(topic))
 }
+
+// A plain version of `wording.time`, for the models.
+pub fn clock_time(meeting: Meeting, elapsed: Int) -> Text {
+  var days = 0, hour: Int = meeting.start.hour, minute = meeting.start.minute + elapsed
+  while minute >= 60 { (hour, minute) = (hour + 1, minute - 60) }
+  while hour >= 24 { (days, hour) = (days + 1, hour - 24) }
+  "{hour.zero_pad(2)}:{minute.zero_pad(2)}{if days > 0 { "+{days}" } else { "" }}"
+}
