@@ -1,4 +1,6 @@
-import ./samples { SmallMeeting, meeting_of, review }
+import ./meeting { Meeting }
+import ./samples { SmallMeeting, clock_time, knows, meeting_of, review }
+import ./story { Entry, squeezed, story_of, totals_for }
 
 test "the example's agenda" {
   expected = """
@@ -100,4 +102,123 @@ test "the two sheets agree on each handover, and on whether the order works" (sm
   for sheet in [for_team, for_interpreters] {
     expect sheet.contains("DOESN'T WORK") == (plan.failure() is not none)
   }
+}
+
+// The tests below set every line of a sheet beside the model in story.tests.
+
+// Returns a sheet's paragraphs, each as its lines, without the padding that lines them up.
+fn paragraphs(sheet: Sheet, plan: Plan) -> List<List<Text>> {
+  text(sheet, plan).trim_end().split_text("\n\n").map(part => part.lines().map(squeezed))
+}
+
+// Returns the paragraphs after a sheet's heading and its warning, which it has to have just when a
+// minute has no interpreter.
+fn body(sheet: Sheet, plan: Plan, story: [Entry]) -> List<List<Text>> {
+  all = paragraphs(sheet, plan)
+  gap = story.first_where(entry => entry.doing is :uncovered) else return all[1..]
+  expect all[1].join(" ").starts_with(
+    "THIS ORDER DOESN'T WORK. The turns fail at {clock_time(plan.meeting, gap.at)}, "
+      + "in “{gap.part.title}”."
+  )
+  all[2..]
+}
+
+fn span_of(entries: [Entry], meeting: Meeting) -> Text {
+  from = clock_time(meeting, entries.first()?.at else 0)
+  "{from} to {clock_time(meeting, entries.last()?.ends() else 0)}"
+}
+
+fn line_for(entry: Entry, meeting: Meeting) -> Text {
+  part = entry.part
+  what = match entry.doing {
+    :looking => "Looking time: {part.slides.with_noun("slide", "slides")} for “{part.title}”"
+    :reading => "Silent reading: {part.title}"
+    _ if entry.is_continued => "{part.title}, continued"
+    _ if part.is_unbroken => "{part.title} ({part.kind.name}, unbroken)"
+    else => "{part.title} ({part.kind.name})"
+  }
+
+  "{clock_time(meeting, entry.at)} {entry.minutes} min {what}"
+}
+
+test "the agenda has each looking time, reading, talk and handover" (small: SmallMeeting) {
+  meeting = small.meeting()
+  plan = Plan.new(meeting)
+  story = story_of(meeting, plan.turns)
+  expect paragraphs(:agenda, plan)[0]
+    == ["Meeting: agenda", "{span_of(story, meeting)}, interpreted by Ana and Ben"]
+
+  var expected = List<Text>(), signing: Who? = none
+  for entry in story {
+    if entry.signer() is some(who) {
+      if signing == who.other() {
+        name = meeting.team.member(who).name
+        expected.push("{clock_time(meeting, entry.at)} Handover: pause while {name} takes over")
+      }
+
+      signing = who
+    }
+
+    expected.push(line_for(entry, meeting))
+  }
+
+  found = body(:agenda, plan, story)
+  expect (found.first() else []) == expected
+
+  // The team is asked to keep quiet whenever there's looking time.
+  expect found.any(
+    lines => lines[0].starts_with("In looking time, show the slides and say nothing")
+  ) == story.any(entry => entry.doing is :looking)
+}
+
+test "the turn sheet counts only the minutes that are signed" (small: SmallMeeting) {
+  meeting = small.meeting()
+  plan = Plan.new(meeting)
+  story = story_of(meeting, plan.turns)
+  expect paragraphs(:turns, plan)[0] == [
+    "Meeting: turn sheet",
+    span_of(story, meeting),
+    totals_for(:first, story, meeting),
+    totals_for(:second, story, meeting),
+  ]
+}
+
+// An entry comes under a turn if it's between that turn's first and last signed minutes.
+fn heading_for(entry: Entry, story: [Entry], meeting: Meeting) -> Text {
+  if story.any(gap => gap.doing is :uncovered and gap.at <= entry.at) {
+    return "No interpreter from here on"
+  }
+
+  for first in story {
+    :signed(who, turn) = first.doing else continue
+    signed = story.filter(other => other.turn() == turn)
+    if signed[0].at <= entry.at <= signed[signed.size - 1].at {
+      return "Turn {turn + 1}: {meeting.team.member(who).name}, {span_of(signed, meeting)}, "
+        + "{signed.sum(other => other.minutes)} min of interpreting"
+    }
+  }
+
+  "Both rest"
+}
+
+fn note_for(entry: Entry, meeting: Meeting) -> Text {
+  who = entry.signer() else return ""
+  (topic, other) = (entry.part.topic, meeting.team.member(who.other()))
+  if knows(meeting.team.member(who), topic) { return " [prepared: {topic}]" }
+  if knows(other, topic) { " [only {other.name} prepared: {topic}]" } else { "" }
+}
+
+test "the turn sheet puts each minute under its turn, or under a rest" (small: SmallMeeting) {
+  meeting = small.meeting()
+  plan = Plan.new(meeting)
+  story = story_of(meeting, plan.turns)
+
+  var expected = List<List<Text>>()
+  for entry in story {
+    heading = heading_for(entry, story, meeting)
+    if expected.last()?.first() != heading { expected.push([heading]) }
+    expected[expected.size - 1].push(line_for(entry, meeting) + note_for(entry, meeting))
+  }
+
+  expect body(:turns, plan, story) == expected
 }
