@@ -29,7 +29,7 @@ const headings = Row {
   signer_style: muted,
 }
 
-data Layout { time_width: Size, is_wide: Bool }
+data Layout { time_width: Size, minutes_width: Size, is_wide: Bool }
 
 // A narrower table leaves out the kind and who has prepared, so that the titles can be read.
 const wide_columns = 68
@@ -38,7 +38,12 @@ const wide_columns = 68
 pub fn show(plan: Plan, selected: Size) -> Size {
   var now_selected = selected
   ui.with_size((columns, _) => {
-    layout = Layout { time_width: wording.time_width(plan), is_wide: columns >= wide_columns }
+    layout = Layout {
+      time_width: wording.time_width(plan),
+      // Looking time can run to more digits than a segment can.
+      minutes_width: max("{plan.length()}".size, 4),
+      is_wide: columns >= wide_columns,
+    }
 
     // The list keeps its last column for a scrollbar.
     ui.row(() => {
@@ -57,7 +62,7 @@ pub fn show(plan: Plan, selected: Size) -> Size {
 fn draw(row: Row, layout: Layout) {
   ui.row(gap: 1, () => {
     ui.label(row.time, style: row.style, width: :fixed(layout.time_width))
-    ui.label(row.minutes, style: row.style, align: :right, width: :fixed(4))
+    ui.label(row.minutes, style: row.style, align: :right, width: :fixed(layout.minutes_width))
     ui.label(row.title, style: row.style, width: :fill)
     if layout.is_wide {
       ui.label(row.kind, style: row.style, width: :fixed(13))

@@ -1,6 +1,7 @@
 // A Session runs the view with no terminal.
 import ./meeting { Meeting, Segment }
-import ./samples { meeting_of, review }
+import ./samples { SmallMeeting, clock_time, knows, meeting_of, review, segment }
+import ./story { Entry, squeezed, story_of, totals_for }
 
 const down = "\x1b[B"
 const left = "\x1b[D"
@@ -39,6 +40,14 @@ test "the outline shows where the turns fail" {
   screen = terminal.press("")
   expect shows(screen, "10:48 1 continues ✗ FAILS")
   expect shows(screen, "The turns fail at 10:48, in “Failover, live”.")
+}
+
+test "a new turn is marked even when it follows the same interpreter's last" {
+  talk = segment(:talk, 20, is_unbroken: true)
+  var meeting = meeting_of([talk, segment(:reading, 10), talk])
+  meeting.team.second.longest_turn = 5
+  var terminal = open(meeting)
+  expect shows(terminal.press(""), "10:30 20 [unbroken] talk talk ▸ 1 Ana")
 }
 
 fn meeting_after(keys: Str) -> Meeting {
@@ -173,4 +182,164 @@ test "whatever is pressed or clicked, a segment stays selected and undo leads ba
 
   for _ in 0..terminal.app.revision { terminal.app.undo() }
   expect terminal.app.plan.meeting == review()
+}
+
+// This has room for all of a SmallMeeting, with no line wrapped.
+const large_screen = (200, 80)
+
+// Returns the parts of a screen that are between its rules, each as its lines that aren't blank.
+fn panes(screen: Str) -> List<List<Text>> {
+  var found: List<List<Text>> = [[]]
+  for line in screen.lines() {
+    if line.contains("───") {
+      found.push([])
+    } else if not line.is_blank() {
+      found[found.size - 1].push(squeezed(line))
+    }
+  }
+
+  found
+}
+
+fn row_for(entry: Entry, story: [Entry], meeting: Meeting) -> Text {
+  part = entry.part
+  prepared = match (knows(meeting.team.first, part.topic), knows(meeting.team.second, part.topic)) {
+    (true, true) => "both"
+    (true, false) => "1 Ana"
+    (false, true) => "2 Ben"
+    (false, false) => ""
+  }
+
+  what = if entry.doing is :looking {
+    "Looking time, {part.slides.with_noun("slide", "slides")}"
+  } else if entry.is_continued {
+    "continues"
+  } else {
+    "{if part.is_unbroken { "[unbroken]" } else { "" }} {part.title} {part.kind.name} {prepared}"
+  }
+
+  signer = match entry.doing {
+    :looking | :reading => ""
+    :signed(:first, _) => "1 Ana"
+    :signed(:second, _) => "2 Ben"
+    :uncovered if story.any(gap => gap.doing is :uncovered and gap.at < entry.at) => "?"
+    :uncovered => "✗ FAILS"
+  }
+
+  mark = if entry.begins_turn { "▸" } else { "" }
+  squeezed("{clock_time(meeting, entry.at)} {entry.minutes} {what} {mark} {signer}")
+}
+
+fn verdict_for(story: [Entry], meeting: Meeting) -> Text {
+  if story.first_where(entry => entry.doing is :uncovered) is some(gap) {
+    return "✗ The turns fail at {clock_time(meeting, gap.at)}, in “{gap.part.title}”."
+  }
+
+  if not story.any(entry => entry.begins_turn) { return "✓ There's nothing to interpret yet." }
+  inside = story.count(entry => entry.begins_turn and entry.is_continued)
+  handovers = if inside == 0 { "no handover" } else { inside.with_noun("handover", "handovers") }
+  "✓ The turns fit the limits, with {handovers} inside a segment."
+}
+
+fn expect_outline_of(meeting: Meeting) {
+  var terminal = open(meeting, large_screen)
+  story = story_of(meeting, terminal.app.plan.turns)
+  [heading, totals, rows, foot] = panes(terminal.press("")) else panic("it has four panes")
+  ends = story.last()?.ends() else 0
+  expect heading[0].contains(" {clock_time(meeting, 0)} to {clock_time(meeting, ends)} ")
+  expect totals
+    == ["1 {totals_for(:first, story, meeting)}", "2 {totals_for(:second, story, meeting)}"]
+  expect story.is_empty() or rows[1..] == story.map(entry => row_for(entry, story, meeting))
+  expect foot[0].starts_with(verdict_for(story, meeting))
+}
+
+test "the outline's rows, totals and verdict match the model" (small: SmallMeeting) {
+  expect_outline_of(small.meeting())
+}
+
+test "the outline shows the longest looking time in full" {
+  talk = Segment { ..segment(:talk, 5), slides: 999 }
+  expect_outline_of(Meeting { ..meeting_of([talk, talk]), seconds_per_slide: 3600 })
+}
+
+// What a reader learns from a line of the outline or the turn sheet.
+data Told { time: Text, minutes: Text, is_looking: Bool, signer: Text?, begins_turn: Bool }
+
+// A row reads "10:23 22 Part 2 talk 1 Ana ▸ 2 Ben", where the first name is who has prepared.
+fn read_outline(rows: [Text]) -> List<Told> {
+  rows.filter(row => row[0].is_digit()).map(row => {
+    words = row.words().list()
+    last = words[words.size - 1]
+    is_signed = (last == "Ana" or last == "Ben") and not words.has("reading")
+    Told {
+      time: words[0],
+      minutes: words[1],
+      is_looking: words.has("Looking"),
+      signer: if is_signed { "{last}" } else { none },
+      begins_turn: words.has("▸"),
+    }
+  })
+}
+
+// A heading reads "Turn 2: Ben, 10:23 to …", and a line below it "10:23 22 min Part 2 (talk)".
+fn read_turn_sheet(lines: [Text]) -> List<Told> {
+  var told = List<Told>(), signer: Text? = none, begins_turn = false
+  for line in lines {
+    words = line.words().list()
+    if words[0] == "Turn" {
+      (signer, begins_turn) = (words[2].trim_suffix(","), true)
+    } else if line == "Both rest" or line == "No interpreter from here on" {
+      signer = none
+    } else if is_timed(line) {
+      is_looking = words[3] == "Looking"
+      told.push(Told {
+        time: words[0],
+        minutes: words[1],
+        is_looking,
+        signer: if is_looking or words[3] == "Silent" { none } else { signer },
+        begins_turn,
+      })
+
+      begins_turn = false
+    }
+  }
+
+  told
+}
+
+// Whether a sheet's line begins like "10:23 22 min".
+fn is_timed(line: Str) -> Bool {
+  words = line.words().list()
+  words.size > 3 and words[0].has(':') and words[1].to_int() is not none and words[2] == "min"
+}
+
+test "the outline, the agenda and the turn sheet tell the same story" (small: SmallMeeting) {
+  var terminal = open(small.meeting(), large_screen)
+  outline = read_outline(panes(terminal.press(""))[2])
+  agenda = panes(terminal.press(right))[1]
+  turn_sheet = panes(terminal.press(right))[1]
+  expect read_turn_sheet(turn_sheet) == outline
+
+  // The agenda names an interpreter only when one takes over from the other.
+  var expected = List<Text>(), signing: Text? = none
+  for told in outline {
+    if told.signer is some(name) {
+      if signing is some(before) and before != name {
+        expected.push("{told.time} Handover: pause while {name} takes over")
+      }
+
+      signing = name
+    }
+
+    expected.push("{told.time} {told.minutes} min {if told.is_looking { "Looking" } else { "" }}")
+  }
+
+  timed = agenda.filter(line => is_timed(line) or line.contains("Handover"))
+  expect timed.size == expected.size
+  for index, line in timed { expect line.starts_with(expected[index]) }
+
+  // What's printed is what was on the screen.
+  for (sheet, shown) in [(Sheet.agenda, agenda), (Sheet.turns, turn_sheet)] {
+    expect shown.join(" ") == squeezed(sheets.text(sheet, terminal.app.plan.value))
+  }
 }
