@@ -4,7 +4,7 @@ import ./cost { Scorer }
 import ./meeting { Meeting, Who }
 import ./search
 import ./timeline {
-  Slot, SpokenMinute, are_slots_of, are_spoken_minutes, is_in_order, never_overlap,
+  Slot, SpokenMinute, are_slots_of, are_spoken_minutes, is_in_order, is_silent, never_overlap,
 }
 import ./turns { Turn, covered, get_furthest, keep_limits, longest_turn, rested_at, time_at }
 
@@ -85,6 +85,7 @@ pub spec fn nobody_can_begin(at: Int, minutes: Int, plan: Plan) -> Bool {
 
 // Returns none if the turns cover the whole meeting.
 pub fn Plan.failure(self) -> Failure? {
+  claim never panics
   claim (result is none) == (covered(@turns) == @spoken.size)
   claim if result is some(failure) {
     minute = @spoken[covered(@turns)]
@@ -101,6 +102,7 @@ pub fn Plan.failure(self) -> Failure? {
   }
 
   if @spoken.is_empty() { return none }
+  proof has_a_first_turn(self)
   last = @turns.last() else panic("anyone can sign the first minute")
   minute = @spoken.get(last.end) else return none
 

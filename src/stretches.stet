@@ -2,6 +2,10 @@
 // that they agree.
 import ./meeting { Who }
 import ./plan { Plan }
+import ./timeline { Slot, end_before, is_silent }
+import ./turns { covered, time_at }
+
+part proofs/stretches
 
 // Part of a segment, in which one thing happens.
 pub data Stretch { at: Int, minutes: Int, segment: Size, activity: Activity }
@@ -11,8 +15,48 @@ pub type Activity = looking | reading | signed(Signing) | uncovered
 // `turn` is an index into the plan's turns.
 pub data Signing { who: Who, turn: Size, begins_turn: Bool, is_handover: Bool }
 
+// What the stretch says is what the plan has for those minutes.
+pub spec fn is_true_to(stretch: Stretch, plan: Plan) -> Bool {
+  segment = plan.meeting.segments.get(stretch.segment) else return false
+  slot = plan.slots.get(stretch.segment) else return false
+  (from, until) = (stretch.at, stretch.at + stretch.minutes)
+  from < until and match stretch.activity {
+    :looking => from == slot.opens and until == slot.starts
+    :reading => segment.kind is :reading and from == slot.starts and until == slot.ends
+    :signed(signing) =>
+      segment.kind is not :reading and is_signed_so(signing, from, until, slot, plan)
+    :uncovered => segment.kind is not :reading
+      and from == max(slot.starts, end_before(covered(plan.turns), plan.spoken))
+      and until == slot.ends
+  }
+}
+
+// The time from `from` to `until` is all that the turn has of this slot.
+pub spec fn is_signed_so(signing: Signing, from: Int, until: Int, slot: Slot, plan: Plan) -> Bool {
+  turn = plan.turns.get(signing.turn) else return false
+  starts = time_at(turn.start, plan.spoken)
+  signing.who == turn.who
+    and from == max(slot.starts, starts)
+    and until == min(slot.ends, end_before(turn.end, plan.spoken))
+    and signing.begins_turn == (from == starts)
+    and signing.is_handover
+      == (from == starts and signing.turn > 0 and plan.turns[signing.turn - 1].who != turn.who)
+}
+
+// The stretches follow each other from `from` to `until`, with no gap or overlap.
+pub spec fn fill(stretches: [Stretch], from: Int, until: Int) -> Bool {
+  if stretches.size == 0 { return from == until }
+  last = stretches[stretches.size - 1]
+  stretches[0].at == from and last.at + last.minutes == until and every index in 1..stretches.size {
+    stretches[index].at == stretches[index - 1].at + stretches[index - 1].minutes
+  }
+}
+
 // Returns one segment's stretches in order, beginning with its looking time.
 pub fn of_segment(plan: Plan, segment: Size) -> List<Stretch> {
+  claim fill(result, plan.slots[segment].opens, plan.slots[segment].ends)
+  claim every stretch in result { stretch.segment == segment and is_true_to(stretch, plan) }
+
   slot = plan.slots[segment]
   if not plan.meeting.segments[segment].kind.is_spoken {
     return [between(slot.starts, slot.ends, segment, :reading)]
@@ -23,7 +67,16 @@ pub fn of_segment(plan: Plan, segment: Size) -> List<Stretch> {
 
   first_turn = plan.turns.partition_point(turn => plan.ends(turn) <= slot.starts)
   for index in first_turn..plan.turns.size {
+    invariant slot.starts <= now <= slot.ends and fill(stretches, slot.opens, now)
+    invariant every stretch in stretches {
+      stretch.segment == segment and is_true_to(stretch, plan)
+    }
+
+    invariant now == min(slot.ends, max(slot.starts, signed_until(plan, index)))
+    invariant index == first_turn or slot.starts < signed_until(plan, index)
+
     if now == slot.ends { break }
+    proof follows_on(plan, index, segment)
     turn = plan.turns[index]
     begins_turn = plan.starts(turn) == now
     is_handover = begins_turn and index > 0 and plan.turns[index - 1].who != turn.who
@@ -38,8 +91,17 @@ pub fn of_segment(plan: Plan, segment: Size) -> List<Stretch> {
 }
 
 pub fn of_plan(plan: Plan) -> List<Stretch> {
+  claim fill(result, 0, plan.length())
+  claim every stretch in result { is_true_to(stretch, plan) }
+
   var stretches = List<Stretch>()
-  for segment in 0..plan.slots.size { stretches.append(of_segment(plan, segment)) }
+  for segment in 0..plan.slots.size {
+    invariant fill(stretches, 0, if segment == 0 { 0 } else { plan.slots[segment - 1].ends })
+    invariant every stretch in stretches { is_true_to(stretch, plan) }
+
+    stretches.append(of_segment(plan, segment))
+  }
+
   stretches
 }
 
@@ -49,3 +111,30 @@ fn between(from: Int, until: Int, segment: Size, activity: Activity) -> Stretch 
 
 // Whether this goes on with a segment that's already under way.
 pub fn Stretch.is_continuation(self, plan: Plan) -> Bool { @at > plan.slots[@segment].starts }
+
+// These say what a running order must never show.
+
+pub proof fn no_silence_is_shown_as_signed(plan: Plan, stretch: Stretch, index: Size, at: Int) {
+  require is_true_to(stretch, plan), stretch.activity is :signed(_), index < plan.slots.size
+  require stretch.at <= at < stretch.at + stretch.minutes
+
+  spec slot = plan.slots[index]
+  claim not slot.opens <= at < slot.starts
+  claim not (plan.meeting.segments[index].kind is :reading and slot.opens <= at < slot.ends)
+}
+
+pub proof fn nobody_is_shown_joining_an_unbroken_segment(plan: Plan, stretch: Stretch) {
+  require is_true_to(stretch, plan), stretch.activity is :signed(_)
+  require plan.meeting.segments[stretch.segment].is_unbroken
+  claim not stretch.is_continuation(plan)
+}
+
+pub proof fn nothing_is_uncovered_before_the_failure(plan: Plan, stretch: Stretch) {
+  require is_true_to(stretch, plan), stretch.activity is :uncovered
+  claim plan.failure() is some(failure) and failure.at <= stretch.at
+}
+
+pub proof fn nothing_is_signed_after_the_failure(plan: Plan, stretch: Stretch) {
+  require is_true_to(stretch, plan), stretch.activity is :signed(_)
+  claim if plan.failure() is some(failure) { stretch.at + stretch.minutes <= failure.at }
+}

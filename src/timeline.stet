@@ -67,10 +67,31 @@ pub spec fn is_spoken_in(minute: SpokenMinute, segments: [Segment], slots: [Slot
     and (minute.boundary is :inside_unbroken) == (segment.is_unbroken and minute.at > slot.starts)
 }
 
+// Nobody speaks from `from` up to `until`.
+pub spec fn is_silent(from: Int, until: Int, segments: [Segment], slots: [Slot]) -> Bool {
+  from >= until or every index, slot in slots {
+    segments.get(index)?.kind == :reading or slot.ends <= from or until <= slot.starts
+  }
+}
+
+// When the minute before this position is over.
+pub spec fn end_before(position: Int, spoken: [SpokenMinute]) -> Int {
+  if 0 < position <= spoken.size { spoken[position - 1].at + 1 } else { 0 }
+}
+
+// There's only silence before each of these minutes, back to the one before it.
+pub spec fn skip_only_silence(spoken: [SpokenMinute], segments: [Segment], slots: [Slot]) -> Bool {
+  every position, minute in spoken {
+    is_silent(end_before(position, spoken), minute.at, segments, slots)
+  }
+}
+
 // These are all of the minutes in which people speak, and no others.
 pub spec fn are_spoken_minutes(spoken: [SpokenMinute], segments: [Segment], slots: [Slot]) -> Bool {
   is_in_order(spoken)
     and (every minute in spoken { is_spoken_in(minute, segments, slots) })
+    and skip_only_silence(spoken, segments, slots)
+    and is_silent(end_before(spoken.size, spoken), slots.last()?.ends else 0, segments, slots)
     and spoken.size
       == segments.sum(segment => if segment.kind is :reading { 0 } else { segment.minutes })
 }
@@ -81,9 +102,32 @@ pub fn spoken_minutes(meeting: Meeting, slots: [Slot]) -> List<SpokenMinute> {
 
   var spoken = List<SpokenMinute>()
   for index, segment in meeting.segments {
+    invariant is_in_order(spoken) and skip_only_silence(spoken, meeting.segments, slots)
+    invariant every minute in spoken {
+      minute.segment < index and is_spoken_in(minute, meeting.segments, slots)
+    }
+
+    invariant every done in 0..index {
+      meeting.segments[done].kind is :reading or slots[done].ends <= end_before(spoken.size, spoken)
+    }
+
     if not segment.kind.is_spoken { continue }
     starts = slots[index].starts
     for offset in 0..segment.minutes {
+      invariant is_in_order(spoken) and skip_only_silence(spoken, meeting.segments, slots)
+      invariant every minute in spoken {
+        minute.segment <= index
+          and minute.at < starts + offset
+          and is_spoken_in(minute, meeting.segments, slots)
+      }
+
+      invariant every done in 0..index {
+        meeting.segments[done].kind is :reading
+          or slots[done].ends <= end_before(spoken.size, spoken)
+      }
+
+      invariant offset == 0 or end_before(spoken.size, spoken) == starts + offset
+
       boundary = boundary_at(offset, segment.is_unbroken)
       spoken.push(SpokenMinute { at: starts + offset, segment: index, boundary })
     }

@@ -15,6 +15,15 @@ proof fn falls_short(plan: Plan, rival: [Turn], index: Int) {
   prove keep_limits(longer, plan.spoken, plan.meeting.team)
 }
 
+// Only silence comes before the first spoken minute, so it isn't inside a segment.
+proof fn has_a_first_turn(plan: Plan) {
+  require plan.spoken.size > 0
+  claim plan.turns.size > 0
+
+  prove is_silent(0, plan.spoken[0].at, plan.meeting.segments, plan.slots)
+  prove keep_limits([Turn { who: :first, start: 0, end: 1 }], plan.spoken, plan.meeting.team)
+}
+
 proof fn last_turn_is_full(plan: Plan) {
   require plan.turns.size > 0, covered(plan.turns) < plan.spoken.size
 

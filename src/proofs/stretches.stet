@@ -1,0 +1,21 @@
+// Why a segment's stretches are true to the plan.
+part of stretches
+
+// When the turns before this one are over.
+spec fn signed_until(plan: Plan, index: Int) -> Int {
+  if 0 < index <= plan.turns.size { end_before(plan.turns[index - 1].end, plan.spoken) } else { 0 }
+}
+
+// A turn begins as the one before it ends, or else after a silence.
+proof fn follows_on(plan: Plan, index: Int, segment: Size) {
+  require 0 <= index < plan.turns.size, segment < plan.slots.size
+  require plan.meeting.segments[segment].kind is not :reading
+
+  spec starts = time_at(plan.turns[index].start, plan.spoken)
+  claim signed_until(plan, index) <= starts < signed_until(plan, index + 1)
+  claim starts == signed_until(plan, index)
+    or starts <= plan.slots[segment].starts
+    or plan.slots[segment].ends <= signed_until(plan, index)
+
+  prove is_silent(signed_until(plan, index), starts, plan.meeting.segments, plan.slots)
+}
