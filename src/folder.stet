@@ -9,6 +9,17 @@ pub data Unusable { message: LogLine }
 
 // Returns none if the folder has no meeting yet.
 pub fn load(folder: Path) -> Meeting? {
+  claim never uses files except [files.read]
+
+  // A file that's there is never taken for a new meeting, which would be saved over it.
+  claim if succeeds and result is none {
+    any io.read(_, _) failed e { e.reason is :missing }
+  }
+
+  claim if succeeds and result is some(meeting) {
+    any json.decode_saved<Meeting>(_) returned read { read == meeting }
+  }
+
   bytes = io.read("{folder}/meeting.json") catch e {
     if e.reason is :missing { return none }
     fail Unusable { message: "can't read the meeting: {e}" }
@@ -19,7 +30,12 @@ pub fn load(folder: Path) -> Meeting? {
   }
 }
 
-pub fn save(folder: Path, meeting: Meeting) { io.save("{folder}/meeting.json", to_json(meeting)) }
+pub fn save(folder: Path, meeting: Meeting) {
+  claim never uses files except [io.save]
+  claim if succeeds { io.save returned _ }
+
+  io.save("{folder}/meeting.json", to_json(meeting))
+}
 
 pub fn to_json(meeting: Meeting) -> Text { json.pretty(json.encode(meeting)) + "\n" }
 
@@ -32,6 +48,9 @@ pub fn save_sheets(folder: Path, plan: Plan) {
 // Makes the folder if it's new, and keeps other planners out of it until the result is dropped.
 // Otherwise each would save over the other's changes.
 pub fn reserve(folder: Path) -> io.Lock {
+  claim never uses files except [io.make_folders, io.lock]
+  claim if succeeds { io.lock returned _ }
+
   io.make_folders(folder) catch e { fail Unusable { message: "can't make the folder: {e}" } }
   io.lock("{folder}/", 0s) catch e {
     if e.reason is :busy {

@@ -22,6 +22,11 @@ data Options {
 
 Options is cli.Cli { folder as "FOLDER", print as "--print" }
 
+// Nothing is written in a folder until it's reserved, and any meeting that's in it has been read.
+claim before folder.save(_, _) { folder.reserve returned _ and folder.load returned _ }
+claim before folder.save_sheets(_, _) { folder.reserve returned _ }
+claim never uses files except [folder.load, folder.reserve, folder.save, folder.save_sheets]
+
 // How long the program has to finish after a signal such as SIGTERM.
 const time_to_stop = 5s
 const retry_interval = 2s
@@ -32,6 +37,10 @@ const turns_fail_code: u8 = 3
 data State { app: App, saved: Int = 0, tried: Int = 0 }
 
 fn save_changes(path: Path, edit state: State) {
+  // A change only counts as saved once the meeting as it stands has been written.
+  claim state.saved == old state.saved
+    or any folder.save(_, meeting) returned _ { meeting == state.app.plan.meeting }
+
   if state.saved == state.app.revision { return }
   state.tried = state.app.revision
   folder.save(path, state.app.plan.meeting)
@@ -77,6 +86,8 @@ fn edit_meeting(path: Path) -> ui.Ending {
 
 // The sheet is printed even if the turns fail, since it says where.
 fn print_sheet(path: Path, sheet: Sheet) -> u8 {
+  claim never uses files except [files.read]
+
   meeting = folder.load(path) else fail Unusable { message: "that folder has no meeting.json" }
   plan = Plan.new(meeting)
   io.write_stdout(sheets.text(sheet, plan)) catch e {
