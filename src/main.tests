@@ -1,5 +1,6 @@
 // These tests run the real main on a simulated machine.
 import json
+import sim
 import extra/tui
 import server/scenarios {
   CommandResult, HostProcess, becomes_true, read_file, run_command, start_command, write_file,
@@ -56,6 +57,17 @@ test "a file that isn't a meeting is left alone" with scenarios {
   })
 }
 
+test "a file that can't be read is left alone" with scenarios {
+  with_review(() => {
+    scenarios.main_host().edit_disk(disk => disk.denied = [meeting_file])
+    result = run_command("review", input: "aPlans\t\t5\rq", has_terminal: true)
+    expect result.exit_code == 1 and result.stderr.contains("can't read the meeting")
+
+    scenarios.main_host().edit_disk(disk => disk.denied = [])
+    expect read_file(meeting_file) == review_json
+  })
+}
+
 test "it says so if there's no terminal" with scenarios {
   with_review(() => {
     result = run_command("review")
@@ -65,6 +77,8 @@ test "it says so if there's no terminal" with scenarios {
 
 fn saved_meeting() -> Meeting? { json.try_decode<Meeting>(try read_file(meeting_file)) }
 
+fn saved_welcome() -> Int? { (try saved_meeting()).segments[0].minutes }
+
 fn saved_segments() -> Int? { saved_meeting()?.segments.size }
 
 test "a change is saved at once, and survives a power cut" with scenarios {
@@ -72,6 +86,74 @@ test "a change is saved at once, and survives a power cut" with scenarios {
     press(open_review(), "d", "Deleted")
     scenarios.power_loss()
     expect saved_segments() == 5
+  })
+}
+
+test "a new folder gets a new meeting, which is there the next time" with scenarios {
+  with_review(() => {
+    process = start_command("team/standup", has_terminal: true)
+    press(process, "", "The outline is empty.")
+    press(process, "aBudget\t\t5\r", "Budget   ")
+    scenarios.power_loss()
+    expect run_command("team/standup --print agenda").stdout.contains("5 min  Budget (talk)")
+  })
+}
+
+test "every kind of change is saved, so that the planner opens as it was left" with scenarios {
+  with_review(() => {
+    process = open_review()
+    before = screen(process)
+    process.type_text(each("]", "+", "-", "b", "1", "2", "es\r", "aPlans\t\t5\r", "ms\r", "is\r"))
+    scenarios.wait(1s)
+    left = screen(process)
+    expect left != before
+
+    scenarios.power_loss()
+    expect screen(open_review()) == left
+  })
+}
+
+test "whatever the disk does, each change is saved or the screen says not" with scenarios {
+  with_review(() => {
+    process = open_review()
+    sim.set_max_delay(10ms)  // Otherwise a pause can outlast the wait in `press`.
+    simulate(only: [:error, :cut_short], () => {
+      for (minutes, ends) in [(5, "11:27"), (6, "11:28")] {
+        press(process, "+", "10:00 to {ends}")
+        expect saved_welcome() == minutes or screen(process).contains("Not saved")
+      }
+    })
+
+    expect becomes_true(3s, () => not screen(process).contains("Not saved"))
+    scenarios.power_loss()
+    expect saved_welcome() == 6
+  })
+}
+
+test "a kill or a power cut during a save leaves the old meeting or the new" with scenarios {
+  with_review(() => {
+    process = open_review()
+    simulate(only: [:crash, :power_loss], () => {
+      process.type_text("+")
+      scenarios.wait(1s)
+    })
+
+    var changed = review()
+    changed.segments[0].minutes = 5
+    last = screen(process)
+    looks_saved = last.contains("10:00 to 11:27") and not last.contains("Not saved")
+    expect saved_meeting() == changed or (saved_meeting() == review() and not looks_saved)
+  })
+}
+
+test "a change that couldn't be saved is tried again if a signal stops the planner" with scenarios {
+  with_review(() => {
+    process = open_review()
+    scenarios.set_disk_fault(:full)
+    press(process, "d", "Not saved")
+    scenarios.set_disk_fault(:ok)
+    process.signal(each(:term, :hup))
+    expect process.wait_for_exit(1s) is not none and saved_segments() == 5
   })
 }
 
