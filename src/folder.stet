@@ -39,11 +39,17 @@ pub fn save(folder: Path, meeting: Meeting) {
 
 pub fn to_json(meeting: Meeting) -> Text { json.pretty(json.encode(meeting)) + "\n" }
 
+pub const unfinished_sheet = "Printing didn't finish. Open the planner, and press p again.\n"
+
+// The old turn sheet is withdrawn first. Otherwise a failure or a power cut halfway would leave it
+// beside a new agenda, with different handovers.
 pub fn save_sheets(folder: Path, plan: Plan) {
-  for sheet in Sheet.all {
-    io.save("{folder}/{sheet.file_name}", sheets.text(sheet, plan))
-  }
+  save_sheet(folder, :turns, unfinished_sheet)
+  save_sheet(folder, :agenda, sheets.text(:agenda, plan))
+  save_sheet(folder, :turns, sheets.text(:turns, plan))
 }
+
+fn save_sheet(folder: Path, sheet: Sheet, text: Str) { io.save("{folder}/{sheet.file_name}", text) }
 
 // Makes the folder if it's new, and keeps other planners out of it until the result is dropped.
 // Otherwise each would save over the other's changes.

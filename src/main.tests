@@ -237,3 +237,26 @@ test "it says so if the sheets can't be printed" with scenarios {
     press(process, "p", "Not printed")
   })
 }
+
+fn printed() -> List<Text?> {
+  Sheet.all.map(sheet => read_file("review/{sheet.file_name}"))
+}
+
+test "a print that's cut off never leaves the sheets of two different plans" with scenarios {
+  with_review(() => {
+    process = open_review()
+    press(process, "p", "Printed")
+    before = printed()
+    press(process, "+", "10:00 to 11:27")
+    simulate(only: [:error, :cut_short, :crash, :power_loss], () => {
+      process.type_text("p")
+      scenarios.wait(1s)
+    })
+
+    var changed = review()
+    changed.segments[0].minutes = 5
+    after: List<Text?> = Sheet.all.map(sheet => some(sheets.text(sheet, Plan.new(changed))))
+    if screen(process).contains("Printed") { expect printed() == after }
+    expect printed() == before or printed() == after or printed()[1] == folder.unfinished_sheet
+  })
+}
