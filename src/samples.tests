@@ -1,7 +1,7 @@
 // Meetings for the other tests to use.
 import json
 import unicode
-import ./meeting { Interpreter, Kind, Meeting, Minutes, Segment, StartTime, Team }
+import ./meeting { Interpreter, Kind, Meeting, Minutes, Segment, StartTime, Team, Who }
 
 pub const review_json: Str = embed "../example/meeting.json"
 
@@ -18,6 +18,14 @@ pub fn segment(kind: Kind, minutes: Minutes, is_unbroken: Bool = false) -> Segme
 pub fn meeting_of(segments: [Segment]) -> Meeting {
   team = Team { first: Interpreter { name: "Ana" }, second: Interpreter { name: "Ben" } }
   Meeting { team, segments }
+}
+
+// The turns fail between two segments, which generated meetings seldom do.
+pub fn nobody_for_the_third_talk() -> Meeting {
+  talk = segment(:talk, 20)
+  var meeting = meeting_of([talk, talk, Segment { ..talk, slides: 2 }])
+  for who in Who.all { meeting.team.member(who).shortest_rest = 60 }
+  meeting
 }
 
 // A generated meeting that's small enough to try every set of turns, with limits that often bind.

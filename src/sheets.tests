@@ -1,5 +1,5 @@
 import ./meeting { Meeting }
-import ./samples { SmallMeeting, clock_time, knows, meeting_of, review }
+import ./samples { SmallMeeting, clock_time, knows, meeting_of, nobody_for_the_third_talk, review }
 import ./story { Entry, squeezed, story_of, totals_for }
 
 test "the example's agenda" {
@@ -69,6 +69,14 @@ test "the turn sheet shows where the interpreters run out" {
   sheet = text(:turns, Plan.new(meeting))
   expect sheet.contains("The turns fail at 10:48")
   expect sheet.contains("No interpreter from here on\n  10:48    3 min  Failover, live, continued")
+}
+
+test "looking time just before a failure is still a rest" {
+  sheet = squeezed(text(:turns, Plan.new(nobody_for_the_third_talk())))
+  expect sheet.ends_with(
+    "Both rest 10:40 1 min Looking time: 2 slides for “talk” "
+      + "No interpreter from here on 10:41 20 min talk (talk)"
+  )
 }
 
 test "an empty meeting has just its heading" {

@@ -1,6 +1,8 @@
 // A Session runs the view with no terminal.
 import ./meeting { Meeting, Segment }
-import ./samples { SmallMeeting, clock_time, knows, meeting_of, review, segment }
+import ./samples {
+  SmallMeeting, clock_time, knows, meeting_of, nobody_for_the_third_talk, review, segment,
+}
 import ./story { Entry, squeezed, story_of, totals_for }
 
 const down = "\x1b[B"
@@ -40,6 +42,12 @@ test "the outline shows where the turns fail" {
   screen = terminal.press("")
   expect shows(screen, "10:48 1 continues ✗ FAILS")
   expect shows(screen, "The turns fail at 10:48, in “Failover, live”.")
+}
+
+test "the outline shows a failure at a segment's first minute, after its looking time" {
+  var terminal = open(nobody_for_the_third_talk())
+  expect shows(terminal.press(""), "10:40 1 Looking time, 2 slides 10:41 20 talk talk ✗ FAILS")
+  expect_outline_of(nobody_for_the_third_talk())
 }
 
 test "a new turn is marked even when it follows the same interpreter's last" {
