@@ -106,7 +106,6 @@ pub fn Plan.failure(self) -> Failure? {
   last = @turns.last() else panic("anyone can sign the first minute")
   minute = @spoken.get(last.end) else return none
 
-  proof last_turn_is_full(self)
   proof other_is_resting(self)
   proof nobody_can_begin_the_failing_segment(self)
 

@@ -35,6 +35,7 @@ pub fn best_turns(spoken: [SpokenMinute], team: Team, scorer: Scorer) -> List<Tu
 
   var openings = List<List<Opening>>()
   while openings.size < spoken.size {
+    // Each opening that's kept can be reached, and none that's needed is missing.
     invariant are_reached(openings, spoken, team) and are_complete(openings, spoken, team)
 
     openings.push(next_openings(openings, spoken, team, scorer))

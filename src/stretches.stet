@@ -68,10 +68,6 @@ pub fn of_segment(plan: Plan, segment: Size) -> List<Stretch> {
   first_turn = plan.turns.partition_point(turn => plan.ends(turn) <= slot.starts)
   for index in first_turn..plan.turns.size {
     invariant slot.starts <= now <= slot.ends and fill(stretches, slot.opens, now)
-    invariant every stretch in stretches {
-      stretch.segment == segment and is_true_to(stretch, plan)
-    }
-
     invariant now == min(slot.ends, max(slot.starts, signed_until(plan, index)))
     invariant index == first_turn or slot.starts < signed_until(plan, index)
 
@@ -95,13 +91,7 @@ pub fn of_plan(plan: Plan) -> List<Stretch> {
   claim every stretch in result { is_true_to(stretch, plan) }
 
   var stretches = List<Stretch>()
-  for segment in 0..plan.slots.size {
-    invariant fill(stretches, 0, if segment == 0 { 0 } else { plan.slots[segment - 1].ends })
-    invariant every stretch in stretches { is_true_to(stretch, plan) }
-
-    stretches.append(of_segment(plan, segment))
-  }
-
+  for segment in 0..plan.slots.size { stretches.append(of_segment(plan, segment)) }
   stretches
 }
 

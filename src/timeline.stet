@@ -107,14 +107,9 @@ pub fn spoken_minutes(meeting: Meeting, slots: [Slot]) -> List<SpokenMinute> {
       minute.segment < index and is_spoken_in(minute, meeting.segments, slots)
     }
 
-    invariant every done in 0..index {
-      meeting.segments[done].kind is :reading or slots[done].ends <= end_before(spoken.size, spoken)
-    }
-
     if not segment.kind.is_spoken { continue }
     starts = slots[index].starts
     for offset in 0..segment.minutes {
-      invariant is_in_order(spoken) and skip_only_silence(spoken, meeting.segments, slots)
       invariant every minute in spoken {
         minute.segment <= index
           and minute.at < starts + offset

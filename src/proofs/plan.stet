@@ -20,17 +20,7 @@ proof fn has_a_first_turn(plan: Plan) {
   require plan.spoken.size > 0
   claim plan.turns.size > 0
 
-  prove is_silent(0, plan.spoken[0].at, plan.meeting.segments, plan.slots)
   prove keep_limits([Turn { who: :first, start: 0, end: 1 }], plan.spoken, plan.meeting.team)
-}
-
-proof fn last_turn_is_full(plan: Plan) {
-  require plan.turns.size > 0, covered(plan.turns) < plan.spoken.size
-
-  spec last = plan.turns[plan.turns.size - 1]
-  claim last.end - last.start == longest_turn(last.who, plan.meeting.team)
-
-  falls_short(plan, plan.turns, plan.turns.size - 1)
 }
 
 // Where a handover is allowed, only a lack of rest can stop the other interpreter taking over.

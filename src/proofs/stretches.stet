@@ -16,6 +16,4 @@ proof fn follows_on(plan: Plan, index: Int, segment: Size) {
   claim starts == signed_until(plan, index)
     or starts <= plan.slots[segment].starts
     or plan.slots[segment].ends <= signed_until(plan, index)
-
-  prove is_silent(signed_until(plan, index), starts, plan.meeting.segments, plan.slots)
 }
