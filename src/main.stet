@@ -22,7 +22,7 @@ data Options {
 
 Options is cli.Cli { folder as "FOLDER", print as "--print" }
 
-// Nothing is written in a folder until it's reserved, and any meeting that's in it has been read.
+// Nothing is saved until the folder is reserved, and no meeting until the old one has been read.
 claim before folder.save(_, _) { folder.reserve returned _ and folder.load returned _ }
 claim before folder.save_sheets(_, _) { folder.reserve returned _ }
 claim never uses files except [folder.load, folder.reserve, folder.save, folder.save_sheets]
@@ -37,6 +37,8 @@ const turns_fail_code: u8 = 3
 data State { app: App, saved: Int = 0, tried: Int = 0 }
 
 fn save_changes(path: Path, edit state: State) {
+  claim if succeeds { state.saved == state.app.revision }
+
   // A change only counts as saved once the meeting as it stands has been written.
   claim state.saved == old state.saved
     or any folder.save(_, meeting) returned _ { meeting == state.app.plan.meeting }
