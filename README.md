@@ -47,12 +47,28 @@ These hold for every plan that the program makes (src/plan.stet, with the limits
 - No turn begins inside an unbroken segment.
 - The turns run from the first spoken minute with no gap or overlap. None is longer than its interpreter's longest turn, and nobody begins one before they've had their rest.
 - If any turns on whole minutes can cover the meeting within those limits, the plan's do. If none can, the failure is placed at the first minute that none can reach.
+- The reason for a failure is true. Either the segment is unbroken and too long for both, or it's unbroken and no turns could have anyone who may sign all of it ready at its start, or a handover is allowed but the other interpreter hasn't had their rest. Putting the reason into words is only tested.
 - Each spoken segment comes straight after looking time for all of its slides. Neither that nor silent reading is ever among the minutes that a turn counts.
 
+The outline and both sheets take their lines from one running order (src/stretches.stet):
+- It fills the meeting with no gap or overlap, and gives each minute to the looking time, the reading or the turn that the plan has there. It marks just the starts of turns and the handovers that the plan has.
+- It never has anyone signing during looking time or silent reading, or joining an unbroken segment partway. It has an interpreter for every spoken minute up to a failure, and for none after it.
+
+Those proofs stop at the running order. Turning it into text and times of day is only tested.
+
+For the meeting's file (src/main.stet and src/folder.stet):
+- No meeting is saved until the folder's lock has been taken, and the file has been read as a valid meeting or found to be missing. `--print` changes no file.
+- `save_changes` records a change as saved only once the write has succeeded.
+
+Those proofs don't say which file is written or what's in it, that the lock is kept, or that each change leads to a save or a warning. Those are only tested.
+
 ## What's only tested
-- That the turns are the best by the preferences above. They're compared with a search of every possibility, on small generated meetings.
-- The reason that's given for a failure, and that the screen and the sheets show the plan correctly.
-- The keys, the forms, undo and saving, including a full disk, a power cut and a second planner on the same folder.
-- That it doesn't crash. Arithmetic and indexes that aren't proved safe are checked as it runs.
+The generated meetings here have up to five short segments, with any start time, and varied topics, limits and times for each slide.
+- That the turns are the best by the preferences above. They're compared with a search of every possibility, on generated meetings.
+- The text of the outline and the sheets: each row, heading, note on preparation and interpreter's total. On generated meetings, each is compared with a model that goes a minute at a time (src/story.tests), and the three are compared with each other.
+- The names, limits and times in the explanation of a failure. Nothing checks that its advice would be enough.
+- The keys, the forms and undo, and that a meeting comes back unchanged from a form or from its file.
+- Saving and printing, including a full or failing disk, a kill, a power cut, an unreadable file and a second planner on the same folder.
+- That it doesn't crash. Arithmetic and indexes that aren't proved safe are checked as it runs, and the proofs about results cover the calls that return.
 
 The ranges of numbers are checked when they're typed or read from the file.
