@@ -192,8 +192,8 @@ test "whatever is pressed or clicked, a segment stays selected and undo leads ba
   expect terminal.app.plan.meeting == review()
 }
 
-// This has room for all of a SmallMeeting, with no line wrapped.
-const large_screen = (200, 80)
+// This has room for all of a SmallMeeting, with no line wrapped. Its turn sheet can have 79 lines.
+const large_screen = (200, 100)
 
 // Returns the parts of a screen that are between its rules, each as its lines that aren't blank.
 fn panes(screen: Str) -> List<List<Text>> {
@@ -321,8 +321,8 @@ fn is_timed(line: Str) -> Bool {
   words.size > 3 and words[0].has(':') and words[1].to_int() is not none and words[2] == "min"
 }
 
-test "the outline, the agenda and the turn sheet tell the same story" (small: SmallMeeting) {
-  var terminal = open(small.meeting(), large_screen)
+fn expect_one_story(meeting: Meeting) {
+  var terminal = open(meeting, large_screen)
   outline = read_outline(panes(terminal.press(""))[2])
   agenda = panes(terminal.press(right))[1]
   turn_sheet = panes(terminal.press(right))[1]
@@ -350,4 +350,19 @@ test "the outline, the agenda and the turn sheet tell the same story" (small: Sm
   for (sheet, shown) in [(Sheet.agenda, agenda), (Sheet.turns, turn_sheet)] {
     expect shown.join(" ") == squeezed(sheets.text(sheet, terminal.app.plan.value))
   }
+}
+
+test "the outline, the agenda and the turn sheet tell the same story" (small: SmallMeeting) {
+  expect_one_story(small.meeting())
+}
+
+test "they tell the same story when every minute is a new turn" {
+  talk = Segment { ..segment(:talk, 4), slides: 1 }
+  var meeting = meeting_of(List.filled(5, talk))
+  for who in Who.all {
+    meeting.team.member(who).longest_turn = 1
+    meeting.team.member(who).shortest_rest = 1
+  }
+
+  expect_one_story(meeting)
 }
