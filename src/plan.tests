@@ -1,5 +1,7 @@
 import ./meeting { Team }
-import ./samples { SmallMeeting, clock_time, meeting_of, review, segment }
+import ./samples {
+  SmallMeeting, clock_time, meeting_of, nobody_for_the_third_talk, review, segment,
+}
 import ./wording
 
 fn explanation(meeting: Meeting) -> Text? {
@@ -45,7 +47,23 @@ test "a rest that's longer than the other's turn" {
   meeting.team.first.shortest_rest = 25
   expect explanation(meeting)
     == "The turns fail at 11:00, in “discussion”. Ben has signed for 20 min, "
-      + "and Ana hasn't had 25 min of rest. Put silent reading before that time."
+      + "and Ana hasn't had 25 min of rest. "
+      + "Shorten it, or split it at that time with silent reading in between."
+}
+
+test "a rest that isn't over when a segment starts" {
+  expect explanation(nobody_for_the_third_talk())
+    == "The turns fail at 10:41, in “talk”. Ben has signed for 20 min, "
+      + "and Ana hasn't had 60 min of rest. Put silent reading before that time."
+}
+
+test "an unbroken segment that's too long, and that nobody is rested for" {
+  var meeting = nobody_for_the_third_talk()
+  meeting.segments[2] = segment(:demonstration, 30, is_unbroken: true)
+  expect explanation(meeting)
+    == "The turns fail at 10:40, in “demonstration”. It's 30 min and unbroken, but Ben can sign "
+      + "for 20 min and Ana for 20. Shorten it, or allow a handover inside it. "
+      + "It also needs silent reading before it, since neither is rested by then."
 }
 
 test "what a failure says about the interpreters is true" (small: SmallMeeting) {
