@@ -1,4 +1,4 @@
-import ./meeting { Team }
+import ./meeting { Segment, Team }
 import ./samples {
   SmallMeeting, clock_time, meeting_of, nobody_for_the_third_talk, review, segment,
 }
@@ -100,4 +100,77 @@ test "a failure is explained with the right names, limits and times" (small: Sma
 
   expect wording.failure(plan, failure)
     .starts_with("The turns fail at {clock_time(meeting, failure.at)}, in “{part.title}”. {reason}")
+}
+
+// The rest of this file does what a failure's words advise, and plans the meeting again.
+
+// This is as long as any rest in a SmallMeeting.
+fn long_reading() -> Segment { segment(:reading, 4) }
+
+// The segment up to the failure and the rest of it. The failure has to be partway through it.
+fn halves(failure: Failure, plan: Plan) -> (Segment, Segment) {
+  whole = plan.meeting.segments[failure.segment]
+  done = failure.at - plan.slots[failure.segment].starts
+  (
+    Segment { ..whole, minutes: done },
+    Segment { ..whole, minutes: whole.minutes - done, slides: 0 },
+  )
+}
+
+// Returns the meeting with these in place of the failing segment and all that follow it.
+fn ending_with(parts: [Segment], failure: Failure, plan: Plan) -> Meeting {
+  Meeting { ..plan.meeting, segments: plan.meeting.segments[..failure.segment] + parts }
+}
+
+// What would replace the failing segment, for each remedy that the words offer. Moving it and
+// allowing a handover are left out, since they're only worth trying.
+fn remedies(failure: Failure, plan: Plan) -> List<List<Segment>> {
+  words = wording.failure(plan, failure).lower_ascii()
+  failing = plan.meeting.segments[failure.segment]
+  var found = List<List<Segment>>()
+  if words.contains("shorten it") {
+    first = if words.contains("also needs silent reading before it") {
+      [long_reading()][..]
+    } else {
+      []
+    }
+
+    minutes = max(failure.at - plan.slots[failure.segment].starts, 1)
+    found.push(first + [Segment { ..failing, minutes }])
+  }
+
+  if words.contains("put silent reading before") { found.push([long_reading(), failing]) }
+  if words.contains("split it at that time with silent reading in between") {
+    (before, after) = halves(failure, plan)
+    found.push([before, long_reading(), after])
+  }
+
+  found
+}
+
+fn expect_advice_helps(meeting: Meeting) {
+  plan = Plan.new(meeting)
+  failure = plan.failure() else return
+  expect not remedies(failure, plan).is_empty()
+  for parts in remedies(failure, plan) {
+    mended = Plan.new(ending_with(parts, failure, plan))
+    expect mended.failure() is none or minutes_signed(mended) > minutes_signed(plan)
+  }
+}
+
+fn minutes_signed(plan: Plan) -> Int { plan.turns.sum(turn => turn.length()) }
+
+test "doing what a failure advises gets the turns past it" (small: SmallMeeting) {
+  expect_advice_helps(small.meeting())
+}
+
+// Generated meetings seldom fail between two segments, so this starts a new one where they do fail.
+test "the advice also helps at a segment's first minute" (small: SmallMeeting, is_unbroken: Bool) {
+  plan = Plan.new(small.meeting())
+  failure = plan.failure() else return
+  if failure.at == plan.slots[failure.segment].starts { return }
+  (before, _) = halves(failure, plan)
+  for minutes in 1..=5 {
+    expect_advice_helps(ending_with([before, segment(:talk, minutes, is_unbroken)], failure, plan))
+  }
 }
