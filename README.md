@@ -66,7 +66,7 @@ Those proofs don't say which file is written or what's in it, that the lock is k
 The generated meetings here have up to five short segments, with any start time, and varied topics, limits and times for each slide.
 - That the turns are the best by the preferences above. They're compared with a search of every possibility, on generated meetings.
 - The text of the outline and the sheets: each row, heading, note on preparation and interpreter's total. On generated meetings, each is compared with a model that goes a minute at a time (src/story.tests), and the three are compared with each other.
-- The names, limits and times in the explanation of a failure. Nothing checks that its advice would be enough.
+- The names, limits and times in the explanation of a failure, and that its advice to shorten, split or add silent reading gets the turns further. Moving the segment, or allowing a handover inside it, may not be enough.
 - The keys, the forms and undo, and that a meeting comes back unchanged from a form or from its file.
 - Saving and printing, including a full or failing disk, a kill, a power cut, an unreadable file and a second planner on the same folder.
 - That it doesn't crash. Arithmetic and indexes that aren't proved safe are checked as it runs, and the proofs about results cover the calls that return.

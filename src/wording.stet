@@ -1,7 +1,7 @@
 // Words that the screen and the printed sheets share.
 import ./clock
 import ./meeting { Who }
-import ./plan { Failure, Plan }
+import ./plan { Cause, Failure, Plan }
 
 pub fn time(plan: Plan, elapsed: Int) -> Text { clock.time_of_day(plan.meeting.start, elapsed) }
 
@@ -36,18 +36,28 @@ pub fn success(plan: Plan) -> Text {
 // Says where the turns fail, why, and what would help.
 pub fn failure(plan: Plan, failure: Failure) -> Text {
   segment = plan.meeting.segments[failure.segment]
+  starts = plan.slots[failure.segment].starts
   tired = plan.meeting.team.member(failure.tired)
   other = plan.meeting.team.member(failure.tired.other())
   reason = match failure.cause {
     :too_long => "It's {segment.minutes} min and unbroken, but {tired.name} can sign for "
-      + "{tired.longest_turn} min and {other.name} for {other.longest_turn}. "
-      + "Shorten it, or allow a handover inside it."
+      + "{tired.longest_turn} min and {other.name} for {other.longest_turn}."
     :nobody_fresh => "It's unbroken, and nobody who could sign all {segment.minutes} min can be "
-      + "rested by {time(plan, plan.slots[failure.segment].starts)}. "
-      + "Move it, or put silent reading before it."
+      + "rested by {time(plan, starts)}."
     :still_resting => "{tired.name} has signed for {tired.longest_turn} min, and {other.name} "
-      + "hasn't had {other.shortest_rest} min of rest. Put silent reading before that time."
+      + "hasn't had {other.shortest_rest} min of rest."
   }
 
-  "The turns fail at {time(plan, failure.at)}, in “{segment.title}”. {reason}"
+  "The turns fail at {time(plan, failure.at)}, in “{segment.title}”. {reason} "
+    + advice(failure.cause, failure.at > starts)
+}
+
+// Reading can only go between segments, and a shorter segment still needs someone to begin it. So
+// what helps depends on whether the turns get partway through the segment.
+table advice(cause: Cause, is_partway: Bool) -> Str {
+  :too_long      | true  => "Shorten it, or allow a handover inside it."
+  :too_long      | false => "Shorten it, or allow a handover inside it. It also needs silent reading before it, since neither is rested by then."
+  :nobody_fresh  | _     => "Move it, or put silent reading before it."
+  :still_resting | true  => "Shorten it, or split it at that time with silent reading in between."
+  :still_resting | false => "Put silent reading before that time."
 }
