@@ -165,6 +165,12 @@ test "the sheets can be read on the screen, where the outline's keys do nothing"
   expect shows(terminal.press("{left}{left}d"), "Deleted “The new cache”")
 }
 
+test "the end of a segment that's taller than the screen can be reached" {
+  var terminal = open(meeting_of([segment(:discussion, 360)]))
+  expect not shows(terminal.press(""), "15:40")
+  expect shows(terminal.press(down), "15:40 20 continues ▸ 2 Ben")
+}
+
 test "a narrow screen keeps the titles and who signs" {
   var terminal = open(review(), (50, 24))
   expect shows(terminal.press(""), "10:00 4 Welcome ▸ 1 Ana")
