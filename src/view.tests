@@ -5,6 +5,7 @@ import ./samples {
 }
 import ./story { Entry, squeezed, story_of, totals_for }
 
+const up = "\x1b[A"
 const down = "\x1b[B"
 const left = "\x1b[D"
 const right = "\x1b[C"
@@ -269,6 +270,33 @@ fn expect_outline_of(meeting: Meeting) {
 
 test "the outline's rows, totals and verdict match the model" (small: SmallMeeting) {
   expect_outline_of(small.meeting())
+}
+
+// On a wide screen, this many rows leave room for 1 to 6 of the outline's.
+type FewRows = Int where 12 <= it <= 16
+
+test "the arrows reach every row of the outline, with the selected segment in view" (
+  small: SmallMeeting,
+  height: FewRows,
+) {
+  // Longer segments and short rests make for many turns in one segment.
+  var meeting = small.meeting()
+  for edit part in meeting.segments { part.minutes *= 3 }
+  for who in Who.all { meeting.team.member(who).shortest_rest = 1 }
+  var terminal = open(meeting, (large_screen.0, height))
+  story = story_of(meeting, terminal.app.plan.turns)
+  for arrow in [down, up] {
+    var seen = Set<Text>()
+    for step in 0..story.size {
+      rows = panes(terminal.press(if step == 0 { "" } else { arrow }).replace("┃", ""))[2][1..]
+      seen.extend(rows)
+      expect story.any(entry => {
+        terminal.app.selected_segment() == entry.part and rows.has(row_for(entry, story, meeting))
+      })
+    }
+
+    expect seen == Set.of(story.map(entry => row_for(entry, story, meeting)))
+  }
 }
 
 test "the outline shows the longest looking time in full" {
