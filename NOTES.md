@@ -25,6 +25,7 @@
 - A new meeting starts at 10:00, with 30 seconds for each slide, turns of up to 20 minutes and rests of at least 10.
 - A segment, a turn and a rest are each 1 to 1,440 whole minutes. A segment has up to 999 slides, and a slide gets 1 to 3,600 seconds. A time on the next day is written as 00:15+1.
 - agenda.txt and turns.txt change only when p is pressed, so they don't follow later edits. If printing stops halfway, turns.txt says so in place of the turns, so that it never disagrees with agenda.txt.
+- In the outline, ↑ and ↓ go through a segment that's taller than the screen a screenful at a time, and it stays selected meanwhile.
 - Undo goes back to when the planner was opened.
 - Only one planner can have a folder open, though `--print` works meanwhile. Changes made to meeting.json by hand while it's open are overwritten at the next save.
 - A save that fails is tried again every two seconds. If it still fails at the end, the meeting is printed as JSON, and the program exits with 1.

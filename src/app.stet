@@ -10,6 +10,7 @@ pub type App {
   pub readonly revision: Int = 0,
   past: List<Version> = [],
   pub selected: Size = 0,
+  pub scrolled_to: Place = Place {},
   pub page: Page = :outline,
   pub form: Form? = none,
   // What was wrong with the form when it was last submitted.
@@ -18,6 +19,9 @@ pub type App {
   pub notice: Text = "",
   pub save_warning: Text? = none,
 }
+
+// A place in the outline. `piece` counts screenfuls, in a segment that's taller than the screen.
+pub data Place { segment: Size = 0, piece: Size = 0 }
 
 pub table Page | title: Str {
   outline      | "Outline"
@@ -96,6 +100,7 @@ pub fn App.delete(edit self) {
   index = @selected
   segment = @selected_segment() else return
   @change((edit meeting) => _ = meeting.segments.remove(index))
+  @scrolled_to = Place {}  // The segment that takes its place is shown from the top.
   if index > 0 and @selected_segment() is none { @selected = index - 1 }
   @notify("Deleted “{segment.title}”. Press u to undo.")
 }

@@ -2,6 +2,7 @@
 // never the only sign of anything.
 import extra/term_ui as ui
 import extra/tui { Style }
+import ./app { Place }
 import ./plan { Plan }
 import ./stretches { Stretch }
 import ./styles { alarm, muted, style_of }
@@ -35,9 +36,9 @@ data Layout { time_width: Size, minutes_width: Size, is_wide: Bool }
 const wide_columns = 68
 
 // Returns the segment that's selected now.
-pub fn show(plan: Plan, selected: Size) -> Size {
+pub fn show(plan: Plan, selected: Size, edit scrolled_to: Place) -> Size {
   var now_selected = selected
-  ui.with_size((columns, _) => {
+  ui.with_size((columns, rows) => {
     layout = Layout {
       time_width: wording.time_width(plan),
       // Looking time can run to more digits than a segment can.
@@ -51,12 +52,39 @@ pub fn show(plan: Plan, selected: Size) -> Size {
       ui.label("", width: :fixed(1))
     })
 
-    now_selected = ui.list("outline", plan.slots.size, selected, segment => {
-      for stretch in stretches.of_segment(plan, segment) { draw(row_for(stretch, plan), layout) }
+    pieces = pieces_of(plan, max(rows - 1, 1))
+    current = position_of(selected, scrolled_to, pieces)
+    chosen = ui.list("outline", pieces.size, current, position => {
+      for stretch in pieces[position].stretches { draw(row_for(stretch, plan), layout) }
     })
+
+    if chosen != current { scrolled_to = pieces[chosen].place }
+    now_selected = pieces[chosen].place.segment
   })
 
   now_selected
+}
+
+// A list can't scroll inside an item, so a segment that's taller than the list is cut into several.
+data Piece { place: Place, stretches: List<Stretch> }
+
+fn pieces_of(plan: Plan, max_rows: Int) -> List<Piece> {
+  var pieces = List<Piece>()
+  for segment in 0..plan.slots.size {
+    for piece, chunk in stretches.of_segment(plan, segment).chunks(max_rows) {
+      pieces.push(Piece { place: Place { segment, piece }, stretches: chunk })
+    }
+  }
+
+  pieces
+}
+
+// Finds the piece of the selected segment that was last scrolled to, or else its first. It may have
+// fewer pieces by now.
+fn position_of(selected: Size, last: Place, pieces: [Piece]) -> Size {
+  wanted = if last.segment == selected { last.piece } else { 0 }
+  pieces.find_last_where(found => found.place.segment == selected and found.place.piece <= wanted)
+    else panic("every segment has a first piece")
 }
 
 fn draw(row: Row, layout: Layout) {

@@ -53,7 +53,7 @@ fn outline_page(edit app: App) {
     ui.text(first_steps)
     ui.spacer()
   } else {
-    app.selected = outline.show(app.plan.value, app.selected)
+    app.selected = outline.show(app.plan.value, app.selected, edit app.scrolled_to)
   }
 }
 

@@ -172,6 +172,19 @@ test "the end of a segment that's taller than the screen can be reached" {
   expect shows(terminal.press(down), "15:40 20 continues ▸ 2 Ben")
 }
 
+test "the keys act on a tall segment from any part of it, even as it shrinks" {
+  var terminal = open(meeting_of([segment(:discussion, 261), segment(:reading, 5)]))
+  expect shows(terminal.press(down), "continues ▸ 2 Ben")
+  expect shows(terminal.press("-"), "10:00 20 discussion")
+  expect terminal.app.plan.meeting.segments.map(part => part.minutes) == [260, 5]
+  expect shows(terminal.press("{down}d"), "Deleted “reading”")
+}
+
+test "after a tall segment is deleted, the next is shown from its title" {
+  var terminal = open(meeting_of([segment(:discussion, 360), segment(:talk, 360)]))
+  expect shows(terminal.press("{down}d"), "10:00 20 talk talk")
+}
+
 test "a narrow screen keeps the titles and who signs" {
   var terminal = open(review(), (50, 24))
   expect shows(terminal.press(""), "10:00 4 Welcome ▸ 1 Ana")
