@@ -57,7 +57,7 @@ The outline and both sheets take their lines from one running order (src/stretch
 Those proofs stop at the running order. Turning it into text and times of day is only tested.
 
 For the meeting's file (src/main.stet and src/folder.stet):
-- No meeting is saved until the folder's lock has been taken, and the file has been read as a valid meeting or found to be missing. `--print` changes no file.
+- No meeting is saved until the folder's lock has been taken, and after that the file has been read as a valid meeting or found to be missing. `--print` changes no file.
 - `save_changes` records a change as saved only once the write has succeeded.
 
 Those proofs don't say which file is written or what's in it, that the lock is kept, or that each change leads to a save or a warning. Those are only tested.

@@ -64,6 +64,9 @@ fn print_to_folder(path: Path, edit app: App) {
 }
 
 fn edit_meeting(path: Path) -> ui.Ending {
+  // Otherwise another planner could save and quit in between, and its changes would be overwritten.
+  claim before folder.load(_) { folder.reserve returned _ }
+
   _lock = folder.reserve(path)
   var state = State { app: App.new(folder.load(path) else Meeting {}) }
   (ending, received) = terminal.full_screen(time_to_stop, screen => with ScreenIo = screen.io() {
@@ -100,6 +103,10 @@ fn print_sheet(path: Path, sheet: Sheet) -> u8 {
 }
 
 fn run(options: Options) -> u8 {
+  claim if options.print is not none {
+    folder.reserve never called and folder.save never called and folder.save_sheets never called
+  }
+
   path = options.folder.path()
   if options.print is some(sheet) { return print_sheet(path, sheet) }
   match edit_meeting(path) {
