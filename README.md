@@ -56,17 +56,19 @@ The outline and both sheets take their lines from one running order (src/stretch
 
 Those proofs stop at the running order. Turning it into text and times of day is only tested.
 
-For the meeting's file (src/main.stet and src/folder.stet):
+For the meeting's file (src/main.stet, src/folder.stet and src/app.stet):
 - No meeting is saved until the folder's lock has been taken, and after that the file has been read as a valid meeting or found to be missing. `--print` changes no file.
 - `save_changes` records a change as saved only once the write has succeeded.
+- Each of `App`'s actions that changes the meeting gives it a new revision. `autosave` either saves a new revision or sets the warning, and never clears that warning while a change is unsaved.
 
-Those proofs don't say which file is written or what's in it, that the lock is kept, or that each change leads to a save or a warning. Those are only tested.
+Those proofs don't say which file is written or what's in it, that the lock is kept, that `autosave` runs after each key, or that its warning is drawn. Those are only tested.
 
 ## What's only tested
 The generated meetings here have up to five short segments, with any start time, and varied topics, limits and times for each slide.
 - That the turns are the best by the preferences above. They're compared with a search of every possibility, on generated meetings.
 - The text of the outline and the sheets: each row, heading, note on preparation and interpreter's total. On generated meetings, each is compared with a model that goes a minute at a time (src/story.tests), and the three are compared with each other.
 - The names, limits and times in the explanation of a failure, and that its advice to shorten, split or add silent reading gets the turns further. Moving the segment, or allowing a handover inside it, may not be enough.
+- That the arrows reach every row of the outline on a short screen.
 - The keys, the forms and undo, and that a meeting comes back unchanged from a form or from its file.
 - Saving and printing, including a full or failing disk, a kill, a power cut, an unreadable file and a second planner on the same folder.
 - That it doesn't crash. Arithmetic and indexes that aren't proved safe are checked as it runs, and the proofs about results cover the calls that return.

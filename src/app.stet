@@ -19,6 +19,10 @@ pub type App {
   pub notice: Text = "",
   pub save_warning: Text? = none,
 }
+  // Only a new revision is saved, so no change may come without one.
+  claim every method {
+    @revision > old @revision or (@revision == old @revision and @plan.meeting == old @plan.meeting)
+  }
 
 // A place in the outline. `piece` counts screenfuls, in a segment that's taller than the screen.
 pub data Place { segment: Size = 0, piece: Size = 0 }

@@ -51,6 +51,11 @@ fn save_changes(path: Path, edit state: State) {
 
 // After a failure, the warning stays on the screen until a later try works.
 fn autosave(path: Path, edit state: State) {
+  // A new change is saved or warned of, and a warning is never dropped while a change is unsaved.
+  claim if old state.tried != old state.app.revision or old state.app.save_warning is not none {
+    state.saved == state.app.revision or state.app.save_warning is not none
+  }
+
   if state.saved == state.app.revision { return }
   if state.tried != state.app.revision or ui.every("retry", retry_interval) {
     state.app.save_warning = none
