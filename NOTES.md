@@ -5,6 +5,8 @@
 - **May a handover fall inside a segment that isn't marked unbroken?** The spec says that handovers are chosen between segments, and also that they never fall inside an unbroken one. Here they may, on a whole minute, but as seldom as the limits allow.
 - **Is preparation a limit or a preference?** Here it's a preference. It never makes a meeting fail, and never causes an extra handover inside a segment.
 - **How long is looking time?** Here it's the segment's slides times the meeting's seconds for each slide, rounded up to whole minutes, and it all comes before the segment. To look at slides in batches, split the talk into several segments.
+- **May the two interpreters have the same name?** Here they may. The outline tells them apart as 1 and 2, but the sheets can't: every turn is "Alex". The alternatives are to refuse the second name, or to number them on the sheets too.
+- **May p replace a file that the planner didn't write?** Here it replaces any agenda.txt and turns.txt in the folder without asking, so notes added to them by hand are lost. The alternative is to ask first.
 
 ## Rules that must always hold
 1. The interpreters never swap in the middle of something that I marked unbroken.
@@ -28,4 +30,4 @@
 - In the outline, ↑ and ↓ go through a segment that's taller than the screen a screenful at a time, and it stays selected meanwhile.
 - Undo goes back to when the planner was opened.
 - Only one planner can have a folder open, though `--print` works meanwhile. Changes made to meeting.json by hand while it's open are overwritten at the next save.
-- A save that fails is tried again every two seconds. If it still fails at the end, the meeting is printed as JSON, and the program exits with 1.
+- A save that fails is tried again every two seconds. If it still fails at the end, the meeting is printed as JSON, and the program exits with 1, or by the signal if one stopped it.
