@@ -80,10 +80,14 @@ pub fn App.toggle_unbroken(edit self) {
 
 pub fn App.lengthen(edit self, by: Int) {
   segment = @selected_segment() else return
-  minutes = Minutes.of(segment.minutes + by)
-    else return @notify("A segment lasts from 1 to {minutes_per_day} minutes.")
+  if not 1 <= segment.minutes() + by <= minutes_per_day {
+    return @notify("A segment lasts from 1 to {minutes_per_day} minutes.")
+  }
 
-  @change_segment((edit changed) => changed.minutes = minutes)
+  minutes =
+    Minutes.of(segment.parts[0].minutes + by) else return @notify("A part lasts at least a minute.")
+
+  @change_segment((edit changed) => changed.parts[0].minutes = minutes)
 }
 
 pub fn App.toggle_prepared(edit self, who: Who) {
@@ -112,7 +116,7 @@ pub fn App.delete(edit self) {
 pub fn App.begin_new_segment(edit self) { @form = :new_segment(SegmentDraft {}) }
 
 pub fn App.begin_editing_segment(edit self) {
-  @form = :segment(SegmentDraft.of(@selected_segment() else return))
+  @form = :segment(SegmentDraft.of(@selected_segment() else return, 0))
 }
 
 pub fn App.begin_editing_meeting(edit self) { @form = :meeting(MeetingDraft.of(@plan.meeting)) }
@@ -156,6 +160,6 @@ fn App.apply(edit self, form: Form) {
 
 fn App.insert_after_selected(edit self, segment: Segment) {
   index = if @selected_segment() is none { 0 } else { @selected + 1 }
-  @change((edit meeting) => meeting.segments.insert(index, segment))
+  @change((edit meeting) => meeting.segments.insert(index, copy segment))
   @selected = index
 }

@@ -2,43 +2,66 @@
 import unicode
 import ./clock
 import ./meeting {
-  Interpreter, Kind, Meeting, Minutes, Name, Segment, Team, Who, max_seconds_per_slide, max_slides,
-  minutes_per_day,
+  Interpreter, Kind, Meeting, Minutes, Name, Part, Segment, Team, Who, max_seconds_per_slide,
+  max_slides, minutes_per_day, total_minutes, total_slides,
 }
 
 // `field` is the name of the input that needs correcting.
 pub data Mistake { field: Text, message: Text }
 
+// The heading, the minutes and the slides are those of one part.
 pub data SegmentDraft {
   title: Text = "",
   // A position in `Kind.all`.
   kind: Size = 0,
+  heading: Text = "",
   minutes: Text = "",
   topic: Text = "",
   slides: Text = "",
   is_unbroken: Bool = false,
+  // The form leaves the other parts as they are.
+  earlier_parts: List<Part> = [],
+  later_parts: List<Part> = [],
 }
 
-pub fn SegmentDraft.of(segment: Segment) -> SegmentDraft {
+pub fn SegmentDraft.of(segment: Segment, index: Size) -> SegmentDraft {
+  part = segment.parts[index]
   SegmentDraft {
     title: segment.title,
     kind: Int(segment.kind),
-    minutes: "{segment.minutes}",
+    heading: part.heading else "",
+    minutes: "{part.minutes}",
     topic: segment.topic,
-    slides: if segment.slides == 0 { "" } else { "{segment.slides}" },
+    slides: if part.slides == 0 { "" } else { "{part.slides}" },
     is_unbroken: segment.is_unbroken,
+    earlier_parts: segment.parts[..index],
+    later_parts: segment.parts[index + 1..],
   }
 }
 
+pub fn SegmentDraft.is_divided(self) -> Bool { @earlier_parts.size + @later_parts.size > 0 }
+
 pub fn SegmentDraft.finish(self) -> Segment {
   title = read_name(@title, "title")
-  Segment {
-    title,
-    kind: Kind.all[@kind],
-    minutes: read_minutes(@minutes, "minutes"),
-    topic: if is_blank(@topic) { title } else { read_name(@topic, "topic") },
-    slides: if is_blank(@slides) { 0 } else { read_number(@slides, "slides", 0, max_slides) },
-    is_unbroken: @is_unbroken,
+  kind = Kind.all[@kind]
+  if kind is :reading and @is_divided() {
+    fail Mistake { field: "kind", message: "Silent reading has no parts. Join them first, with j." }
+  }
+
+  heading = read_heading(@heading)
+  minutes = read_minutes(@minutes, "minutes")
+  topic = if is_blank(@topic) { title } else { read_name(@topic, "topic") }
+  slides = if is_blank(@slides) { 0 } else { read_number(@slides, "slides", 0, max_slides) }
+  parts = @earlier_parts + [Part { heading, minutes, slides }] + @later_parts
+  check_total(total_minutes(parts), minutes_per_day, "minutes")
+  check_total(total_slides(parts), max_slides, "slides")
+  Segment { title, kind, topic, is_unbroken: @is_unbroken, parts }
+}
+
+// The field's name is also its unit.
+fn check_total(total: Int, most: Int, field: Str) {
+  if total > most {
+    fail Mistake { field, message: "That makes {total} {field}, and a segment can have {most}." }
   }
 }
 
@@ -99,6 +122,10 @@ fn read_name(text: Str, field: Str) -> Name {
   if is_blank(text) { fail Mistake { field, message: "This can't be blank." } }
   Name.of(unicode.trim(text))
     else fail Mistake { field, message: "This can't hold control characters." }
+}
+
+fn read_heading(text: Str) -> Name? {
+  if is_blank(text) { none } else { read_name(text, "heading") }
 }
 
 fn read_minutes(text: Str, field: Str) -> Minutes { read_number(text, field, 1, minutes_per_day) }

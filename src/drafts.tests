@@ -3,7 +3,12 @@ import ./samples { SmallMeeting }
 // A slip here could quietly clear a segment's unbroken mark, or swap an interpreter's limits.
 test "a form that's opened and entered again keeps every field" (small: SmallMeeting) {
   meeting = small.meeting()
-  for segment in meeting.segments { expect SegmentDraft.of(segment).finish() == segment }
+  for segment in meeting.segments {
+    for index in 0..segment.parts.size {
+      expect SegmentDraft.of(segment, index).finish() == segment
+    }
+  }
+
   expect MeetingDraft.of(meeting).finish(meeting) == meeting
   expect TeamDraft.of(meeting.team).finish(meeting.team) == meeting.team
 }

@@ -57,6 +57,39 @@ test "a file that isn't a meeting is left alone" with scenarios {
   })
 }
 
+fn file_with(kind: Str, parts: Str) -> Text {
+  `{"segments": [{"stet_version": 2, "title": "a", "topic": "a", "kind": "`
+    + kind
+    + `", "parts": [`
+    + parts
+    + `]}]}`
+}
+
+test "a file whose parts break a rule is refused with the reason, and left alone" with scenarios {
+  with_review(() => {
+    for (kind, parts, reason) in [
+      ("talk", `{"minutes": 5}, {"minutes": 0}`, "must be 1 to 1440"),
+      ("reading", `{"minutes": 5}, {"minutes": 5}`, "silent reading can't be divided"),
+      ("talk", "", "can't be empty"),
+      ("talk", `{"minutes": 1000}, {"minutes": 441}`, "over 1440 minutes"),
+      ("talk", `{"minutes": 1, "slides": 999}, {"minutes": 1, "slides": 1}`, "over 999 slides"),
+      ("talk", `{"minutes": 5, "heading": "Costs"}`, "can't have a heading"),
+      ("talk", `{"minutes": 5}, {"minutes": 5, "heading": "Bell \u0007"}`, "one line of text"),
+    ] {
+      write_file(meeting_file, file_with(kind, parts))
+      result = run_command("review", input: "+q", has_terminal: true)
+      expect result.exit_code == 1 and result.stderr.contains(reason)
+      expect read_file(meeting_file) == file_with(kind, parts)
+    }
+
+    write_file(
+      meeting_file,
+      file_with("talk", `{"minutes": 1000, "slides": 999}, {"minutes": 440}`),
+    )
+    expect run_command("review --print agenda").exit_code == 0
+  })
+}
+
 test "a file that can't be read is left alone" with scenarios {
   with_review(() => {
     scenarios.main_host().edit_disk(disk => disk.denied = [meeting_file])
@@ -77,7 +110,7 @@ test "it says so if there's no terminal" with scenarios {
 
 fn saved_meeting() -> Meeting? { json.try_decode<Meeting>(try read_file(meeting_file)) }
 
-fn saved_welcome() -> Int? { (try saved_meeting()).segments[0].minutes }
+fn saved_welcome() -> Int? { (try saved_meeting()).segments[0].parts[0].minutes }
 
 fn saved_segments() -> Int? { saved_meeting()?.segments.size }
 
@@ -139,7 +172,7 @@ test "a kill or a power cut during a save leaves the old meeting or the new" wit
     })
 
     var changed = review()
-    changed.segments[0].minutes = 5
+    changed.segments[0].parts[0].minutes = 5
     last = screen(process)
     looks_saved = last.contains("10:00 to 11:27") and not last.contains("Not saved")
     expect saved_meeting() == changed or (saved_meeting() == review() and not looks_saved)
@@ -254,7 +287,7 @@ test "a print that's cut off never leaves the sheets of two different plans" wit
     })
 
     var changed = review()
-    changed.segments[0].minutes = 5
+    changed.segments[0].parts[0].minutes = 5
     after: List<Text?> = Sheet.all.map(sheet => some(sheets.text(sheet, Plan.new(changed))))
     if screen(process).contains("Printed") { expect printed() == after }
     expect printed() == before or printed() == after or printed()[1] == folder.unfinished_sheet

@@ -27,15 +27,58 @@ pub table Kind  | is_spoken: Bool {
   reading       | false
 }
 
-pub data Segment {
+// What comes between two of a segment's pauses, or all of a segment that has none.
+pub data Part {
+  heading: Name? = none,
+  // This doesn't include looking time, which the planner adds.
+  minutes: Minutes,
+  slides: SlideCount = 0,
+}
+
+pub type Parts = List<Part>
+  where it.size > 0, "can't be empty",
+    total_minutes(it) <= minutes_per_day, "can't have over 1440 minutes in all",
+    total_slides(it) <= max_slides, "can't have over 999 slides in all",
+    it.size != 1 or it[0].heading is none, "can't have a heading if there's only one"
+
+pub fn total_minutes(parts: [Part]) -> Int { parts.sum(part => Int(part.minutes)) }
+
+pub fn total_slides(parts: [Part]) -> Int { parts.sum(part => Int(part.slides)) }
+
+pub data Segment { title: Name, kind: Kind, topic: Name, is_unbroken: Bool = false, parts: Parts }
+  where kind is not :reading or parts.size == 1, "silent reading can't be divided"
+
+pub Segment is Json {
+  version = 2
+
+  fn upgrade(take old: SegmentV1) -> Segment {
+    Segment {
+      title: old.title,
+      kind: old.kind,
+      topic: old.topic,
+      is_unbroken: old.is_unbroken,
+      parts: [Part { minutes: old.minutes, slides: old.slides }],
+    }
+  }
+}
+
+// A segment as it was saved before there were parts.
+data SegmentV1 {
   title: Name,
   kind: Kind,
-  // This doesn't include looking time, which the planner adds.
   minutes: Minutes,
   topic: Name,
   slides: SlideCount = 0,
   is_unbroken: Bool = false,
 }
+
+pub SegmentV1 is Json
+
+pub fn Segment.minutes(self) -> Int { total_minutes(@parts) }
+
+pub fn Segment.slides(self) -> Int { total_slides(@parts) }
+
+pub fn Segment.is_divided(self) -> Bool { @parts.size > 1 }
 
 pub data Interpreter {
   name: Name,

@@ -117,7 +117,7 @@ fn row_for(stretch: Stretch, plan: Plan) -> Row {
 
   match stretch.activity {
     :looking => {
-      row.title = "Looking time, {segment.slides.with_noun("slide", "slides")}"
+      row.title = "Looking time, {segment.slides().with_noun("slide", "slides")}"
       row.style = Style { italic: true }
     }
     :reading => {}

@@ -54,8 +54,8 @@ pub spec fn is_explained(failure: Failure, plan: Plan) -> Bool {
   segment = plan.meeting.segments.get(failure.segment) else return false
   slot = plan.slots.get(failure.segment) else return false
   last = plan.turns.last() else return false
-  fits_someone =
-    segment.minutes <= longest_turn(:first, team) or segment.minutes <= longest_turn(:second, team)
+  fits_someone = segment.minutes() <= longest_turn(:first, team)
+    or segment.minutes() <= longest_turn(:second, team)
 
   last.who == failure.tired
     and last.end - last.start == longest_turn(failure.tired, team)
@@ -63,7 +63,7 @@ pub spec fn is_explained(failure: Failure, plan: Plan) -> Bool {
       :too_long => segment.is_unbroken and not fits_someone
       :nobody_fresh => segment.is_unbroken
         and fits_someone
-        and nobody_can_begin(slot.starts, segment.minutes, plan)
+        and nobody_can_begin(slot.starts, segment.minutes(), plan)
       :still_resting => (not segment.is_unbroken or (fits_someone and failure.at == slot.starts))
         and any turn in plan.turns {
           turn.who != failure.tired and failure.at < rested_at(turn, plan.spoken, team)
@@ -111,7 +111,7 @@ pub fn Plan.failure(self) -> Failure? {
 
   segment = @meeting.segments[minute.segment]
   team = @meeting.team
-  is_long = segment.minutes > max(team.first.longest_turn, team.second.longest_turn)
+  is_long = segment.minutes() > max(team.first.longest_turn, team.second.longest_turn)
   cause: Cause = if segment.is_unbroken and is_long {
     :too_long
   } else if minute.boundary is :inside_unbroken {

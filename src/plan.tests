@@ -1,4 +1,4 @@
-import ./meeting { Segment, Team }
+import ./meeting { Part, Segment, Team }
 import ./samples {
   SmallMeeting, clock_time, meeting_of, nobody_for_the_third_talk, review, segment,
 }
@@ -17,7 +17,7 @@ test "a meeting that can be interpreted has no failure" {
 
 test "an unbroken segment that's too long for both" {
   var meeting = review()
-  meeting.segments[2].minutes = 26
+  meeting.segments[2].parts[0].minutes = 26
   expect explanation(meeting)
     == "The turns fail at 10:48, in “Failover, live”. It's 26 min and "
       + "unbroken, but Ben can sign for 25 min and Ana for 20. Shorten it, or allow a handover inside it."
@@ -87,11 +87,11 @@ test "a failure is explained with the right names, limits and times" (small: Sma
   (tired, other) = if failure.tired is :first { (first, second) } else { (second, first) }
   starts = plan.slots[failure.segment].starts
 
-  reason = if part.is_unbroken and [first, second].all(one => one.longest_turn < part.minutes) {
-    "It's {part.minutes} min and unbroken, but {tired.name} can sign for {tired.longest_turn} min "
+  reason = if part.is_unbroken and [first, second].all(one => one.longest_turn < part.minutes()) {
+    "It's {part.minutes()} min and unbroken, but {tired.name} can sign for {tired.longest_turn} min "
       + "and {other.name} for {other.longest_turn}."
   } else if part.is_unbroken and failure.at > starts {
-    "It's unbroken, and nobody who could sign all {part.minutes} min can be rested by "
+    "It's unbroken, and nobody who could sign all {part.minutes()} min can be rested by "
       + "{clock_time(meeting, starts)}."
   } else {
     "{tired.name} has signed for {tired.longest_turn} min, and {other.name} hasn't had "
@@ -112,8 +112,8 @@ fn halves(failure: Failure, plan: Plan) -> (Segment, Segment) {
   whole = plan.meeting.segments[failure.segment]
   done = failure.at - plan.slots[failure.segment].starts
   (
-    Segment { ..whole, minutes: done },
-    Segment { ..whole, minutes: whole.minutes - done, slides: 0 },
+    Segment { ..whole, parts: [Part { minutes: done, slides: whole.slides() }] },
+    Segment { ..whole, parts: [Part { minutes: whole.minutes() - done }] },
   )
 }
 
@@ -136,7 +136,7 @@ fn remedies(failure: Failure, plan: Plan) -> List<List<Segment>> {
     }
 
     minutes = max(failure.at - plan.slots[failure.segment].starts, 1)
-    found.push(first + [Segment { ..failing, minutes }])
+    found.push(first + [Segment { ..failing, parts: [Part { minutes, slides: failing.slides() }] }])
   }
 
   if words.contains("put silent reading before") { found.push([long_reading(), failing]) }

@@ -1,7 +1,9 @@
 // Meetings for the other tests to use.
 import json
 import unicode
-import ./meeting { Interpreter, Kind, Meeting, Minutes, Segment, StartTime, Team, Who }
+import ./meeting {
+  Interpreter, Kind, Meeting, Minutes, Part, Segment, SlideCount, StartTime, Team, Who,
+}
 
 pub const review_json: Str = embed "../example/meeting.json"
 
@@ -10,8 +12,19 @@ pub fn review() -> Meeting {
 }
 
 // The segment's title and topic are the name of its kind.
-pub fn segment(kind: Kind, minutes: Minutes, is_unbroken: Bool = false) -> Segment {
-  Segment { title: kind.name, kind, minutes, topic: kind.name, is_unbroken }
+pub fn segment(
+  kind: Kind,
+  minutes: Minutes,
+  is_unbroken: Bool = false,
+  slides: SlideCount = 0,
+) -> Segment {
+  divided(kind, [(minutes, slides)], is_unbroken)
+}
+
+// Each part is given as its minutes and its slides.
+pub fn divided(kind: Kind, sizes: [(Int, Int)], is_unbroken: Bool = false) -> Segment {
+  parts = sizes.map(((minutes, slides)) => Part { minutes, slides })
+  Segment { title: kind.name, kind, topic: kind.name, is_unbroken, parts }
 }
 
 // Ana and Ben can each sign for 20 minutes, and then need 10 minutes' rest.
@@ -23,7 +36,7 @@ pub fn meeting_of(segments: [Segment]) -> Meeting {
 // The turns fail between two segments, which generated meetings seldom do.
 pub fn nobody_for_the_third_talk() -> Meeting {
   talk = segment(:talk, 20)
-  var meeting = meeting_of([talk, talk, Segment { ..talk, slides: 2 }])
+  var meeting = meeting_of([talk, talk, segment(:talk, 20, slides: 2)])
   for who in Who.all { meeting.team.member(who).shortest_rest = 60 }
   meeting
 }
@@ -73,10 +86,9 @@ pub fn SmallMeeting.meeting(self) -> Meeting {
     segments.push(Segment {
       title: "Part {index + 1}",
       kind: small.kind,
-      minutes: small.minutes,
       topic: small.topic.spelling,
-      slides: small.slides,
       is_unbroken: small.is_unbroken,
+      parts: [Part { minutes: small.minutes, slides: small.slides }],
     })
   }
 

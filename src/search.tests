@@ -25,7 +25,7 @@ test "a segment is split only if it has to be, and isn't unbroken" {
 
 test "looking time doesn't count toward a turn" {
   var meeting = meeting_of([segment(:talk, 10), segment(:talk, 10)])
-  meeting.segments[1].slides = 8
+  meeting.segments[1].parts[0].slides = 8
   expect lengths(meeting) == [20]
 }
 
@@ -41,7 +41,7 @@ test "after a long enough silence, the same interpreter can take another turn" {
   meeting.team.second.longest_turn = 5
   expect turns_for(meeting).map(turn => turn.who) == [:first, :first]
 
-  meeting.segments[1].minutes = 9
+  meeting.segments[1].parts[0].minutes = 9
   expect lengths(meeting).sum() < 40
 }
 
@@ -81,12 +81,12 @@ fn model_minutes(meeting: Meeting) -> List<ModelMinute> {
   var minutes = List<ModelMinute>(), now = 0
   for part in meeting.segments {
     if part.kind is :reading {
-      now += part.minutes
+      now += part.minutes()
       continue
     }
 
-    now += (part.slides * meeting.seconds_per_slide + 59) / 60
-    for offset in 0..part.minutes {
+    now += (part.slides() * meeting.seconds_per_slide + 59) / 60
+    for offset in 0..part.minutes() {
       minutes.push(ModelMinute {
         at: now,
         is_first: offset == 0,

@@ -112,7 +112,7 @@ fn preparation(stretch: Stretch, plan: Plan) -> Text {
 fn describe(stretch: Stretch, plan: Plan) -> Text {
   segment = plan.meeting.segments[stretch.segment]
   if stretch.activity is :looking {
-    return "Looking time: {segment.slides.with_noun("slide", "slides")} for “{segment.title}”"
+    return "Looking time: {segment.slides().with_noun("slide", "slides")} for “{segment.title}”"
   }
 
   if stretch.is_continuation(plan) { return "{segment.title}, continued" }

@@ -65,7 +65,7 @@ test "the example's turn sheet" {
 
 test "the turn sheet shows where the interpreters run out" {
   var meeting = review()
-  meeting.segments[2].minutes = 28
+  meeting.segments[2].parts[0].minutes = 28
   sheet = text(:turns, Plan.new(meeting))
   expect sheet.contains("The turns fail at 10:48")
   expect sheet.contains("No interpreter from here on\n  10:48    3 min  Failover, live, continued")
@@ -139,7 +139,7 @@ fn span_of(entries: [Entry], meeting: Meeting) -> Text {
 fn line_for(entry: Entry, meeting: Meeting) -> Text {
   part = entry.part
   what = match entry.doing {
-    :looking => "Looking time: {part.slides.with_noun("slide", "slides")} for “{part.title}”"
+    :looking => "Looking time: {part.slides().with_noun("slide", "slides")} for “{part.title}”"
     :reading => "Silent reading: {part.title}"
     _ if entry.is_continued => "{part.title}, continued"
     _ if part.is_unbroken => "{part.title} ({part.kind.name}, unbroken)"

@@ -23,7 +23,7 @@ pub fn story_of(meeting: Meeting, turns: [Turn]) -> List<Entry> {
     var seconds_to_look = if part.kind is :reading {
       0
     } else {
-      part.slides * meeting.seconds_per_slide
+      part.slides() * meeting.seconds_per_slide
     }
 
     if seconds_to_look > 0 {
@@ -36,7 +36,7 @@ pub fn story_of(meeting: Meeting, turns: [Turn]) -> List<Entry> {
       now += 1
     }
 
-    for offset in 0..part.minutes {
+    for offset in 0..part.minutes() {
       doing = if part.kind is :reading { Doing.reading } else { cover_for(spoken, turns) }
       if offset == 0 or story[story.size - 1].doing != doing {
         begins_turn = doing is :signed(_, index) and turns[index].start == spoken

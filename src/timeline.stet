@@ -14,10 +14,10 @@ pub data SpokenMinute { at: Int, segment: Size, boundary: Boundary }
 pub fn looking_minutes(segment: Segment, seconds_per_slide: SecondsPerSlide) -> Int {
   claim if segment.kind is :reading { result == 0 }
   claim if segment.kind is not :reading {
-    0 <= result * 60 - segment.slides * seconds_per_slide < 60
+    0 <= result * 60 - segment.slides() * seconds_per_slide < 60
   }
 
-  if segment.kind.is_spoken { (segment.slides * seconds_per_slide).ceil_div(60) } else { 0 }
+  if segment.kind.is_spoken { (segment.slides() * seconds_per_slide).ceil_div(60) } else { 0 }
 }
 
 // Each segment follows the one before it, after its looking time.
@@ -26,7 +26,7 @@ pub spec fn are_slots_of(slots: [Slot], meeting: Meeting) -> Bool {
     slot.opens == (if index == 0 { 0 } else { slots[index - 1].ends })
       and slot.starts
         == slot.opens + looking_minutes(meeting.segments[index], meeting.seconds_per_slide)
-      and slot.ends == slot.starts + meeting.segments[index].minutes
+      and slot.ends == slot.starts + meeting.segments[index].minutes()
   }
 }
 
@@ -45,7 +45,7 @@ pub fn slots_of(meeting: Meeting) -> List<Slot> {
   for segment in meeting.segments {
     opens = slots.last()?.ends else 0
     starts = opens + looking_minutes(segment, meeting.seconds_per_slide)
-    slots.push(Slot { opens, starts, ends: starts + segment.minutes })
+    slots.push(Slot { opens, starts, ends: starts + segment.minutes() })
   }
 
   slots
@@ -93,7 +93,7 @@ pub spec fn are_spoken_minutes(spoken: [SpokenMinute], segments: [Segment], slot
     and skip_only_silence(spoken, segments, slots)
     and is_silent(end_before(spoken.size, spoken), slots.last()?.ends else 0, segments, slots)
     and spoken.size
-      == segments.sum(segment => if segment.kind is :reading { 0 } else { segment.minutes })
+      == segments.sum(segment => if segment.kind is :reading { 0 } else { segment.minutes() })
 }
 
 pub fn spoken_minutes(meeting: Meeting, slots: [Slot]) -> List<SpokenMinute> {
@@ -109,7 +109,7 @@ pub fn spoken_minutes(meeting: Meeting, slots: [Slot]) -> List<SpokenMinute> {
 
     if not segment.kind.is_spoken { continue }
     starts = slots[index].starts
-    for offset in 0..segment.minutes {
+    for offset in 0..segment.minutes() {
       invariant every minute in spoken {
         minute.segment <= index
           and minute.at < starts + offset

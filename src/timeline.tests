@@ -10,7 +10,7 @@ test "looking time comes before a segment's slides, rounded up to a minute" {
 
 test "silent reading gets no looking time" {
   var meeting = review()
-  meeting.segments[3].slides = 10
+  meeting.segments[3].parts[0].slides = 10
   expect slots_of(meeting) == slots_of(review())
 }
 

@@ -1,5 +1,5 @@
 // A Session runs the view with no terminal.
-import ./meeting { Meeting, Segment }
+import ./meeting { Meeting, Part, Segment }
 import ./samples {
   SmallMeeting, clock_time, knows, meeting_of, nobody_for_the_third_talk, review, segment,
 }
@@ -38,7 +38,7 @@ test "the outline shows the looking time, and who signs what" {
 
 test "the outline shows where the turns fail" {
   var meeting = review()
-  meeting.segments[2].minutes = 26
+  meeting.segments[2].parts[0].minutes = 26
   var terminal = open(meeting)
   screen = terminal.press("")
   expect shows(screen, "10:48 1 continues ✗ FAILS")
@@ -83,7 +83,7 @@ test "the plan follows each change" {
 test "a segment can't be shortened to nothing, and the notice goes at the next key" {
   var terminal = open(review())
   expect shows(terminal.press("----"), "A segment lasts from 1 to 1440 minutes.")
-  expect terminal.app.plan.meeting.segments[0].minutes == 1
+  expect terminal.app.plan.meeting.segments[0].parts[0].minutes == 1
   expect not shows(terminal.press(down), "A segment lasts")
 }
 
@@ -110,10 +110,9 @@ test "a new segment goes after the selected one, with all that was typed" {
   expect meeting.segments[2] == Segment {
     title: "Café q12",
     kind: :demonstration,
-    minutes: 12,
     topic: "Caching",
-    slides: 3,
     is_unbroken: true,
+    parts: [Part { minutes: 12, slides: 3 }],
   }
 }
 
@@ -176,7 +175,7 @@ test "the keys act on a tall segment from any part of it, even as it shrinks" {
   var terminal = open(meeting_of([segment(:discussion, 261), segment(:reading, 5)]))
   expect shows(terminal.press(down), "continues ▸ 2 Ben")
   expect shows(terminal.press("-"), "10:00 20 discussion")
-  expect terminal.app.plan.meeting.segments.map(part => part.minutes) == [260, 5]
+  expect terminal.app.plan.meeting.segments.map(part => part.minutes()) == [260, 5]
   expect shows(terminal.press("{down}d"), "Deleted “reading”")
 }
 
@@ -239,7 +238,7 @@ fn row_for(entry: Entry, story: [Entry], meeting: Meeting) -> Text {
   }
 
   what = if entry.doing is :looking {
-    "Looking time, {part.slides.with_noun("slide", "slides")}"
+    "Looking time, {part.slides().with_noun("slide", "slides")}"
   } else if entry.is_continued {
     "continues"
   } else {
@@ -294,7 +293,7 @@ test "the arrows reach every row of the outline, with the selected segment in vi
 ) {
   // Longer segments and short rests make for many turns in one segment.
   var meeting = small.meeting()
-  for edit part in meeting.segments { part.minutes *= 3 }
+  for edit part in meeting.segments { part.parts[0].minutes *= 3 }
   for who in Who.all { meeting.team.member(who).shortest_rest = 1 }
   var terminal = open(meeting, (large_screen.0, height))
   story = story_of(meeting, terminal.app.plan.turns)
@@ -313,7 +312,7 @@ test "the arrows reach every row of the outline, with the selected segment in vi
 }
 
 test "the outline shows the longest looking time in full" {
-  talk = Segment { ..segment(:talk, 5), slides: 999 }
+  talk = segment(:talk, 5, slides: 999)
   expect_outline_of(Meeting { ..meeting_of([talk, talk]), seconds_per_slide: 3600 })
 }
 
@@ -404,7 +403,7 @@ test "the outline, the agenda and the turn sheet tell the same story" (small: Sm
 }
 
 test "they tell the same story when every minute is a new turn" {
-  talk = Segment { ..segment(:talk, 4), slides: 1 }
+  talk = segment(:talk, 4, slides: 1)
   var meeting = meeting_of(List.filled(5, talk))
   for who in Who.all {
     meeting.team.member(who).longest_turn = 1

@@ -40,9 +40,9 @@ pub fn failure(plan: Plan, failure: Failure) -> Text {
   tired = plan.meeting.team.member(failure.tired)
   other = plan.meeting.team.member(failure.tired.other())
   reason = match failure.cause {
-    :too_long => "It's {segment.minutes} min and unbroken, but {tired.name} can sign for "
+    :too_long => "It's {segment.minutes()} min and unbroken, but {tired.name} can sign for "
       + "{tired.longest_turn} min and {other.name} for {other.longest_turn}."
-    :nobody_fresh => "It's unbroken, and nobody who could sign all {segment.minutes} min can be "
+    :nobody_fresh => "It's unbroken, and nobody who could sign all {segment.minutes()} min can be "
       + "rested by {time(plan, starts)}."
     :still_resting => "{tired.name} has signed for {tired.longest_turn} min, and {other.name} "
       + "hasn't had {other.shortest_rest} min of rest."

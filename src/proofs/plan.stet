@@ -51,13 +51,13 @@ proof fn nobody_can_begin_the_failing_segment(plan: Plan) {
   require covered(plan.turns) < plan.spoken.size
 
   spec failing = plan.spoken[covered(plan.turns)].segment
-  claim nobody_can_begin(plan.slots[failing].starts, plan.meeting.segments[failing].minutes, plan)
+  claim nobody_can_begin(plan.slots[failing].starts, plan.meeting.segments[failing].minutes(), plan)
 
   prove every rival: List<Turn> {
     if keep_limits(rival, plan.spoken, plan.meeting.team) {
       every turn in rival {
         time_at(turn.start, plan.spoken) != plan.slots[failing].starts
-          or longest_turn(turn.who, plan.meeting.team) < plan.meeting.segments[failing].minutes
+          or longest_turn(turn.who, plan.meeting.team) < plan.meeting.segments[failing].minutes()
       }
     }
   } by {
