@@ -3,14 +3,15 @@
 import extra/term_ui as ui
 import extra/tui { Style }
 import ./app { Place }
+import ./meeting { Segment }
 import ./plan { Plan }
 import ./stretches { Stretch }
 import ./styles { alarm, muted, style_of }
 import ./wording
 
 data Row {
-  time: Text,
-  minutes: Text,
+  time: Text = "",
+  minutes: Text = "",
   title: Text,
   kind: Text = "",
   prepared: Text = "",
@@ -55,7 +56,7 @@ pub fn show(plan: Plan, selected: Size, edit scrolled_to: Place) -> Size {
     pieces = pieces_of(plan, max(rows - 1, 1))
     current = position_of(selected, scrolled_to, pieces)
     chosen = ui.list("outline", pieces.size, current, position => {
-      for stretch in pieces[position].stretches { draw(row_for(stretch, plan), layout) }
+      for line in pieces[position].lines { draw(row_for(line, plan), layout) }
     })
 
     if chosen != current { scrolled_to = pieces[chosen].place }
@@ -65,18 +66,32 @@ pub fn show(plan: Plan, selected: Size, edit scrolled_to: Place) -> Size {
   now_selected
 }
 
-// A list can't scroll inside an item, so a segment that's taller than the list is cut into several.
-data Piece { place: Place, stretches: List<Stretch> }
+// A divided segment has a line for its title, above its first part.
+type Line = title(slot: Size) | stretch(Stretch)
+
+// A list can't scroll inside an item, so a part that's taller than the list is cut into several.
+data Piece { place: Place, lines: List<Line> }
 
 fn pieces_of(plan: Plan, max_rows: Int) -> List<Piece> {
-  var pieces = List<Piece>()
-  for segment in 0..plan.slots.size {
-    for piece, chunk in stretches.of_segment(plan, segment).chunks(max_rows) {
-      pieces.push(Piece { place: Place { segment, piece }, stretches: chunk })
+  var pieces = List<Piece>(), piece = 0
+  for slot in 0..plan.slots.size {
+    if plan.slots[slot].part == 0 { piece = 0 }
+    for chunk in lines_of(plan, slot).chunks(max_rows) {
+      pieces.push(Piece { place: Place { segment: plan.slots[slot].segment, piece }, lines: chunk })
+      piece += 1
     }
   }
 
   pieces
+}
+
+fn lines_of(plan: Plan, slot: Size) -> List<Line> {
+  var lines = stretches.of_slot(plan, slot).map(stretch => Line.stretch(stretch))
+  if plan.slots[slot].part == 0 and plan.segment_in(slot).is_divided() {
+    lines.insert(0, :title(slot))
+  }
+
+  lines
 }
 
 // Finds the piece of the selected segment that was last scrolled to, or else its first. It may have
@@ -92,7 +107,9 @@ fn draw(row: Row, layout: Layout) {
     ui.label(row.time, style: row.style, width: :fixed(layout.time_width))
     ui.label(row.minutes, style: row.style, align: :right, width: :fixed(layout.minutes_width))
     ui.label(row.title, style: row.style, width: :fill)
-    if layout.is_wide {
+
+    // A row with no kind lends these columns to its title.
+    if layout.is_wide and not row.kind.is_empty() {
       ui.label(row.kind, style: row.style, width: :fixed(13))
       ui.label(row.prepared, style: row.style, width: :fixed(8))
     }
@@ -101,23 +118,37 @@ fn draw(row: Row, layout: Layout) {
   })
 }
 
-fn row_for(stretch: Stretch, plan: Plan) -> Row {
-  segment = plan.meeting.segments[stretch.segment]
-  var row = Row {
-    time: wording.time(plan, stretch.at),
-    minutes: "{stretch.minutes}",
-    title: "  continues",
+fn row_for(line: Line, plan: Plan) -> Row {
+  match line {
+    :title(slot) => title_row(plan.segment_in(slot), plan)
+    :stretch(stretch) => stretch_row(stretch, plan)
+  }
+}
+
+fn title_row(segment: Segment, plan: Plan) -> Row {
+  Row {
+    title: if segment.is_unbroken { "[unbroken] {segment.title}" } else { segment.title },
+    kind: segment.kind.name,
+    prepared: prepared_for(segment.topic, plan),
+  }
+}
+
+fn stretch_row(stretch: Stretch, plan: Plan) -> Row {
+  segment = plan.segment_in(stretch.slot)
+  indent = if segment.is_divided() { "  " } else { "" }
+  var row = if stretch.at != plan.slots[stretch.slot].starts {
+    Row { title: "{indent}  continues" }
+  } else if segment.is_divided() {
+    Row { title: "{indent}Part {wording.numbered_heading(plan, stretch.slot)}" }
+  } else {
+    title_row(segment, plan)
   }
 
-  if stretch.at == plan.slots[stretch.segment].starts {
-    row.title = if segment.is_unbroken { "[unbroken] {segment.title}" } else { segment.title }
-    row.kind = segment.kind.name
-    row.prepared = prepared_for(segment.topic, plan)
-  }
-
+  row.time = wording.time(plan, stretch.at)
+  row.minutes = "{stretch.minutes}"
   match stretch.activity {
     :looking => {
-      row.title = "Looking time, {segment.slides().with_noun("slide", "slides")}"
+      row.title = "{indent}Looking time, {wording.slides(plan, stretch.slot)}"
       row.style = Style { italic: true }
     }
     :reading => {}

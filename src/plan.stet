@@ -1,7 +1,7 @@
 // A meeting with its times and turns worked out. A Plan holds its own meeting and can't be edited,
 // so it's never out of date.
 import ./cost { Scorer }
-import ./meeting { Meeting, Who }
+import ./meeting { Meeting, Part, Segment, Who }
 import ./search
 import ./timeline {
   Slot, SpokenMinute, are_slots_of, are_spoken_minutes, is_in_order, is_silent, never_overlap,
@@ -33,12 +33,19 @@ pub fn Plan.new(take meeting: Meeting) -> Plan {
 // The whole meeting's length, in minutes.
 pub fn Plan.length(self) -> Int { @slots.last()?.ends else 0 }
 
+pub fn Plan.segment_in(self, slot: Size) -> read Segment { @meeting.segments[@slots[slot].segment] }
+
+pub fn Plan.part_in(self, slot: Size) -> read Part { @segment_in(slot).parts[@slots[slot].part] }
+
+// When the first part of this slot's segment begins, after its looking time.
+pub fn Plan.segment_starts(self, slot: Size) -> Int { @slots[slot - @slots[slot].part].starts }
+
 pub fn Plan.starts(self, turn: Turn) -> Int { @spoken[turn.start].at }
 
 pub fn Plan.ends(self, turn: Turn) -> Int { @spoken[turn.end - 1].at + 1 }
 
 // The first minute that no choice of turns can cover. `tired` has just signed their longest turn.
-pub data Failure { at: Int, segment: Size, tired: Who, cause: Cause }
+pub data Failure { at: Int, slot: Size, tired: Who, cause: Cause }
 
 pub type Cause =
   // The segment is unbroken, and longer than either interpreter's longest turn.
@@ -51,8 +58,9 @@ pub type Cause =
 // What's said about the interpreters and the segment is so.
 pub spec fn is_explained(failure: Failure, plan: Plan) -> Bool {
   team = plan.meeting.team
-  segment = plan.meeting.segments.get(failure.segment) else return false
-  slot = plan.slots.get(failure.segment) else return false
+  slot = plan.slots.get(failure.slot) else return false
+  segment = plan.meeting.segments.get(slot.segment) else return false
+  first = plan.slots.get(failure.slot - slot.part) else return false
   last = plan.turns.last() else return false
   fits_someone = segment.minutes() <= longest_turn(:first, team)
     or segment.minutes() <= longest_turn(:second, team)
@@ -63,8 +71,8 @@ pub spec fn is_explained(failure: Failure, plan: Plan) -> Bool {
       :too_long => segment.is_unbroken and not fits_someone
       :nobody_fresh => segment.is_unbroken
         and fits_someone
-        and nobody_can_begin(slot.starts, segment.minutes(), plan)
-      :still_resting => (not segment.is_unbroken or (fits_someone and failure.at == slot.starts))
+        and nobody_can_begin(first.starts, segment.minutes(), plan)
+      :still_resting => (not segment.is_unbroken or (fits_someone and failure.at == first.starts))
         and any turn in plan.turns {
           turn.who != failure.tired and failure.at < rested_at(turn, plan.spoken, team)
         }
@@ -89,7 +97,7 @@ pub fn Plan.failure(self) -> Failure? {
   claim (result is none) == (covered(@turns) == @spoken.size)
   claim if result is some(failure) {
     minute = @spoken[covered(@turns)]
-    failure.at == minute.at and failure.segment == minute.segment
+    failure.at == minute.at and failure.slot == minute.slot
   }
 
   claim if result is some(failure) { is_explained(failure, self) }
@@ -120,14 +128,14 @@ pub fn Plan.failure(self) -> Failure? {
     :still_resting
   }
 
-  Failure { at: minute.at, segment: minute.segment, tired: last.who, cause }
+  Failure { at: minute.at, slot: minute.slot, tired: last.who, cause }
 }
 
 // These two say by the clock what must never happen, without the marks that the search goes by.
 
 pub proof fn no_turn_begins_inside_an_unbroken_segment(plan: Plan, turn: Turn, index: Size) {
-  require plan.turns.has(turn), index < plan.slots.size, plan.meeting.segments[index].is_unbroken
-  claim not plan.slots[index].starts < plan.starts(turn) < plan.slots[index].ends
+  require plan.turns.has(turn), index < plan.slots.size, plan.segment_in(index).is_unbroken
+  claim not plan.segment_starts(index) < plan.starts(turn) < plan.slots[index].ends
 }
 
 pub proof fn looking_time_is_never_interpreted(plan: Plan, minute: SpokenMinute, slot: Slot) {

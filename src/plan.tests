@@ -2,6 +2,7 @@ import ./meeting { Part, Segment, Team }
 import ./samples {
   SmallMeeting, clock_time, meeting_of, nobody_for_the_third_talk, review, segment,
 }
+import ./story { story_of }
 import ./wording
 
 fn explanation(meeting: Meeting) -> Text? {
@@ -82,24 +83,27 @@ test "a failure is explained with the right names, limits and times" (small: Sma
   meeting = small.meeting()
   plan = Plan.new(meeting)
   failure = plan.failure() else return
-  part = meeting.segments[failure.segment]
+  whole = plan.segment_in(failure.slot)
   Team { first, second } = meeting.team
   (tired, other) = if failure.tired is :first { (first, second) } else { (second, first) }
-  starts = plan.slots[failure.segment].starts
+  starts = plan.segment_starts(failure.slot)
 
-  reason = if part.is_unbroken and [first, second].all(one => one.longest_turn < part.minutes()) {
-    "It's {part.minutes()} min and unbroken, but {tired.name} can sign for {tired.longest_turn} min "
+  gap = story_of(meeting, plan.turns).first_where(entry => entry.doing is :uncovered)
+    else panic("it fails")
+  reason = if whole.is_unbroken and [first, second].all(one => one.longest_turn < whole.minutes()) {
+    "It's {whole.minutes()} min and unbroken, but {tired.name} can sign for {tired.longest_turn} min "
       + "and {other.name} for {other.longest_turn}."
-  } else if part.is_unbroken and failure.at > starts {
-    "It's unbroken, and nobody who could sign all {part.minutes()} min can be rested by "
+  } else if whole.is_unbroken and failure.at > starts {
+    "It's unbroken, and nobody who could sign all {whole.minutes()} min can be rested by "
       + "{clock_time(meeting, starts)}."
   } else {
     "{tired.name} has signed for {tired.longest_turn} min, and {other.name} hasn't had "
       + "{other.shortest_rest} min of rest."
   }
 
-  expect wording.failure(plan, failure)
-    .starts_with("The turns fail at {clock_time(meeting, failure.at)}, in “{part.title}”. {reason}")
+  expect wording.failure(plan, failure).starts_with(
+    "The turns fail at {clock_time(meeting, failure.at)}, in “{gap.title()}”. {reason}"
+  )
 }
 
 // The rest of this file does what a failure's words advise, and plans the meeting again.
@@ -109,24 +113,35 @@ fn long_reading() -> Segment { segment(:reading, 4) }
 
 // The segment up to the failure and the rest of it. The failure has to be partway through it.
 fn halves(failure: Failure, plan: Plan) -> (Segment, Segment) {
-  whole = plan.meeting.segments[failure.segment]
-  done = failure.at - plan.slots[failure.segment].starts
-  (
-    Segment { ..whole, parts: [Part { minutes: done, slides: whole.slides() }] },
-    Segment { ..whole, parts: [Part { minutes: whole.minutes() - done }] },
-  )
+  whole = plan.segment_in(failure.slot)
+  slot = plan.slots[failure.slot]
+  var before = copy whole.parts[..slot.part], after = copy whole.parts[slot.part..]
+  done = failure.at - slot.starts
+  if done > 0 {
+    before.push(Part { ..after[0], minutes: done })
+    after[0] = Part { minutes: after[0].minutes - done }
+  }
+
+  (with_parts(whole, before), with_parts(whole, after))
+}
+
+fn with_parts(whole: Segment, parts: [Part]) -> Segment {
+  Segment { ..whole, parts: parts.map(part => Part { ..part, heading: none }) }
 }
 
 // Returns the meeting with these in place of the failing segment and all that follow it.
-fn ending_with(parts: [Segment], failure: Failure, plan: Plan) -> Meeting {
-  Meeting { ..plan.meeting, segments: plan.meeting.segments[..failure.segment] + parts }
+fn ending_with(segments: [Segment], failure: Failure, plan: Plan) -> Meeting {
+  Meeting {
+    ..plan.meeting,
+    segments: plan.meeting.segments[..plan.slots[failure.slot].segment] + segments,
+  }
 }
 
 // What would replace the failing segment, for each remedy that the words offer. Moving it and
 // allowing a handover are left out, since they're only worth trying.
 fn remedies(failure: Failure, plan: Plan) -> List<List<Segment>> {
   words = wording.failure(plan, failure).lower_ascii()
-  failing = plan.meeting.segments[failure.segment]
+  failing = plan.segment_in(failure.slot)
   var found = List<List<Segment>>()
   if words.contains("shorten it") {
     first = if words.contains("also needs silent reading before it") {
@@ -135,8 +150,13 @@ fn remedies(failure: Failure, plan: Plan) -> List<List<Segment>> {
       []
     }
 
-    minutes = max(failure.at - plan.slots[failure.segment].starts, 1)
-    found.push(first + [Segment { ..failing, parts: [Part { minutes, slides: failing.slides() }] }])
+    shortened = if failure.at > plan.segment_starts(failure.slot) {
+      halves(failure, plan).0
+    } else {
+      with_parts(failing, [Part { ..failing.parts[0], minutes: 1 }])
+    }
+
+    found.push(first + [shortened])
   }
 
   if words.contains("put silent reading before") { found.push([long_reading(), failing]) }
@@ -152,8 +172,8 @@ fn expect_advice_helps(meeting: Meeting) {
   plan = Plan.new(meeting)
   failure = plan.failure() else return
   expect not remedies(failure, plan).is_empty()
-  for parts in remedies(failure, plan) {
-    mended = Plan.new(ending_with(parts, failure, plan))
+  for segments in remedies(failure, plan) {
+    mended = Plan.new(ending_with(segments, failure, plan))
     expect mended.failure() is none or minutes_signed(mended) > minutes_signed(plan)
   }
 }
@@ -168,7 +188,7 @@ test "doing what a failure advises gets the turns past it" (small: SmallMeeting)
 test "the advice also helps at a segment's first minute" (small: SmallMeeting, is_unbroken: Bool) {
   plan = Plan.new(small.meeting())
   failure = plan.failure() else return
-  if failure.at == plan.slots[failure.segment].starts { return }
+  if failure.at == plan.segment_starts(failure.slot) { return }
   (before, _) = halves(failure, plan)
   for minutes in 1..=5 {
     expect_advice_helps(ending_with([before, segment(:talk, minutes, is_unbroken)], failure, plan))

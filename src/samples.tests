@@ -33,6 +33,20 @@ pub fn meeting_of(segments: [Segment]) -> Meeting {
   Meeting { team, segments }
 }
 
+// The ticket's cases have Ana and Ben with the example's limits, and nothing prepared.
+pub fn case_of(segments: [Segment]) -> Meeting {
+  var meeting = meeting_of(segments)
+  meeting.team.second = Interpreter { name: "Ben", longest_turn: 25, shortest_rest: 15 }
+  meeting
+}
+
+// A talk of 40 minutes and 18 slides, whose second part has a heading.
+pub fn talk_in_three_parts() -> Meeting {
+  var talk = divided(:talk, [(14, 5), (10, 7), (16, 6)])
+  talk.parts[1].heading = "Eviction"
+  case_of([talk])
+}
+
 // The turns fail between two segments, which generated meetings seldom do.
 pub fn nobody_for_the_third_talk() -> Meeting {
   talk = segment(:talk, 20)
@@ -48,7 +62,11 @@ pub data SmallMeeting {
   segments: List<SmallSegment>,
   first: SmallInterpreter,
   second: SmallInterpreter,
+  more_parts: List<SmallPart>,
 }
+
+// A part to add to the end of a segment. `segment` counts round those that aren't reading.
+pub data SmallPart { segment: u8, minutes: FewMinutes, slides: FewSlides, has_heading: Bool }
 
 pub data SmallSegment {
   kind: Kind,
@@ -79,17 +97,28 @@ pub table Topic       | spelling: Str {
   rollout             | "Rollout"
 }
 
-// The segments are titled "Part 1", "Part 2" and so on.
+// The segments are titled "Item 1", "Item 2" and so on.
 pub fn SmallMeeting.meeting(self) -> Meeting {
   var segments = List<Segment>()
   for index, small in @segments.first_items(5) {
     segments.push(Segment {
-      title: "Part {index + 1}",
+      title: "Item {index + 1}",
       kind: small.kind,
       topic: small.topic.spelling,
       is_unbroken: small.is_unbroken,
       parts: [Part { minutes: small.minutes, slides: small.slides }],
     })
+  }
+
+  spoken = List
+    .filled_by(segments.size, index => index)
+    .filter(index => segments[index].kind is not :reading)
+  for small in @more_parts.first_items(if spoken.is_empty() { 0 } else { 3 }) {
+    edit parts = segments[spoken[small.segment % spoken.size]].parts
+    parts.push(Part { minutes: small.minutes, slides: small.slides })
+    if small.has_heading {
+      parts[small.segment % parts.size].heading = "Aspect {parts.size}"
+    }
   }
 
   Meeting {

@@ -79,22 +79,24 @@ data ModelMinute { at: Int, is_first: Bool, is_unbroken: Bool, topic: Text }
 
 fn model_minutes(meeting: Meeting) -> List<ModelMinute> {
   var minutes = List<ModelMinute>(), now = 0
-  for part in meeting.segments {
-    if part.kind is :reading {
-      now += part.minutes()
-      continue
-    }
+  for whole in meeting.segments {
+    for index, part in whole.parts {
+      if whole.kind is :reading {
+        now += part.minutes
+        continue
+      }
 
-    now += (part.slides() * meeting.seconds_per_slide + 59) / 60
-    for offset in 0..part.minutes() {
-      minutes.push(ModelMinute {
-        at: now,
-        is_first: offset == 0,
-        is_unbroken: part.is_unbroken,
-        topic: part.topic,
-      })
+      now += (part.slides * meeting.seconds_per_slide + 59) / 60
+      for offset in 0..part.minutes {
+        minutes.push(ModelMinute {
+          at: now,
+          is_first: index == 0 and offset == 0,
+          is_unbroken: whole.is_unbroken,
+          topic: whole.topic,
+        })
 
-      now += 1
+        now += 1
+      }
     }
   }
 

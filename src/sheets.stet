@@ -103,21 +103,22 @@ fn section_at(stretch: Stretch, plan: Plan) -> (Text, Int) {
 // This is empty if neither interpreter has prepared, since there's then nothing to choose.
 fn preparation(stretch: Stretch, plan: Plan) -> Text {
   :signed(signing) = stretch.activity else return ""
-  topic = plan.meeting.segments[stretch.segment].topic
+  topic = plan.segment_in(stretch.slot).topic
   other = plan.meeting.team.member(signing.who.other())
   if plan.meeting.team.member(signing.who).has_prepared(topic) { return " [prepared: {topic}]" }
   if other.has_prepared(topic) { " [only {other.name} prepared: {topic}]" } else { "" }
 }
 
 fn describe(stretch: Stretch, plan: Plan) -> Text {
-  segment = plan.meeting.segments[stretch.segment]
+  segment = plan.segment_in(stretch.slot)
+  title = wording.title(plan, stretch.slot)
   if stretch.activity is :looking {
-    return "Looking time: {segment.slides().with_noun("slide", "slides")} for “{segment.title}”"
+    return "Looking time: {wording.slides(plan, stretch.slot)} for “{title}”"
   }
 
-  if stretch.is_continuation(plan) { return "{segment.title}, continued" }
-  if segment.kind is :reading { return "Silent reading: {segment.title}" }
-  "{segment.title} ({segment.kind.name}{if segment.is_unbroken { ", unbroken" } else { "" }})"
+  if stretch.is_continuation(plan) { return "{title}, continued" }
+  if segment.kind is :reading { return "Silent reading: {title}" }
+  "{title} ({segment.kind.name}{if segment.is_unbroken { ", unbroken" } else { "" }})"
 }
 
 fn line(plan: Plan, at: Int, minutes: Int?, what: Str) -> Text {

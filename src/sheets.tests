@@ -1,5 +1,8 @@
 import ./meeting { Meeting }
-import ./samples { SmallMeeting, clock_time, knows, meeting_of, nobody_for_the_third_talk, review }
+import ./samples {
+  SmallMeeting, clock_time, knows, meeting_of, nobody_for_the_third_talk, review,
+  talk_in_three_parts,
+}
 import ./story { Entry, squeezed, story_of, totals_for }
 
 test "the example's agenda" {
@@ -61,6 +64,15 @@ test "the example's turn sheet" {
       11:21    5 min  Next steps (discussion)
     """
   expect text(:turns, Plan.new(review())) == "{expected}\n"
+}
+
+test "the agenda of a talk in parts" {
+  expected = """
+    10:00    3 min  Looking time: slides 1 to 5 for “talk, part 1”
+    10:03   14 min  talk, part 1 (talk)
+    10:17    4 min  Looking time: slides 6 to 12 for “talk, part 2: Eviction”
+    """
+  expect text(:agenda, Plan.new(talk_in_three_parts())).contains(expected)
 }
 
 test "the turn sheet shows where the interpreters run out" {
@@ -126,7 +138,7 @@ fn body(sheet: Sheet, plan: Plan, story: [Entry]) -> List<List<Text>> {
   gap = story.first_where(entry => entry.doing is :uncovered) else return all[1..]
   expect all[1].join(" ").starts_with(
     "THIS ORDER DOESN'T WORK. The turns fail at {clock_time(plan.meeting, gap.at)}, "
-      + "in “{gap.part.title}”."
+      + "in “{gap.title()}”."
   )
   all[2..]
 }
@@ -137,13 +149,13 @@ fn span_of(entries: [Entry], meeting: Meeting) -> Text {
 }
 
 fn line_for(entry: Entry, meeting: Meeting) -> Text {
-  part = entry.part
+  (title, kind) = (entry.title(), entry.segment.kind.name)
   what = match entry.doing {
-    :looking => "Looking time: {part.slides().with_noun("slide", "slides")} for “{part.title}”"
-    :reading => "Silent reading: {part.title}"
-    _ if entry.is_continued => "{part.title}, continued"
-    _ if part.is_unbroken => "{part.title} ({part.kind.name}, unbroken)"
-    else => "{part.title} ({part.kind.name})"
+    :looking => "Looking time: {entry.slides_to_show()} for “{title}”"
+    :reading => "Silent reading: {title}"
+    _ if entry.is_continued => "{title}, continued"
+    _ if entry.segment.is_unbroken => "{title} ({kind}, unbroken)"
+    else => "{title} ({kind})"
   }
 
   "{clock_time(meeting, entry.at)} {entry.minutes} min {what}"
@@ -211,7 +223,7 @@ fn heading_for(entry: Entry, story: [Entry], meeting: Meeting) -> Text {
 
 fn note_for(entry: Entry, meeting: Meeting) -> Text {
   who = entry.signer() else return ""
-  (topic, other) = (entry.part.topic, meeting.team.member(who.other()))
+  (topic, other) = (entry.segment.topic, meeting.team.member(who.other()))
   if knows(meeting.team.member(who), topic) { return " [prepared: {topic}]" }
   if knows(other, topic) { " [only {other.name} prepared: {topic}]" } else { "" }
 }

@@ -3,13 +3,16 @@
 import ./meeting { Meeting, Segment, Who }
 import ./turns { Turn }
 
-// A run of minutes in one segment, in which the same thing goes on.
+// A run of minutes in one part, in which the same thing goes on.
 pub data Entry {
   at: Int,
   minutes: Int,
-  part: Segment,
+  segment: Segment,
+  // This counts from 1, as the numbers of the part's slides do.
+  part: Int,
+  slides: List<Int>,
   doing: Doing,
-  // The segment was already under way, apart from its looking time.
+  // The part was already under way, apart from its looking time.
   is_continued: Bool = false,
   begins_turn: Bool = false,
 }
@@ -19,40 +22,31 @@ pub type Doing = looking | reading | signed(Who, Size) | uncovered
 
 pub fn story_of(meeting: Meeting, turns: [Turn]) -> List<Entry> {
   var story = List<Entry>(), now = 0, spoken = 0
-  for part in meeting.segments {
-    var seconds_to_look = if part.kind is :reading {
-      0
-    } else {
-      part.slides() * meeting.seconds_per_slide
-    }
-
-    if seconds_to_look > 0 {
-      story.push(Entry { at: now, minutes: 0, part, doing: :looking })
-    }
-
-    while seconds_to_look > 0 {
-      seconds_to_look -= 60
-      story[story.size - 1].minutes += 1
-      now += 1
-    }
-
-    for offset in 0..part.minutes() {
-      doing = if part.kind is :reading { Doing.reading } else { cover_for(spoken, turns) }
-      if offset == 0 or story[story.size - 1].doing != doing {
-        begins_turn = doing is :signed(_, index) and turns[index].start == spoken
-        story.push(Entry {
-          at: now,
-          minutes: 0,
-          part,
-          doing,
-          is_continued: offset > 0,
-          begins_turn,
-        })
+  for segment in meeting.segments {
+    var unseen = List.filled_by(segment.parts.sum(part => Int(part.slides)), index => index + 1)
+    is_reading = segment.kind is :reading
+    for position, part in segment.parts {
+      slides = List.filled_by(part.slides, _ => unseen.remove(0))
+      looking = Entry { at: now, minutes: 0, segment, part: position + 1, slides, doing: :looking }
+      var seconds_to_look = if is_reading { 0 } else { part.slides * meeting.seconds_per_slide }
+      if seconds_to_look > 0 { story.push(looking) }
+      while seconds_to_look > 0 {
+        seconds_to_look -= 60
+        story[story.size - 1].minutes += 1
+        now += 1
       }
 
-      story[story.size - 1].minutes += 1
-      now += 1
-      if part.kind is not :reading { spoken += 1 }
+      for offset in 0..part.minutes {
+        doing = if is_reading { Doing.reading } else { cover_for(spoken, turns) }
+        if offset == 0 or story[story.size - 1].doing != doing {
+          begins_turn = doing is :signed(_, index) and turns[index].start == spoken
+          story.push(Entry { ..looking, at: now, doing, is_continued: offset > 0, begins_turn })
+        }
+
+        story[story.size - 1].minutes += 1
+        now += 1
+        if not is_reading { spoken += 1 }
+      }
     }
   }
 
@@ -65,6 +59,26 @@ fn cover_for(position: Int, turns: [Turn]) -> Doing {
 }
 
 pub fn Entry.ends(self) -> Int { @at + @minutes }
+
+pub fn Entry.is_in_parts(self) -> Bool { @segment.parts.size > 1 }
+
+pub fn Entry.number_and_heading(self) -> Text {
+  heading = @segment.parts[@part - 1].heading else return "{@part}"
+  "{@part}: {heading}"
+}
+
+pub fn Entry.title(self) -> Text {
+  if @is_in_parts() { "{@segment.title}, part {@number_and_heading()}" } else { @segment.title }
+}
+
+pub fn Entry.slides_to_show(self) -> Text {
+  if not @is_in_parts() { return @slides.size.with_noun("slide", "slides") }
+  if @slides is [only] {
+    "slide {only}"
+  } else {
+    "slides {@slides[0]} to {@slides[@slides.size - 1]}"
+  }
+}
 
 pub fn Entry.signer(self) -> Who? {
   if @doing is :signed(who, _) { who } else { none }

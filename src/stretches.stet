@@ -7,8 +7,8 @@ import ./turns { covered, time_at }
 
 part proofs/stretches
 
-// Part of a segment, in which one thing happens.
-pub data Stretch { at: Int, minutes: Int, segment: Size, activity: Activity }
+// Some or all of a slot, in which one thing happens.
+pub data Stretch { at: Int, minutes: Int, slot: Size, activity: Activity }
 
 pub type Activity = looking | reading | signed(Signing) | uncovered
 
@@ -17,8 +17,8 @@ pub data Signing { who: Who, turn: Size, begins_turn: Bool, is_handover: Bool }
 
 // What the stretch says is what the plan has for those minutes.
 pub spec fn is_true_to(stretch: Stretch, plan: Plan) -> Bool {
-  segment = plan.meeting.segments.get(stretch.segment) else return false
-  slot = plan.slots.get(stretch.segment) else return false
+  slot = plan.slots.get(stretch.slot) else return false
+  segment = plan.meeting.segments.get(slot.segment) else return false
   (from, until) = (stretch.at, stretch.at + stretch.minutes)
   from < until and match stretch.activity {
     :looking => from == slot.opens and until == slot.starts
@@ -52,18 +52,18 @@ pub spec fn fill(stretches: [Stretch], from: Int, until: Int) -> Bool {
   }
 }
 
-// Returns one segment's stretches in order, beginning with its looking time.
-pub fn of_segment(plan: Plan, segment: Size) -> List<Stretch> {
-  claim fill(result, plan.slots[segment].opens, plan.slots[segment].ends)
-  claim every stretch in result { stretch.segment == segment and is_true_to(stretch, plan) }
+// Returns one slot's stretches in order, beginning with its looking time.
+pub fn of_slot(plan: Plan, position: Size) -> List<Stretch> {
+  claim fill(result, plan.slots[position].opens, plan.slots[position].ends)
+  claim every stretch in result { stretch.slot == position and is_true_to(stretch, plan) }
 
-  slot = plan.slots[segment]
-  if not plan.meeting.segments[segment].kind.is_spoken {
-    return [between(slot.starts, slot.ends, segment, :reading)]
+  slot = plan.slots[position]
+  if not plan.segment_in(position).kind.is_spoken {
+    return [between(slot.starts, slot.ends, position, :reading)]
   }
 
   var stretches = List<Stretch>(), now = slot.starts
-  if slot.opens < now { stretches.push(between(slot.opens, now, segment, :looking)) }
+  if slot.opens < now { stretches.push(between(slot.opens, now, position, :looking)) }
 
   first_turn = plan.turns.partition_point(turn => plan.ends(turn) <= slot.starts)
   for index in first_turn..plan.turns.size {
@@ -72,17 +72,20 @@ pub fn of_segment(plan: Plan, segment: Size) -> List<Stretch> {
     invariant index == first_turn or slot.starts < signed_until(plan, index)
 
     if now == slot.ends { break }
-    proof follows_on(plan, index, segment)
+    proof follows_on(plan, index, position)
     turn = plan.turns[index]
     begins_turn = plan.starts(turn) == now
     is_handover = begins_turn and index > 0 and plan.turns[index - 1].who != turn.who
     signing = Signing { who: turn.who, turn: index, begins_turn, is_handover }
     until = min(plan.ends(turn), slot.ends)
-    stretches.push(between(now, until, segment, :signed(signing)))
+    stretches.push(between(now, until, position, :signed(signing)))
     now = until
   }
 
-  if now < slot.ends { stretches.push(between(now, slot.ends, segment, :uncovered)) }
+  if now < slot.ends {
+    stretches.push(between(now, slot.ends, position, :uncovered))
+  }
+
   stretches
 }
 
@@ -91,16 +94,16 @@ pub fn of_plan(plan: Plan) -> List<Stretch> {
   claim every stretch in result { is_true_to(stretch, plan) }
 
   var stretches = List<Stretch>()
-  for segment in 0..plan.slots.size { stretches.append(of_segment(plan, segment)) }
+  for slot in 0..plan.slots.size { stretches.append(of_slot(plan, slot)) }
   stretches
 }
 
-fn between(from: Int, until: Int, segment: Size, activity: Activity) -> Stretch {
-  Stretch { at: from, minutes: until - from, segment, activity }
+fn between(from: Int, until: Int, slot: Size, activity: Activity) -> Stretch {
+  Stretch { at: from, minutes: until - from, slot, activity }
 }
 
-// Whether this goes on with a segment that's already under way.
-pub fn Stretch.is_continuation(self, plan: Plan) -> Bool { @at > plan.slots[@segment].starts }
+// Whether this goes on with a part that's already under way.
+pub fn Stretch.is_continuation(self, plan: Plan) -> Bool { @at > plan.slots[@slot].starts }
 
 // These say what a running order must never show.
 
@@ -110,12 +113,12 @@ pub proof fn no_silence_is_shown_as_signed(plan: Plan, stretch: Stretch, index: 
 
   spec slot = plan.slots[index]
   claim not slot.opens <= at < slot.starts
-  claim not (plan.meeting.segments[index].kind is :reading and slot.opens <= at < slot.ends)
+  claim not (plan.segment_in(index).kind is :reading and slot.opens <= at < slot.ends)
 }
 
 pub proof fn nobody_is_shown_joining_an_unbroken_segment(plan: Plan, stretch: Stretch) {
   require is_true_to(stretch, plan), stretch.activity is :signed(_)
-  require plan.meeting.segments[stretch.segment].is_unbroken
+  require plan.segment_in(stretch.slot).is_unbroken
   claim not stretch.is_continuation(plan)
 }
 

@@ -1,32 +1,67 @@
 // Lays a meeting out on the clock. Times here are minutes since the meeting began.
-import ./meeting { Meeting, SecondsPerSlide, Segment }
+import ./meeting { Kind, Meeting, Part, SecondsPerSlide, Segment }
 
-// When a segment happens. Its looking time runs from `opens` to `starts`.
-pub data Slot { opens: Int, starts: Int, ends: Int }
+// When one part of a segment happens. Its looking time runs from `opens` to `starts`.
+pub data Slot {
+  segment: Size,
+  part: Size,
+  // How many slides the segment's earlier parts have.
+  slides_before: Int,
+  opens: Int,
+  starts: Int,
+  ends: Int,
+}
 
 // Where a handover just before some minute would fall.
 pub type Boundary = between_segments | inside_segment | inside_unbroken
 
 // A minute that someone has to interpret.
-pub data SpokenMinute { at: Int, segment: Size, boundary: Boundary }
+pub data SpokenMinute { at: Int, segment: Size, slot: Size, boundary: Boundary }
 
-// The whole minutes of silence in which to study a segment's slides.
-pub fn looking_minutes(segment: Segment, seconds_per_slide: SecondsPerSlide) -> Int {
-  claim if segment.kind is :reading { result == 0 }
-  claim if segment.kind is not :reading {
-    0 <= result * 60 - segment.slides() * seconds_per_slide < 60
-  }
+// The whole minutes of silence in which to study a part's slides.
+pub fn looking_minutes(kind: Kind, part: Part, seconds_per_slide: SecondsPerSlide) -> Int {
+  claim if kind is :reading { result == 0 }
+  claim if kind is not :reading { 0 <= result * 60 - part.slides * seconds_per_slide < 60 }
 
-  if segment.kind.is_spoken { (segment.slides() * seconds_per_slide).ceil_div(60) } else { 0 }
+  if kind.is_spoken { (part.slides * seconds_per_slide).ceil_div(60) } else { 0 }
 }
 
-// Each segment follows the one before it, after its looking time.
+// The slot has its part's looking time, and then the part itself.
+pub spec fn is_slot_of(slot: Slot, meeting: Meeting) -> Bool {
+  segment = meeting.segments.get(slot.segment) else return false
+  part = segment.parts.get(slot.part) else return false
+  slot.slides_before == segment.parts[..slot.part].sum(earlier => Int(earlier.slides))
+    and slot.starts == slot.opens + looking_minutes(segment.kind, part, meeting.seconds_per_slide)
+    and slot.ends == slot.starts + part.minutes
+}
+
+// This part of this segment is the next after the first `count` slots.
+pub spec fn is_next(
+  segment: Int,
+  part: Int,
+  count: Int,
+  slots: [Slot],
+  segments: [Segment],
+) -> Bool {
+  last = slots.get(count - 1) else return segment == 0 and part == 0
+  if last.part + 1 == segments.get(last.segment)?.parts.size {
+    segment == last.segment + 1 and part == 0
+  } else {
+    segment == last.segment and part == last.part + 1
+  }
+}
+
+// Each part has one slot, which follows the one before it.
 pub spec fn are_slots_of(slots: [Slot], meeting: Meeting) -> Bool {
-  slots.size == meeting.segments.size and every index, slot in slots {
-    slot.opens == (if index == 0 { 0 } else { slots[index - 1].ends })
-      and slot.starts
-        == slot.opens + looking_minutes(meeting.segments[index], meeting.seconds_per_slide)
-      and slot.ends == slot.starts + meeting.segments[index].minutes()
+  begin_meeting(slots, meeting)
+    and is_next(meeting.segments.size, 0, slots.size, slots, meeting.segments)
+}
+
+pub spec fn begin_meeting(slots: [Slot], meeting: Meeting) -> Bool {
+  every index, slot in slots {
+    is_slot_of(slot, meeting)
+      and is_next(slot.segment, slot.part, index, slots, meeting.segments)
+      and slot.opens == (if index == 0 { 0 } else { slots[index - 1].ends })
   }
 }
 
@@ -42,10 +77,15 @@ pub fn slots_of(meeting: Meeting) -> List<Slot> {
   claim never_overlap(result)
 
   var slots = List<Slot>()
-  for segment in meeting.segments {
-    opens = slots.last()?.ends else 0
-    starts = opens + looking_minutes(segment, meeting.seconds_per_slide)
-    slots.push(Slot { opens, starts, ends: starts + segment.minutes() })
+  for index, segment in meeting.segments {
+    var slides_before = 0
+    for position, part in segment.parts {
+      opens = slots.last()?.ends else 0
+      starts = opens + looking_minutes(segment.kind, part, meeting.seconds_per_slide)
+      ends = starts + part.minutes
+      slots.push(Slot { segment: index, part: position, slides_before, opens, starts, ends })
+      slides_before += part.slides
+    }
   }
 
   slots
@@ -57,20 +97,22 @@ pub spec fn is_in_order(spoken: [SpokenMinute]) -> Bool {
   }
 }
 
-// The minute is part of a segment in which people speak, and is marked as that segment is.
+// The minute is in a part in which people speak, and is marked as its place in the segment is.
 pub spec fn is_spoken_in(minute: SpokenMinute, segments: [Segment], slots: [Slot]) -> Bool {
   segment = segments.get(minute.segment) else return false
-  slot = slots.get(minute.segment) else return false
-  segment.kind is not :reading
+  slot = slots.get(minute.slot) else return false
+  is_first = slot.part == 0 and minute.at == slot.starts
+  slot.segment == minute.segment
+    and segment.kind is not :reading
     and slot.starts <= minute.at < slot.ends
-    and (minute.boundary is :between_segments) == (minute.at == slot.starts)
-    and (minute.boundary is :inside_unbroken) == (segment.is_unbroken and minute.at > slot.starts)
+    and (minute.boundary is :between_segments) == is_first
+    and (minute.boundary is :inside_unbroken) == (segment.is_unbroken and not is_first)
 }
 
 // Nobody speaks from `from` up to `until`.
 pub spec fn is_silent(from: Int, until: Int, segments: [Segment], slots: [Slot]) -> Bool {
-  from >= until or every index, slot in slots {
-    segments.get(index)?.kind == :reading or slot.ends <= from or until <= slot.starts
+  from >= until or every slot in slots {
+    segments.get(slot.segment)?.kind == :reading or slot.ends <= from or until <= slot.starts
   }
 }
 
@@ -101,38 +143,44 @@ pub fn spoken_minutes(meeting: Meeting, slots: [Slot]) -> List<SpokenMinute> {
   claim are_spoken_minutes(result, meeting.segments, slots)
 
   var spoken = List<SpokenMinute>()
-  for index, segment in meeting.segments {
+  for index, slot in slots {
     invariant is_in_order(spoken) and skip_only_silence(spoken, meeting.segments, slots)
     invariant every minute in spoken {
-      minute.segment < index and is_spoken_in(minute, meeting.segments, slots)
+      minute.slot < index and is_spoken_in(minute, meeting.segments, slots)
     }
 
+    segment = meeting.segments[slot.segment]
     if not segment.kind.is_spoken { continue }
-    starts = slots[index].starts
-    for offset in 0..segment.minutes() {
+    starts = slot.starts
+    for offset in 0..segment.parts[slot.part].minutes {
       invariant every minute in spoken {
-        minute.segment <= index
+        minute.slot <= index
           and minute.at < starts + offset
           and is_spoken_in(minute, meeting.segments, slots)
       }
 
       invariant every done in 0..index {
-        meeting.segments[done].kind is :reading
+        meeting.segments[slots[done].segment].kind is :reading
           or slots[done].ends <= end_before(spoken.size, spoken)
       }
 
       invariant offset == 0 or end_before(spoken.size, spoken) == starts + offset
 
-      boundary = boundary_at(offset, segment.is_unbroken)
-      spoken.push(SpokenMinute { at: starts + offset, segment: index, boundary })
+      boundary = boundary_at(slot.part, offset, segment.is_unbroken)
+      spoken.push(SpokenMinute {
+        at: starts + offset,
+        segment: slot.segment,
+        slot: index,
+        boundary,
+      })
     }
   }
 
   spoken
 }
 
-table boundary_at(offset: Int, is_unbroken: Bool) -> Boundary {
-  0 | _     => :between_segments
-  _ | false => :inside_segment
-  _ | true  => :inside_unbroken
+table boundary_at(part: Int, offset: Int, is_unbroken: Bool) -> Boundary {
+  0 | 0 | _     => :between_segments
+  _ | _ | false => :inside_segment
+  _ | _ | true  => :inside_unbroken
 }

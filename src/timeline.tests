@@ -1,11 +1,15 @@
-import ./samples { review }
+import ./samples { review, talk_in_three_parts }
+
+fn times_of(meeting: Meeting) -> List<(Int, Int, Int)> {
+  slots_of(meeting).map(slot => (slot.opens, slot.starts, slot.ends))
+}
 
 test "looking time comes before a segment's slides, rounded up to a minute" {
-  expect slots_of(review())[..3] == [
-    Slot { opens: 0, starts: 0, ends: 4 },
-    Slot { opens: 4, starts: 7, ends: 22 },
-    Slot { opens: 22, starts: 23, ends: 45 },
-  ]
+  expect times_of(review())[..3] == [(0, 0, 4), (4, 7, 22), (22, 23, 45)]
+}
+
+test "each part's looking time comes straight before it, and is rounded up by itself" {
+  expect times_of(talk_in_three_parts()) == [(0, 3, 17), (17, 21, 31), (31, 34, 50)]
 }
 
 test "silent reading gets no looking time" {

@@ -2,6 +2,7 @@
 import ./meeting { Meeting, Part, Segment }
 import ./samples {
   SmallMeeting, clock_time, knows, meeting_of, nobody_for_the_third_talk, review, segment,
+  talk_in_three_parts,
 }
 import ./story { Entry, squeezed, story_of, totals_for }
 
@@ -34,6 +35,13 @@ test "the outline shows the looking time, and who signs what" {
   screen = terminal.press("")
   expect shows(screen, "10:04 3 Looking time, 5 slides 10:07 15 The new cache talk 1 Ana 1 Ana")
   expect shows(screen, "10:23 22 [unbroken] Failover, live demonstration 2 Ben ▸ 2 Ben")
+}
+
+test "the outline shows each part under its segment's title, with the slides to look at" {
+  var terminal = open(talk_in_three_parts(), (each(60, 68, 80), 24))
+  screen = terminal.press("")
+  expect shows(screen, "talk 10:00 3 Looking time, slides 1 to 5 10:03 14 Part 1 ▸")
+  expect shows(screen, "10:17 4 Looking time, slides 6 to 12") and shows(screen, "Part 2: Eviction")
 }
 
 test "the outline shows where the turns fail" {
@@ -211,8 +219,8 @@ test "whatever is pressed or clicked, a segment stays selected and undo leads ba
   expect terminal.app.plan.meeting == review()
 }
 
-// This has room for all of a SmallMeeting, with no line wrapped. Its turn sheet can have 79 lines.
-const large_screen = (200, 100)
+// This has room for all of a SmallMeeting, with no line wrapped. Its turn sheet can have 124 lines.
+const large_screen = (200, 140)
 
 // Returns the parts of a screen that are between its rules, each as its lines that aren't blank.
 fn panes(screen: Str) -> List<List<Text>> {
@@ -228,21 +236,40 @@ fn panes(screen: Str) -> List<List<Text>> {
   found
 }
 
-fn row_for(entry: Entry, story: [Entry], meeting: Meeting) -> Text {
-  part = entry.part
-  prepared = match (knows(meeting.team.first, part.topic), knows(meeting.team.second, part.topic)) {
+fn title_for(whole: Segment, meeting: Meeting) -> Text {
+  prepared = match (
+    knows(meeting.team.first, whole.topic),
+    knows(meeting.team.second, whole.topic),
+  ) {
     (true, true) => "both"
     (true, false) => "1 Ana"
     (false, true) => "2 Ben"
     (false, false) => ""
   }
 
+  squeezed(
+    "{if whole.is_unbroken { "[unbroken]" } else { "" }} {whole.title} {whole.kind.name} {prepared}"
+  )
+}
+
+// The first entry of a divided segment has the segment's title above it.
+fn rows_for(entry: Entry, story: [Entry], meeting: Meeting) -> List<Text> {
+  is_first = entry.part == 1
+    and not entry.is_continued
+    and (entry.doing is :looking or entry.slides.is_empty())
+  row = row_for(entry, story, meeting)
+  if entry.is_in_parts() and is_first { [title_for(entry.segment, meeting), row] } else { [row] }
+}
+
+fn row_for(entry: Entry, story: [Entry], meeting: Meeting) -> Text {
   what = if entry.doing is :looking {
-    "Looking time, {part.slides().with_noun("slide", "slides")}"
+    "Looking time, {entry.slides_to_show()}"
   } else if entry.is_continued {
     "continues"
+  } else if entry.is_in_parts() {
+    "Part {entry.number_and_heading()}"
   } else {
-    "{if part.is_unbroken { "[unbroken]" } else { "" }} {part.title} {part.kind.name} {prepared}"
+    title_for(entry.segment, meeting)
   }
 
   signer = match entry.doing {
@@ -259,11 +286,11 @@ fn row_for(entry: Entry, story: [Entry], meeting: Meeting) -> Text {
 
 fn verdict_for(story: [Entry], meeting: Meeting) -> Text {
   if story.first_where(entry => entry.doing is :uncovered) is some(gap) {
-    return "✗ The turns fail at {clock_time(meeting, gap.at)}, in “{gap.part.title}”."
+    return "✗ The turns fail at {clock_time(meeting, gap.at)}, in “{gap.title()}”."
   }
 
   if not story.any(entry => entry.begins_turn) { return "✓ There's nothing to interpret yet." }
-  inside = story.count(entry => entry.begins_turn and entry.is_continued)
+  inside = story.count(entry => entry.begins_turn and (entry.is_continued or entry.part > 1))
   handovers = if inside == 0 { "no handover" } else { inside.with_noun("handover", "handovers") }
   "✓ The turns fit the limits, with {handovers} inside a segment."
 }
@@ -276,7 +303,7 @@ fn expect_outline_of(meeting: Meeting) {
   expect heading[0].contains(" {clock_time(meeting, 0)} to {clock_time(meeting, ends)} ")
   expect totals
     == ["1 {totals_for(:first, story, meeting)}", "2 {totals_for(:second, story, meeting)}"]
-  expect story.is_empty() or rows[1..] == story.map(entry => row_for(entry, story, meeting))
+  expect story.is_empty() or rows[1..] == story.flat_map(entry => rows_for(entry, story, meeting))
   expect foot[0].starts_with(verdict_for(story, meeting))
 }
 
@@ -293,21 +320,25 @@ test "the arrows reach every row of the outline, with the selected segment in vi
 ) {
   // Longer segments and short rests make for many turns in one segment.
   var meeting = small.meeting()
-  for edit part in meeting.segments { part.parts[0].minutes *= 3 }
+  for edit whole in meeting.segments {
+    for edit part in whole.parts { part.minutes *= 3 }
+  }
+
   for who in Who.all { meeting.team.member(who).shortest_rest = 1 }
   var terminal = open(meeting, (large_screen.0, height))
   story = story_of(meeting, terminal.app.plan.turns)
   for arrow in [down, up] {
     var seen = Set<Text>()
-    for step in 0..story.size {
+    for step in 0..2 * story.size {
       rows = panes(terminal.press(if step == 0 { "" } else { arrow }).replace("┃", ""))[2][1..]
       seen.extend(rows)
       expect story.any(entry => {
-        terminal.app.selected_segment() == entry.part and rows.has(row_for(entry, story, meeting))
+        terminal.app.selected_segment() == entry.segment
+          and rows_for(entry, story, meeting).any(row => rows.has(row))
       })
     }
 
-    expect seen == Set.of(story.map(entry => row_for(entry, story, meeting)))
+    expect seen == Set.of(story.flat_map(entry => rows_for(entry, story, meeting)))
   }
 }
 
@@ -319,7 +350,7 @@ test "the outline shows the longest looking time in full" {
 // What a reader learns from a line of the outline or the turn sheet.
 data Told { time: Text, minutes: Text, is_looking: Bool, signer: Text?, begins_turn: Bool }
 
-// A row reads "10:23 22 Part 2 talk 1 Ana ▸ 2 Ben", where the first name is who has prepared.
+// A row reads "10:23 22 Item 2 talk 1 Ana ▸ 2 Ben", where the first name is who has prepared.
 fn read_outline(rows: [Text]) -> List<Told> {
   rows.filter(row => row[0].is_digit()).map(row => {
     words = row.words().list()
@@ -335,7 +366,7 @@ fn read_outline(rows: [Text]) -> List<Told> {
   })
 }
 
-// A heading reads "Turn 2: Ben, 10:23 to …", and a line below it "10:23 22 min Part 2 (talk)".
+// A heading reads "Turn 2: Ben, 10:23 to …", and a line below it "10:23 22 min Item 2 (talk)".
 fn read_turn_sheet(lines: [Text]) -> List<Told> {
   var told = List<Told>(), signer: Text? = none, begins_turn = false
   for line in lines {

@@ -13,6 +13,27 @@ pub fn numbered_name(plan: Plan, who: Who) -> Text {
   "{Int(who) + 1} {plan.meeting.team.member(who).name}"
 }
 
+// Such as "2: Eviction". Parts are numbered from 1.
+pub fn numbered_heading(plan: Plan, slot: Size) -> Text {
+  number = plan.slots[slot].part + 1
+  if plan.part_in(slot).heading is some(heading) { "{number}: {heading}" } else { "{number}" }
+}
+
+// The segment's title, and which part this is if it's divided.
+pub fn title(plan: Plan, slot: Size) -> Text {
+  segment = plan.segment_in(slot)
+  if not segment.is_divided() { return segment.title }
+  "{segment.title}, part {numbered_heading(plan, slot)}"
+}
+
+// What to show in a slot's looking time. An undivided segment's slides are only counted.
+pub fn slides(plan: Plan, slot: Size) -> Text {
+  count = plan.part_in(slot).slides
+  if not plan.segment_in(slot).is_divided() { return count.with_noun("slide", "slides") }
+  before = plan.slots[slot].slides_before
+  if count == 1 { "slide {before + 1}" } else { "slides {before + 1} to {before + count}" }
+}
+
 pub fn span(plan: Plan) -> Text { "{time(plan, 0)} to {time(plan, plan.length())}" }
 
 // An interpreter's limits, and how much the plan asks of them.
@@ -35,8 +56,8 @@ pub fn success(plan: Plan) -> Text {
 
 // Says where the turns fail, why, and what would help.
 pub fn failure(plan: Plan, failure: Failure) -> Text {
-  segment = plan.meeting.segments[failure.segment]
-  starts = plan.slots[failure.segment].starts
+  segment = plan.segment_in(failure.slot)
+  starts = plan.segment_starts(failure.slot)
   tired = plan.meeting.team.member(failure.tired)
   other = plan.meeting.team.member(failure.tired.other())
   reason = match failure.cause {
@@ -48,7 +69,7 @@ pub fn failure(plan: Plan, failure: Failure) -> Text {
       + "hasn't had {other.shortest_rest} min of rest."
   }
 
-  "The turns fail at {time(plan, failure.at)}, in “{segment.title}”. {reason} "
+  "The turns fail at {time(plan, failure.at)}, in “{title(plan, failure.slot)}”. {reason} "
     + advice(failure.cause, failure.at > starts)
 }
 

@@ -50,14 +50,14 @@ proof fn turns_take_time(plan: Plan, index: Int) {
 proof fn nobody_can_begin_the_failing_segment(plan: Plan) {
   require covered(plan.turns) < plan.spoken.size
 
-  spec failing = plan.spoken[covered(plan.turns)].segment
-  claim nobody_can_begin(plan.slots[failing].starts, plan.meeting.segments[failing].minutes(), plan)
+  spec failing = plan.spoken[covered(plan.turns)].slot
+  claim nobody_can_begin(plan.segment_starts(failing), plan.segment_in(failing).minutes(), plan)
 
   prove every rival: List<Turn> {
     if keep_limits(rival, plan.spoken, plan.meeting.team) {
       every turn in rival {
-        time_at(turn.start, plan.spoken) != plan.slots[failing].starts
-          or longest_turn(turn.who, plan.meeting.team) < plan.meeting.segments[failing].minutes()
+        time_at(turn.start, plan.spoken) != plan.segment_starts(failing)
+          or longest_turn(turn.who, plan.meeting.team) < plan.segment_in(failing).minutes()
       }
     }
   } by {

@@ -1,4 +1,4 @@
-// Why a segment's stretches are true to the plan.
+// Why a slot's stretches are true to the plan.
 part of stretches
 
 // When the turns before this one are over.
@@ -7,13 +7,13 @@ spec fn signed_until(plan: Plan, index: Int) -> Int {
 }
 
 // A turn begins as the one before it ends, or else after a silence.
-proof fn follows_on(plan: Plan, index: Int, segment: Size) {
-  require 0 <= index < plan.turns.size, segment < plan.slots.size
-  require plan.meeting.segments[segment].kind is not :reading
+proof fn follows_on(plan: Plan, index: Int, slot: Size) {
+  require 0 <= index < plan.turns.size, slot < plan.slots.size
+  require plan.segment_in(slot).kind is not :reading
 
   spec starts = time_at(plan.turns[index].start, plan.spoken)
   claim signed_until(plan, index) <= starts < signed_until(plan, index + 1)
   claim starts == signed_until(plan, index)
-    or starts <= plan.slots[segment].starts
-    or plan.slots[segment].ends <= signed_until(plan, index)
+    or starts <= plan.slots[slot].starts
+    or plan.slots[slot].ends <= signed_until(plan, index)
 }
