@@ -1,13 +1,14 @@
 // What makes one set of turns better than another, when both keep the limits.
 import ./meeting { Interpreter, Meeting, Who }
-import ./timeline { SpokenMinute }
+import ./timeline { Boundary, SpokenMinute }
 import ./turns { Turn }
 
 // Less is better. Each field only breaks ties in the ones above it.
 pub data Cost {
-  handovers_inside_segments: Int = 0,
+  handovers_in_mid_flow: Int = 0,
   unprepared_minutes: Int = 0,
   turns: Int = 0,
+  turns_begun_at_pauses: Int = 0,
   // Turns that follow one of the same interpreter's, after a long silence.
   repeats: Int = 0,
   // The sum of the squares of the turns' lengths, which is least when they're equal.
@@ -18,7 +19,7 @@ pub Cost is Ordered
 
 // Gives the cost of any turn in one meeting, in constant time.
 pub type Scorer {
-  is_inside_segment: List<Bool>,
+  boundaries: List<Boundary>,
   // For each position, how many of the minutes before it that interpreter hasn't prepared for.
   first_unprepared: List<Int>,
   second_unprepared: List<Int>,
@@ -26,7 +27,7 @@ pub type Scorer {
 
 pub fn Scorer.new(meeting: Meeting, spoken: [SpokenMinute]) -> Scorer {
   Scorer {
-    is_inside_segment: spoken.map(minute => minute.boundary is not :between_segments),
+    boundaries: spoken.map(minute => minute.boundary),
     first_unprepared: unprepared_totals(meeting.team.first, meeting, spoken),
     second_unprepared: unprepared_totals(meeting.team.second, meeting, spoken),
   }
@@ -49,11 +50,12 @@ fn unprepared_totals(
 // Adds a turn to the cost of those before it. `next` has the turn after it, if there is one.
 pub fn Scorer.add_turn(self, before: Cost, turn: Turn, next: Who?) -> Cost {
   unprepared = if turn.who is :first { @first_unprepared[..] } else { @second_unprepared[..] }
+  boundary = @boundaries[turn.start]
   Cost {
-    handovers_inside_segments: before.handovers_inside_segments
-      + Int(@is_inside_segment[turn.start]),
+    handovers_in_mid_flow: before.handovers_in_mid_flow + Int(boundary is :mid_flow),
     unprepared_minutes: before.unprepared_minutes + unprepared[turn.end] - unprepared[turn.start],
     turns: before.turns + 1,
+    turns_begun_at_pauses: before.turns_begun_at_pauses + Int(boundary is :pause),
     repeats: before.repeats + Int(next == turn.who),
     unevenness: before.unevenness + turn.length() * turn.length(),
   }

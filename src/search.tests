@@ -1,5 +1,5 @@
 import ./meeting { Meeting }
-import ./samples { SmallMeeting, knows, meeting_of, segment }
+import ./samples { SmallMeeting, case_of, divided, knows, meeting_of, segment, talk_in_three_parts }
 import ./timeline
 
 fn turns_for(meeting: Meeting) -> List<Turn> {
@@ -72,10 +72,42 @@ test "a long talk is shared evenly" {
   expect lengths(meeting_of([segment(:talk, 45)])) == [15, 15, 15]
 }
 
+// Each turn as who signs it, and for how long.
+fn shares(meeting: Meeting) -> List<(Who, Int)> {
+  turns_for(meeting).map(turn => (turn.who, turn.length()))
+}
+
+test "a handover goes to a pause rather than into mid-flow" {
+  expect shares(talk_in_three_parts()) == [(:second, 24), (:first, 16)]
+}
+
+test "a handover goes between segments rather than to a pause" {
+  meeting = case_of([divided(:talk, [(15, 0), (5, 0)]), segment(:discussion, 10)])
+  expect lengths(meeting) == [20, 10]
+}
+
+test "preparation can move a handover to a pause" {
+  var meeting = case_of([divided(:talk, [(5, 0), (15, 0)]), segment(:discussion, 10)])
+  meeting.team.second.prepared_topics = ["talk", "discussion"]
+  expect shares(meeting) == [(:first, 5), (:second, 25)]
+}
+
+test "a part that's too long for both has a handover in mid-flow" {
+  var meeting = case_of([divided(:discussion, [(30, 0), (15, 0)])])
+  meeting.team.first.prepared_topics = ["discussion"]
+  expect shares(meeting) == [(:first, 20), (:second, 10), (:first, 15)]
+}
+
+test "the interpreters don't swap at a pause in an unbroken segment, whoever has prepared" {
+  var meeting = case_of([divided(:demonstration, [(12, 0), (12, 8)], is_unbroken: true)])
+  meeting.team.first.prepared_topics = ["demonstration"]
+  expect shares(meeting) == [(:second, 24)]
+}
+
 // The rest of this file is a slow model, which tries every set of turns. It shares no code with the
 // timeline or the search.
 
-data ModelMinute { at: Int, is_first: Bool, is_unbroken: Bool, topic: Text }
+data ModelMinute { at: Int, is_first: Bool, begins_part: Bool, is_unbroken: Bool, topic: Text }
 
 fn model_minutes(meeting: Meeting) -> List<ModelMinute> {
   var minutes = List<ModelMinute>(), now = 0
@@ -91,6 +123,7 @@ fn model_minutes(meeting: Meeting) -> List<ModelMinute> {
         minutes.push(ModelMinute {
           at: now,
           is_first: index == 0 and offset == 0,
+          begins_part: offset == 0,
           is_unbroken: whole.is_unbroken,
           topic: whole.topic,
         })
@@ -118,12 +151,13 @@ fn may_follow(turns: [Turn], turn: Turn, minutes: [ModelMinute], team: Team) -> 
 fn score(turns: [Turn], minutes: [ModelMinute], team: Team) -> List<Int> {
   [
     minutes.size - (turns.last()?.end else 0),
-    turns.count(turn => not minutes[turn.start].is_first),
+    turns.count(turn => not minutes[turn.start].begins_part),
     turns.sum(turn => {
       signer = if turn.who is :first { team.first } else { team.second }
       minutes[turn.start..turn.end].count(minute => not knows(signer, minute.topic))
     }),
     turns.size,
+    turns.count(turn => minutes[turn.start].begins_part and not minutes[turn.start].is_first),
     turns.count(turn => turns.any(next => next.start == turn.end and next.who == turn.who)),
     turns.sum(turn => (turn.end - turn.start).pow(2)),
   ]

@@ -68,11 +68,45 @@ test "the example's turn sheet" {
 
 test "the agenda of a talk in parts" {
   expected = """
+    Meeting: agenda
+    10:00 to 10:50, interpreted by Ana and Ben
+
     10:00    3 min  Looking time: slides 1 to 5 for “talk, part 1”
     10:03   14 min  talk, part 1 (talk)
     10:17    4 min  Looking time: slides 6 to 12 for “talk, part 2: Eviction”
+    10:21   10 min  talk, part 2: Eviction (talk)
+    10:31    3 min  Looking time: slides 13 to 18 for “talk, part 3”
+    10:34           Handover: pause while Ana takes over
+    10:34   16 min  talk, part 3 (talk)
+
+    In looking time, show the slides and say nothing. Nobody can study a slide
+    while watching an interpreter.
     """
-  expect text(:agenda, Plan.new(talk_in_three_parts())).contains(expected)
+  expect text(:agenda, Plan.new(talk_in_three_parts())) == "{expected}\n"
+}
+
+test "the turn sheet of a talk in parts" {
+  expected = """
+    Meeting: turn sheet
+    10:00 to 10:50
+    Ana signs 16 min in 1 turn (limits: 20 min a turn, 10 min of rest)
+    Ben signs 24 min in 1 turn (limits: 25 min a turn, 15 min of rest)
+
+    Both rest
+      10:00    3 min  Looking time: slides 1 to 5 for “talk, part 1”
+
+    Turn 1: Ben, 10:03 to 10:31, 24 min of interpreting
+      10:03   14 min  talk, part 1 (talk)
+      10:17    4 min  Looking time: slides 6 to 12 for “talk, part 2: Eviction”
+      10:21   10 min  talk, part 2: Eviction (talk)
+
+    Both rest
+      10:31    3 min  Looking time: slides 13 to 18 for “talk, part 3”
+
+    Turn 2: Ana, 10:34 to 10:50, 16 min of interpreting
+      10:34   16 min  talk, part 3 (talk)
+    """
+  expect text(:turns, Plan.new(talk_in_three_parts())) == "{expected}\n"
 }
 
 test "the turn sheet shows where the interpreters run out" {

@@ -13,7 +13,7 @@ pub data Slot {
 }
 
 // Where a handover just before some minute would fall.
-pub type Boundary = between_segments | inside_segment | inside_unbroken
+pub type Boundary = between_segments | pause | mid_flow | inside_unbroken
 
 // A minute that someone has to interpret.
 pub data SpokenMinute { at: Int, segment: Size, slot: Size, boundary: Boundary }
@@ -106,6 +106,8 @@ pub spec fn is_spoken_in(minute: SpokenMinute, segments: [Segment], slots: [Slot
     and segment.kind is not :reading
     and slot.starts <= minute.at < slot.ends
     and (minute.boundary is :between_segments) == is_first
+    and (minute.boundary is :pause)
+      == (not segment.is_unbroken and slot.part > 0 and minute.at == slot.starts)
     and (minute.boundary is :inside_unbroken) == (segment.is_unbroken and not is_first)
 }
 
@@ -181,6 +183,7 @@ pub fn spoken_minutes(meeting: Meeting, slots: [Slot]) -> List<SpokenMinute> {
 
 table boundary_at(part: Int, offset: Int, is_unbroken: Bool) -> Boundary {
   0 | 0 | _     => :between_segments
-  _ | _ | false => :inside_segment
+  _ | 0 | false => :pause
+  _ | _ | false => :mid_flow
   _ | _ | true  => :inside_unbroken
 }

@@ -122,6 +122,6 @@ fn verdict(plan: Plan) {
   if plan.failure() is some(failure) {
     ui.text("✗ {wording.failure(plan, failure)}", style: styles.alarm)
   } else {
-    ui.label("✓ {wording.success(plan)}", style: Style { color: :green })
+    ui.text("✓ {wording.success(plan)}", style: Style { color: :green })
   }
 }

@@ -1,8 +1,8 @@
 // A Session runs the view with no terminal.
 import ./meeting { Meeting, Part, Segment }
 import ./samples {
-  SmallMeeting, clock_time, knows, meeting_of, nobody_for_the_third_talk, review, segment,
-  talk_in_three_parts,
+  SmallMeeting, case_of, clock_time, divided, knows, meeting_of, nobody_for_the_third_talk, review,
+  segment, talk_in_three_parts,
 }
 import ./story { Entry, squeezed, story_of, totals_for }
 
@@ -40,8 +40,24 @@ test "the outline shows the looking time, and who signs what" {
 test "the outline shows each part under its segment's title, with the slides to look at" {
   var terminal = open(talk_in_three_parts(), (each(60, 68, 80), 24))
   screen = terminal.press("")
-  expect shows(screen, "talk 10:00 3 Looking time, slides 1 to 5 10:03 14 Part 1 ▸")
-  expect shows(screen, "10:17 4 Looking time, slides 6 to 12") and shows(screen, "Part 2: Eviction")
+  expect shows(screen, "talk 10:00 3 Looking time, slides 1 to 5 10:03 14 Part 1 ▸ 2 Ben")
+  expect shows(screen, "10:17 4 Looking time, slides 6 to 12 10:21 10 Part 2: Eviction 2 Ben")
+}
+
+test "handovers in mid-flow and at pauses are counted separately" {
+  var meeting = case_of([divided(:discussion, [(30, 0), (15, 0)])])
+  meeting.team.first.prepared_topics = ["discussion"]
+  var terminal = open(meeting, (each(50, 80), 24))
+  expect shows(terminal.press(""), "with 1 handover in mid-flow and 1 at a pause.")
+}
+
+test "a new turn at a pause isn't counted as a handover if the interpreter is the same" {
+  var meeting = case_of([divided(:talk, [(18, 0), (18, 20)])])
+  meeting.team.first.prepared_topics = ["talk"]
+  var terminal = open(meeting)
+  screen = terminal.press("")
+  expect shows(screen, "10:28 18 Part 2 ▸ 1 Ana")
+  expect shows(screen, "with no handover in mid-flow and none at a pause.")
 }
 
 test "the outline shows where the turns fail" {
@@ -290,9 +306,29 @@ fn verdict_for(story: [Entry], meeting: Meeting) -> Text {
   }
 
   if not story.any(entry => entry.begins_turn) { return "✓ There's nothing to interpret yet." }
-  inside = story.count(entry => entry.begins_turn and (entry.is_continued or entry.part > 1))
-  handovers = if inside == 0 { "no handover" } else { inside.with_noun("handover", "handovers") }
-  "✓ The turns fit the limits, with {handovers} inside a segment."
+  var in_mid_flow = 0, at_pauses = 0, signing: Who? = none
+  for entry in story {
+    who = entry.signer() else continue
+    if signing == who.other() {
+      if entry.is_continued { in_mid_flow += 1 } else if entry.part > 1 { at_pauses += 1 }
+    }
+
+    signing = who
+  }
+
+  first = if in_mid_flow == 0 {
+    "no handover"
+  } else {
+    in_mid_flow.with_noun("handover", "handovers")
+  }
+
+  second = if at_pauses == 0 {
+    "none at a pause"
+  } else {
+    at_pauses.with_noun("at a pause", "at pauses")
+  }
+
+  "✓ The turns fit the limits, with {first} in mid-flow and {second}."
 }
 
 fn expect_outline_of(meeting: Meeting) {

@@ -2,6 +2,7 @@
 import ./clock
 import ./meeting { Who }
 import ./plan { Cause, Failure, Plan }
+import ./timeline { Boundary }
 
 pub fn time(plan: Plan, elapsed: Int) -> Text { clock.time_of_day(plan.meeting.start, elapsed) }
 
@@ -46,12 +47,33 @@ pub fn workload(plan: Plan, who: Who) -> Text {
 
 pub fn success(plan: Plan) -> Text {
   if plan.turns.is_empty() { return "There's nothing to interpret yet." }
-  inside = plan.turns.count(turn => plan.spoken[turn.start].boundary is not :between_segments)
-  if inside == 0 {
-    return "The turns fit the limits, with no handover inside a segment."
+  in_mid_flow = handovers_at(:mid_flow, plan)
+  at_pauses = handovers_at(:pause, plan)
+  "The turns fit the limits, with "
+    + (if in_mid_flow == 0 {
+      "no handover"
+    } else {
+      in_mid_flow.with_noun("handover", "handovers")
+    })
+    + " in mid-flow and "
+    + match at_pauses {
+      0 => "none at a pause."
+      1 => "1 at a pause."
+      else => "{at_pauses} at pauses."
+    }
+}
+
+// A new turn isn't a handover if the same interpreter had the one before.
+fn handovers_at(boundary: Boundary, plan: Plan) -> Int {
+  var count = 0
+  for index in 1..plan.turns.size {
+    turn = plan.turns[index]
+    count += Int(
+      plan.spoken[turn.start].boundary == boundary and turn.who != plan.turns[index - 1].who
+    )
   }
 
-  "The turns fit the limits, with {inside.with_noun("handover", "handovers")} inside a segment."
+  count
 }
 
 // Says where the turns fail, why, and what would help.
