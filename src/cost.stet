@@ -55,7 +55,7 @@ pub fn Scorer.add_turn(self, before: Cost, turn: Turn, next: Who?) -> Cost {
     handovers_in_mid_flow: before.handovers_in_mid_flow + Int(boundary is :mid_flow),
     unprepared_minutes: before.unprepared_minutes + unprepared[turn.end] - unprepared[turn.start],
     turns: before.turns + 1,
-    turns_begun_at_pauses: before.turns_begun_at_pauses + Int(boundary is :pause),
+    turns_begun_at_pauses: before.turns_begun_at_pauses + Int(boundary is :pause | :unbroken_pause),
     repeats: before.repeats + Int(next == turn.who),
     unevenness: before.unevenness + turn.length() * turn.length(),
   }

@@ -5,7 +5,8 @@ import extra/tui
 import server/scenarios {
   CommandResult, HostProcess, becomes_true, read_file, run_command, start_command, write_file,
 }
-import ./samples { review, review_json }
+import ./samples { case_of, divided, review, review_json }
+import ./story { squeezed }
 
 const meeting_file = "review/meeting.json"
 
@@ -252,6 +253,25 @@ test "--print exits with 3 if the turns fail, and with 1 if there's no meeting" 
     expect result.exit_code == 3 and result.stdout.contains("The turns fail at 10:48")
     expect run_command("elsewhere --print agenda")
       == CommandResult { exit_code: 1, stderr: "handover: that folder has no meeting.json\n" }
+  })
+}
+
+test "--print exits with 3 unless the looking time in an unbroken segment is a rest"
+    with scenarios {
+  with_review(() => {
+    var meeting = case_of([divided(:demonstration, [(18, 0), (18, 20)], is_unbroken: true)])
+    write_file(meeting_file, folder.to_json(meeting))
+    turns = run_command("review --print turns")
+    expect turns.exit_code == 0
+    expect turns.stdout.contains("Turn 1: Ana, 10:00 to 10:18")
+    expect turns.stdout.contains("Turn 2: Ana, 10:28 to 10:46")
+    expect not run_command("review --print agenda").stdout.contains("Handover")
+
+    meeting.segments[0].parts[1].slides = 18
+    write_file(meeting_file, folder.to_json(meeting))
+    failed = run_command("review --print agenda")
+    expect failed.exit_code == 3
+    expect squeezed(failed.stdout).contains("The turns fail at 10:34, in “demonstration, part 2”.")
   })
 }
 

@@ -1,12 +1,15 @@
 // A meeting with its times and turns worked out. A Plan holds its own meeting and can't be edited,
 // so it's never out of date.
 import ./cost { Scorer }
-import ./meeting { Meeting, Part, Segment, Who }
+import ./meeting { Meeting, Part, SecondsPerSlide, Segment, Who }
 import ./search
 import ./timeline {
-  Slot, SpokenMinute, are_slots_of, are_spoken_minutes, is_in_order, is_silent, never_overlap,
+  Slot, SpokenMinute, are_slots_of, are_spoken_minutes, is_in_order, is_silent, looking_minutes,
+  never_overlap,
 }
-import ./turns { Turn, covered, get_furthest, keep_limits, longest_turn, rested_at, time_at }
+import ./turns {
+  Turn, covered, get_furthest, keep_limits, longest_turn, rested_at, shortest_rest, time_at,
+}
 
 part proofs/plan
 
@@ -48,12 +51,46 @@ pub fn Plan.ends(self, turn: Turn) -> Int { @spoken[turn.end - 1].at + 1 }
 pub data Failure { at: Int, slot: Size, tired: Who, cause: Cause }
 
 pub type Cause =
-  // The segment is unbroken, and longer than either interpreter's longest turn.
+  // The segment is unbroken, and neither could sign all of it, even with rests at its pauses.
   | too_long
   // The segment is unbroken, and whoever could sign all of it can't be rested when it starts.
   | nobody_fresh
   // A handover is allowed here, but the other interpreter hasn't had their rest.
   | still_resting
+
+// How much of a segment is spoken from the last silence of `rest` minutes to the end of this part.
+pub spec fn spoken_since_rest(
+  segment: Segment,
+  index: Int,
+  rest: Int,
+  seconds: SecondsPerSlide,
+) -> Int {
+  part = segment.parts.get(index) else return 0
+  if looking_minutes(segment.kind, part, seconds) >= rest { return part.minutes }
+  part.minutes + spoken_since_rest(segment, index - 1, rest, seconds)
+}
+
+pub spec fn could_sign_alone(who: Who, segment: Segment, meeting: Meeting) -> Bool {
+  every index in 0..segment.parts.size {
+    spoken_since_rest(segment, index, shortest_rest(who, meeting.team), meeting.seconds_per_slide)
+      <= longest_turn(who, meeting.team)
+  }
+}
+
+// The longest turn that this interpreter would need, to sign all of a segment alone.
+pub fn turn_needed(who: Who, segment: Segment, meeting: Meeting) -> Int {
+  claim (result <= longest_turn(who, meeting.team)) == could_sign_alone(who, segment, meeting)
+
+  rest = meeting.team.member(who).shortest_rest
+  var longest = 0, since_rest = 0
+  for part in segment.parts {
+    if looking_minutes(segment.kind, part, meeting.seconds_per_slide) >= rest { since_rest = 0 }
+    since_rest += part.minutes
+    longest = max(longest, since_rest)
+  }
+
+  longest
+}
 
 // What's said about the interpreters and the segment is so.
 pub spec fn is_explained(failure: Failure, plan: Plan) -> Bool {
@@ -62,16 +99,15 @@ pub spec fn is_explained(failure: Failure, plan: Plan) -> Bool {
   segment = plan.meeting.segments.get(slot.segment) else return false
   first = plan.slots.get(failure.slot - slot.part) else return false
   last = plan.turns.last() else return false
-  fits_someone = segment.minutes() <= longest_turn(:first, team)
-    or segment.minutes() <= longest_turn(:second, team)
+  fits_someone = could_sign_alone(:first, segment, plan.meeting)
+    or could_sign_alone(:second, segment, plan.meeting)
 
   last.who == failure.tired
     and last.end - last.start == longest_turn(failure.tired, team)
     and match failure.cause {
       :too_long => segment.is_unbroken and not fits_someone
-      :nobody_fresh => segment.is_unbroken
-        and fits_someone
-        and nobody_can_begin(first.starts, segment.minutes(), plan)
+      :nobody_fresh =>
+        segment.is_unbroken and fits_someone and nobody_can_begin(first.starts, segment, plan)
       :still_resting => (not segment.is_unbroken or (fits_someone and failure.at == first.starts))
         and any turn in plan.turns {
           turn.who != failure.tired and failure.at < rested_at(turn, plan.spoken, team)
@@ -79,13 +115,14 @@ pub spec fn is_explained(failure: Failure, plan: Plan) -> Bool {
     }
 }
 
-// Whatever turns come before it, nobody who may sign for this long can begin a turn at this time.
-pub spec fn nobody_can_begin(at: Int, minutes: Int, plan: Plan) -> Bool {
+// Whatever turns come before it, nobody who could sign this segment alone can begin a turn at this
+// time.
+pub spec fn nobody_can_begin(at: Int, segment: Segment, plan: Plan) -> Bool {
   every rival: List<Turn> {
     if keep_limits(rival, plan.spoken, plan.meeting.team) {
       every turn in rival {
         time_at(turn.start, plan.spoken) != at
-          or longest_turn(turn.who, plan.meeting.team) < minutes
+          or not could_sign_alone(turn.who, segment, plan.meeting)
       }
     }
   }
@@ -118,11 +155,11 @@ pub fn Plan.failure(self) -> Failure? {
   proof nobody_can_begin_the_failing_segment(self)
 
   segment = @meeting.segments[minute.segment]
-  team = @meeting.team
-  is_long = segment.minutes() > max(team.first.longest_turn, team.second.longest_turn)
+  is_long =
+    Who.all.all(who => turn_needed(who, segment, @meeting) > @meeting.team.member(who).longest_turn)
   cause: Cause = if segment.is_unbroken and is_long {
     :too_long
-  } else if minute.boundary is :inside_unbroken {
+  } else if minute.boundary is :unbroken_pause | :inside_unbroken {
     :nobody_fresh
   } else {
     :still_resting
@@ -133,9 +170,9 @@ pub fn Plan.failure(self) -> Failure? {
 
 // These two say by the clock what must never happen, without the marks that the search goes by.
 
-pub proof fn no_turn_begins_inside_an_unbroken_segment(plan: Plan, turn: Turn, index: Size) {
+pub proof fn no_turn_begins_inside_an_unbroken_part(plan: Plan, turn: Turn, index: Size) {
   require plan.turns.has(turn), index < plan.slots.size, plan.segment_in(index).is_unbroken
-  claim not plan.segment_starts(index) < plan.starts(turn) < plan.slots[index].ends
+  claim not plan.slots[index].starts < plan.starts(turn) < plan.slots[index].ends
 }
 
 pub proof fn looking_time_is_never_interpreted(plan: Plan, minute: SpokenMinute, slot: Slot) {

@@ -1,6 +1,7 @@
-import ./meeting { Part, Segment, Team }
+import ./meeting { Interpreter, Team }
 import ./samples {
-  SmallMeeting, clock_time, meeting_of, nobody_for_the_third_talk, review, segment,
+  FewMinutes, FewSlides, SmallMeeting, case_of, clock_time, divided, meeting_of,
+  nobody_for_the_third_talk, review, segment,
 }
 import ./story { story_of }
 import ./wording
@@ -67,6 +68,43 @@ test "an unbroken segment that's too long, and that nobody is rested for" {
       + "It also needs silent reading before it, since neither is rested by then."
 }
 
+test "an unbroken segment whose looking time is just too short for a rest" {
+  meeting = case_of([divided(:demonstration, [(18, 0), (18, 18)], is_unbroken: true)])
+  expect explanation(meeting)
+    == "The turns fail at 10:34, in “demonstration, part 2”. The segment is unbroken, so Ben would "
+      + "have to sign 36 min without a rest, or Ana 36. But Ben can sign for 25 min and Ana for 20. "
+      + "Shorten the segment, or allow a handover inside it."
+}
+
+test "a pause can be a rest for one interpreter and not for the other" {
+  meeting = case_of([divided(:demonstration, [(21, 0), (18, 20)], is_unbroken: true)])
+  words = explanation(meeting) else ""
+  expect words.contains("Ben would have to sign 39 min without a rest, or Ana 21.")
+}
+
+test "an unbroken segment isn't called too long if rests at its pauses would do" {
+  long = divided(:demonstration, [(18, 0), (18, 20)], is_unbroken: true)
+  var meeting = case_of([segment(:talk, 20, is_unbroken: true), long])
+  meeting.team.second.longest_turn = 10
+  expect explanation(meeting)
+    == "The turns fail at 10:30, in “demonstration, part 1”. The segment is unbroken, and nobody "
+      + "who could sign all 36 min can be rested by 10:20. "
+      + "Move the segment, or put silent reading before it."
+
+  meeting.segments.insert(1, segment(:reading, 10))
+  expect explanation(meeting) is none
+}
+
+test "a failure at a pause doesn't ask for silent reading between two parts" {
+  var meeting = nobody_for_the_third_talk()
+  meeting.segments = [divided(:talk, [(20, 0), (20, 0), (20, 2)])]
+  meeting.segments[0].parts[2].heading = "Costs"
+  expect explanation(meeting)
+    == "The turns fail at 10:41, in “talk, part 3: Costs”. Ben has signed for 20 min, and Ana "
+      + "hasn't had 60 min of rest. Shorten the segment, or make two segments of it at that time "
+      + "with silent reading in between."
+}
+
 test "what a failure says about the interpreters is true" (small: SmallMeeting) {
   plan = Plan.new(small.meeting())
   failure = plan.failure() else return
@@ -78,9 +116,19 @@ test "what a failure says about the interpreters is true" (small: SmallMeeting) 
   }
 }
 
+// The least longest turn with which this interpreter gets through the segment, as a whole meeting.
+fn least_turn_for(one: Interpreter, whole: Segment, meeting: Meeting) -> Int {
+  for longest_turn in 1..whole.minutes() {
+    twin = Interpreter { ..one, longest_turn }
+    alone = Meeting { ..meeting, team: Team { first: twin, second: twin }, segments: [whole] }
+    if minutes_signed(Plan.new(alone)) == whole.minutes() { return longest_turn }
+  }
+
+  whole.minutes()
+}
+
 // The claims are about the Failure, and this is about the words that it's put into.
-test "a failure is explained with the right names, limits and times" (small: SmallMeeting) {
-  meeting = small.meeting()
+fn expect_right_words(meeting: Meeting) {
   plan = Plan.new(meeting)
   failure = plan.failure() else return
   whole = plan.segment_in(failure.slot)
@@ -90,12 +138,20 @@ test "a failure is explained with the right names, limits and times" (small: Sma
 
   gap = story_of(meeting, plan.turns).first_where(entry => entry.doing is :uncovered)
     else panic("it fails")
-  reason = if whole.is_unbroken and [first, second].all(one => one.longest_turn < whole.minutes()) {
-    "It's {whole.minutes()} min and unbroken, but {tired.name} can sign for {tired.longest_turn} min "
-      + "and {other.name} for {other.longest_turn}."
+  (tired_needs, other_needs) =
+    (least_turn_for(tired, whole, meeting), least_turn_for(other, whole, meeting))
+  is_too_long =
+    whole.is_unbroken and tired.longest_turn < tired_needs and other.longest_turn < other_needs
+  limits =
+    "{tired.name} can sign for {tired.longest_turn} min and {other.name} for {other.longest_turn}."
+  reason = if is_too_long and gap.is_in_parts() {
+    "The segment is unbroken, so {tired.name} would have to sign {tired_needs} min without a rest, "
+      + "or {other.name} {other_needs}. But {limits}"
+  } else if is_too_long {
+    "It's {whole.minutes()} min and unbroken, but {limits}"
   } else if whole.is_unbroken and failure.at > starts {
-    "It's unbroken, and nobody who could sign all {whole.minutes()} min can be rested by "
-      + "{clock_time(meeting, starts)}."
+    "{if gap.is_in_parts() { "The segment is" } else { "It's" }} unbroken, and nobody who could "
+      + "sign all {whole.minutes()} min can be rested by {clock_time(meeting, starts)}."
   } else {
     "{tired.name} has signed for {tired.longest_turn} min, and {other.name} hasn't had "
       + "{other.shortest_rest} min of rest."
@@ -104,6 +160,10 @@ test "a failure is explained with the right names, limits and times" (small: Sma
   expect wording.failure(plan, failure).starts_with(
     "The turns fail at {clock_time(meeting, failure.at)}, in “{gap.title()}”. {reason}"
   )
+}
+
+test "a failure is explained with the right names, limits and times" (small: SmallMeeting) {
+  expect_right_words(small.meeting())
 }
 
 // The rest of this file does what a failure's words advise, and plans the meeting again.
@@ -143,7 +203,7 @@ fn remedies(failure: Failure, plan: Plan) -> List<List<Segment>> {
   words = wording.failure(plan, failure).lower_ascii()
   failing = plan.segment_in(failure.slot)
   var found = List<List<Segment>>()
-  if words.contains("shorten it") {
+  if words.contains("shorten it") or words.contains("shorten the segment") {
     first = if words.contains("also needs silent reading before it") {
       [long_reading()][..]
     } else {
@@ -160,7 +220,7 @@ fn remedies(failure: Failure, plan: Plan) -> List<List<Segment>> {
   }
 
   if words.contains("put silent reading before") { found.push([long_reading(), failing]) }
-  if words.contains("split it at that time with silent reading in between") {
+  if words.contains("it at that time with silent reading in between") {
     (before, after) = halves(failure, plan)
     found.push([before, long_reading(), after])
   }
@@ -193,4 +253,24 @@ test "the advice also helps at a segment's first minute" (small: SmallMeeting, i
   for minutes in 1..=5 {
     expect_advice_helps(ending_with([before, segment(:talk, minutes, is_unbroken)], failure, plan))
   }
+}
+
+test "the words and the advice are right for a divided segment, wherever it fails" (
+  small: SmallMeeting,
+  sizes: [(FewMinutes, FewSlides); 3],
+) {
+  last =
+    divided(:talk, sizes.map(((minutes, slides)) => (Int(minutes), Int(slides))), each(true, false))
+  var meeting = small.meeting()
+  plan = Plan.new(meeting)
+  if plan.failure() is some(failure) {
+    // It then comes just when neither interpreter can go on.
+    is_partway = failure.at > plan.segment_starts(failure.slot)
+    meeting =
+      ending_with(if is_partway { [halves(failure, plan).0][..] } else { [] }, failure, plan)
+  }
+
+  meeting.segments.push(last)
+  expect_right_words(meeting)
+  expect_advice_helps(meeting)
 }

@@ -111,6 +111,7 @@ fn next_openings(
 fn hand_over(opening: Opening, turn: Turn, next: Who, spoken: [SpokenMinute], team: Team) -> Int? {
   signer = team.member(turn.who)
   if turn.length() > signer.longest_turn { return none }
+  if next != turn.who and spoken[turn.end].boundary is :unbroken_pause { return none }
 
   now = spoken[turn.end].at
   signer_rested_at = spoken[turn.end - 1].at + 1 + signer.shortest_rest

@@ -104,6 +104,18 @@ test "the interpreters don't swap at a pause in an unbroken segment, whoever has
   expect shares(meeting) == [(:second, 24)]
 }
 
+test "a rest at a pause lets one interpreter sign a long unbroken segment" {
+  meeting = case_of([divided(:demonstration, [(18, 0), (18, 20)], is_unbroken: true)])
+  expect shares(meeting) == [(:first, 18), (:first, 18)]
+}
+
+test "of two ways with as many turns, a new turn begins between segments, not at an unbroken pause" {
+  var meeting =
+    case_of([divided(:talk, [(10, 0), (5, 20)], is_unbroken: true), segment(:talk, 10, slides: 20)])
+  meeting.team.first.prepared_topics = ["talk"]
+  expect shares(meeting) == [(:first, 15), (:first, 10)]
+}
+
 // The rest of this file is a slow model, which tries every set of turns. It shares no code with the
 // timeline or the search.
 
@@ -136,12 +148,14 @@ fn model_minutes(meeting: Meeting) -> List<ModelMinute> {
   minutes
 }
 
-fn may_follow(turns: [Turn], turn: Turn, minutes: [ModelMinute], team: Team) -> Bool {
+fn is_next_turn(turns: [Turn], turn: Turn, minutes: [ModelMinute], team: Team) -> Bool {
   limits = if turn.who is :first { team.first } else { team.second }
   first = minutes[turn.start]
   turn.start == (turns.last()?.end else 0)
     and 1 <= turn.end - turn.start <= limits.longest_turn
-    and (first.is_first or not first.is_unbroken)
+    and (first.is_first
+      or not first.is_unbroken
+      or (first.begins_part and turns.last()?.who == turn.who))
     and turns.all(earlier => {
       earlier.who != turn.who or first.at - minutes[earlier.end - 1].at > limits.shortest_rest
     })
@@ -175,7 +189,7 @@ fn try_all(turns: [Turn], edit best: List<Int>, minutes: [ModelMinute], team: Te
   for end in reverse start + 1..minutes.size + 1 {
     for who in Who.all {
       turn = Turn { who, start, end }
-      if may_follow(turns, turn, minutes, team) {
+      if is_next_turn(turns, turn, minutes, team) {
         try_all(turns + [turn], edit best, minutes, team)
       }
     }
@@ -187,7 +201,7 @@ test "the turns keep the limits, and no others get further or are better" (small
   turns = turns_for(meeting)
   minutes = model_minutes(meeting)
   for index, turn in turns {
-    expect may_follow(turns[..index], turn, minutes, meeting.team)
+    expect is_next_turn(turns[..index], turn, minutes, meeting.team)
   }
 
   var best = score([], minutes, meeting.team)

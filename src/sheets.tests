@@ -1,6 +1,6 @@
 import ./meeting { Meeting }
 import ./samples {
-  SmallMeeting, clock_time, knows, meeting_of, nobody_for_the_third_talk, review,
+  SmallMeeting, case_of, clock_time, divided, knows, meeting_of, nobody_for_the_third_talk, review,
   talk_in_three_parts,
 }
 import ./story { Entry, squeezed, story_of, totals_for }
@@ -107,6 +107,13 @@ test "the turn sheet of a talk in parts" {
       10:34   16 min  talk, part 3 (talk)
     """
   expect text(:turns, Plan.new(talk_in_three_parts())) == "{expected}\n"
+}
+
+test "looking time inside a turn isn't counted as interpreting" {
+  var meeting = case_of([divided(:demonstration, [(12, 0), (12, 8)], is_unbroken: true)])
+  meeting.team.first.prepared_topics = ["demonstration"]
+  expect text(:turns, Plan.new(meeting))
+    .contains("Turn 1: Ben, 10:00 to 10:28, 24 min of interpreting")
 }
 
 test "the turn sheet shows where the interpreters run out" {

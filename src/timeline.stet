@@ -12,8 +12,8 @@ pub data Slot {
   ends: Int,
 }
 
-// Where a handover just before some minute would fall.
-pub type Boundary = between_segments | pause | mid_flow | inside_unbroken
+// Where a turn that began just before some minute would begin.
+pub type Boundary = between_segments | pause | mid_flow | unbroken_pause | inside_unbroken
 
 // A minute that someone has to interpret.
 pub data SpokenMinute { at: Int, segment: Size, slot: Size, boundary: Boundary }
@@ -101,14 +101,16 @@ pub spec fn is_in_order(spoken: [SpokenMinute]) -> Bool {
 pub spec fn is_spoken_in(minute: SpokenMinute, segments: [Segment], slots: [Slot]) -> Bool {
   segment = segments.get(minute.segment) else return false
   slot = slots.get(minute.slot) else return false
-  is_first = slot.part == 0 and minute.at == slot.starts
   slot.segment == minute.segment
     and segment.kind is not :reading
     and slot.starts <= minute.at < slot.ends
-    and (minute.boundary is :between_segments) == is_first
-    and (minute.boundary is :pause)
-      == (not segment.is_unbroken and slot.part > 0 and minute.at == slot.starts)
-    and (minute.boundary is :inside_unbroken) == (segment.is_unbroken and not is_first)
+    and match minute.boundary {
+      :between_segments => minute.at == slot.starts and slot.part == 0
+      :pause => minute.at == slot.starts and slot.part > 0 and not segment.is_unbroken
+      :mid_flow => minute.at > slot.starts and not segment.is_unbroken
+      :unbroken_pause => minute.at == slot.starts and slot.part > 0 and segment.is_unbroken
+      :inside_unbroken => minute.at > slot.starts and segment.is_unbroken
+    }
 }
 
 // Nobody speaks from `from` up to `until`.
@@ -185,5 +187,6 @@ table boundary_at(part: Int, offset: Int, is_unbroken: Bool) -> Boundary {
   0 | 0 | _     => :between_segments
   _ | 0 | false => :pause
   _ | _ | false => :mid_flow
+  _ | 0 | true  => :unbroken_pause
   _ | _ | true  => :inside_unbroken
 }

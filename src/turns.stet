@@ -20,7 +20,7 @@ pub spec fn keep_limits(turns: [Turn], spoken: [SpokenMinute], team: Team) -> Bo
 
 pub spec fn are_allowed(turns: [Turn], spoken: [SpokenMinute], team: Team) -> Bool {
   (every turn in turns { is_allowed(turn, spoken, team) })
-    and (every index in 1..turns.size { turns[index].start == turns[index - 1].end })
+    and (every index in 1..turns.size { may_follow(turns[index - 1], turns[index], spoken) })
     and every later in 0..turns.size {
       every earlier in 0..later {
         if turns[earlier].who == turns[later].who {
@@ -36,14 +36,23 @@ pub spec fn is_allowed(turn: Turn, spoken: [SpokenMinute], team: Team) -> Bool {
     and spoken[turn.start].boundary is not :inside_unbroken
 }
 
+// At a pause in an unbroken segment, only the interpreter who was signing may begin a turn.
+pub spec fn may_follow(earlier: Turn, later: Turn, spoken: [SpokenMinute]) -> Bool {
+  later.start == earlier.end
+    and (later.who == earlier.who or spoken.get(later.start)?.boundary != :unbroken_pause)
+}
+
 pub spec fn longest_turn(who: Who, team: Team) -> Int {
   if who is :first { team.first.longest_turn } else { team.second.longest_turn }
 }
 
+pub spec fn shortest_rest(who: Who, team: Team) -> Int {
+  if who is :first { team.first.shortest_rest } else { team.second.shortest_rest }
+}
+
 // When this turn's interpreter has had their rest after it.
 pub spec fn rested_at(turn: Turn, spoken: [SpokenMinute], team: Team) -> Int {
-  rest = if turn.who is :first { team.first.shortest_rest } else { team.second.shortest_rest }
-  time_at(turn.end - 1, spoken) + 1 + rest
+  time_at(turn.end - 1, spoken) + 1 + shortest_rest(turn.who, team)
 }
 
 pub spec fn time_at(position: Int, spoken: [SpokenMinute]) -> Int {

@@ -52,7 +52,7 @@ test "handovers in mid-flow and at pauses are counted separately" {
 }
 
 test "a new turn at a pause isn't counted as a handover if the interpreter is the same" {
-  var meeting = case_of([divided(:talk, [(18, 0), (18, 20)])])
+  var meeting = case_of([divided(:talk, [(18, 0), (18, 20)], each(false, true))])
   meeting.team.first.prepared_topics = ["talk"]
   var terminal = open(meeting)
   screen = terminal.press("")

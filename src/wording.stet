@@ -1,7 +1,7 @@
 // Words that the screen and the printed sheets share.
 import ./clock
 import ./meeting { Who }
-import ./plan { Cause, Failure, Plan }
+import ./plan { Cause, Failure, Plan, turn_needed }
 import ./timeline { Boundary }
 
 pub fn time(plan: Plan, elapsed: Int) -> Text { clock.time_of_day(plan.meeting.start, elapsed) }
@@ -82,25 +82,36 @@ pub fn failure(plan: Plan, failure: Failure) -> Text {
   starts = plan.segment_starts(failure.slot)
   tired = plan.meeting.team.member(failure.tired)
   other = plan.meeting.team.member(failure.tired.other())
+  it_is = if segment.is_divided() { "The segment is" } else { "It's" }
   reason = match failure.cause {
+    :too_long if segment.is_divided() => "The segment is unbroken, so {tired.name} would have to "
+      + "sign {turn_needed(failure.tired, segment, plan.meeting)} min without a rest, or {other.name} "
+      + "{turn_needed(failure.tired.other(), segment, plan.meeting)}. But {tired.name} can sign for "
+      + "{tired.longest_turn} min and {other.name} for {other.longest_turn}."
     :too_long => "It's {segment.minutes()} min and unbroken, but {tired.name} can sign for "
       + "{tired.longest_turn} min and {other.name} for {other.longest_turn}."
-    :nobody_fresh => "It's unbroken, and nobody who could sign all {segment.minutes()} min can be "
-      + "rested by {time(plan, starts)}."
+    :nobody_fresh =>
+      "{it_is} unbroken, and nobody who could sign all {segment.minutes()} min can be "
+        + "rested by {time(plan, starts)}."
     :still_resting => "{tired.name} has signed for {tired.longest_turn} min, and {other.name} "
       + "hasn't had {other.shortest_rest} min of rest."
   }
 
   "The turns fail at {time(plan, failure.at)}, in “{title(plan, failure.slot)}”. {reason} "
-    + advice(failure.cause, failure.at > starts)
+    + advice(failure.cause, failure.at > starts, segment.is_divided())
 }
 
 // Reading can only go between segments, and a shorter segment still needs someone to begin it. So
-// what helps depends on whether the turns get partway through the segment.
-table advice(cause: Cause, is_partway: Bool) -> Str {
-  :too_long      | true  => "Shorten it, or allow a handover inside it."
-  :too_long      | false => "Shorten it, or allow a handover inside it. It also needs silent reading before it, since neither is rested by then."
-  :nobody_fresh  | _     => "Move it, or put silent reading before it."
-  :still_resting | true  => "Shorten it, or split it at that time with silent reading in between."
-  :still_resting | false => "Put silent reading before that time."
+// what helps depends on whether the turns get partway through the segment, even if only to a pause.
+// Once a part has been named, "it" would be taken for that part, and "split" for marking a pause.
+table advice(cause: Cause, is_partway: Bool, is_divided: Bool) -> Str {
+  :too_long      | true  | false => "Shorten it, or allow a handover inside it."
+  :too_long      | true  | true  => "Shorten the segment, or allow a handover inside it."
+  :too_long      | false | false => "Shorten it, or allow a handover inside it. It also needs silent reading before it, since neither is rested by then."
+  :too_long      | false | true  => "Shorten the segment, or allow a handover inside it. It also needs silent reading before it, since neither is rested by then."
+  :nobody_fresh  | _     | false => "Move it, or put silent reading before it."
+  :nobody_fresh  | _     | true  => "Move the segment, or put silent reading before it."
+  :still_resting | true  | false => "Shorten it, or split it at that time with silent reading in between."
+  :still_resting | true  | true  => "Shorten the segment, or make two segments of it at that time with silent reading in between."
+  :still_resting | false | _     => "Put silent reading before that time."
 }

@@ -28,10 +28,11 @@ proof fn other_is_resting(plan: Plan) {
   require plan.turns.size > 0, covered(plan.turns) < plan.spoken.size
 
   spec last = plan.turns[plan.turns.size - 1]
-  claim plan.spoken[last.end].boundary is :inside_unbroken or any turn in plan.turns {
-    turn.who != last.who
-      and plan.spoken[last.end].at < rested_at(turn, plan.spoken, plan.meeting.team)
-  }
+  claim plan.spoken[last.end].boundary is :unbroken_pause | :inside_unbroken
+    or any turn in plan.turns {
+      turn.who != last.who
+        and plan.spoken[last.end].at < rested_at(turn, plan.spoken, plan.meeting.team)
+    }
 
   more = plan.turns + [Turn { who: last.who.other(), start: last.end, end: last.end + 1 }]
   turns_take_time(plan, plan.turns.size - 1)
@@ -51,13 +52,13 @@ proof fn nobody_can_begin_the_failing_segment(plan: Plan) {
   require covered(plan.turns) < plan.spoken.size
 
   spec failing = plan.spoken[covered(plan.turns)].slot
-  claim nobody_can_begin(plan.segment_starts(failing), plan.segment_in(failing).minutes(), plan)
+  claim nobody_can_begin(plan.segment_starts(failing), plan.segment_in(failing), plan)
 
   prove every rival: List<Turn> {
     if keep_limits(rival, plan.spoken, plan.meeting.team) {
       every turn in rival {
         time_at(turn.start, plan.spoken) != plan.segment_starts(failing)
-          or longest_turn(turn.who, plan.meeting.team) < plan.segment_in(failing).minutes()
+          or not could_sign_alone(turn.who, plan.segment_in(failing), plan.meeting)
       }
     }
   } by {

@@ -13,7 +13,10 @@ spec fn can_hand_over(
 ) -> Bool {
   turn = Turn { who: opening.who, start, end }
   ready = if next == opening.who { rested_at(turn, spoken, team) } else { opening.other_rested_at }
-  start < end and end - start <= longest_turn(opening.who, team) and ready <= time_at(end, spoken)
+  start < end
+    and end - start <= longest_turn(opening.who, team)
+    and ready <= time_at(end, spoken)
+    and (next == opening.who or spoken.get(end)?.boundary != :unbroken_pause)
 }
 
 // When the one who isn't `next` is rested, after such a turn.
