@@ -2,6 +2,8 @@
 import ./drafts { MeetingDraft, SegmentDraft, TeamDraft }
 import ./meeting { Meeting, Minutes, Segment, Who, minutes_per_day }
 import ./plan { Plan }
+import ./timeline { Slot }
+import ./wording
 
 // The whole App is copied at each key, so what's large in it is frozen.
 pub type App {
@@ -9,6 +11,7 @@ pub type App {
   // This goes up at each change to the meeting, including an undo.
   pub readonly revision: Int = 0,
   past: List<Version> = [],
+  // One of the plan's slots, and so a part or an undivided segment.
   pub selected: Size = 0,
   pub scrolled_to: Place = Place {},
   pub page: Page = :outline,
@@ -24,8 +27,8 @@ pub type App {
     @revision > old @revision or (@revision == old @revision and @plan.meeting == old @plan.meeting)
   }
 
-// A place in the outline. `piece` counts screenfuls, in a segment that's taller than the screen.
-pub data Place { segment: Size = 0, piece: Size = 0 }
+// A place in the outline. `piece` counts screenfuls, in a slot that's taller than the screen.
+pub data Place { slot: Size = 0, piece: Size = 0 }
 
 pub table Page | title: Str {
   outline      | "Outline"
@@ -43,7 +46,17 @@ data Version { meeting: Frozen<Meeting>, selected: Size }
 
 pub fn App.new(take meeting: Meeting) -> App { App { plan: Frozen.of(Plan.new(meeting)) } }
 
-pub fn App.selected_segment(self) -> Segment? { @plan.meeting.segments.get(@selected) }
+fn App.selected_slot(self) -> Slot? { @plan.slots.get(@selected) }
+
+pub fn App.selected_segment(self) -> Segment? {
+  @plan.meeting.segments[(try @selected_slot()).segment]
+}
+
+// Selects a part, and shows it from the top.
+fn App.select(edit self, segment: Size, part: Size) {
+  @selected = @plan.first_slot(segment) + part
+  @scrolled_to = Place {}
+}
 
 // Every change to the meeting comes through here, so that it's planned, saved and can be undone.
 fn App.change(edit self, apply: fn(edit Meeting)) {
@@ -69,9 +82,8 @@ pub fn App.notify(edit self, message: Str) { @notice = message }
 
 // Changes the selected segment, if there is one.
 fn App.change_segment(edit self, apply: fn(edit Segment)) {
-  index = @selected
-  if @selected_segment() is none { return }
-  @change((edit meeting) => apply(edit meeting.segments[index]))
+  slot = @selected_slot() else return
+  @change((edit meeting) => apply(edit meeting.segments[slot.segment]))
 }
 
 pub fn App.toggle_unbroken(edit self) {
@@ -84,10 +96,11 @@ pub fn App.lengthen(edit self, by: Int) {
     return @notify("A segment lasts from 1 to {minutes_per_day} minutes.")
   }
 
-  minutes =
-    Minutes.of(segment.parts[0].minutes + by) else return @notify("A part lasts at least a minute.")
+  index = @plan.slots[@selected].part
+  minutes = Minutes.of(segment.parts[index].minutes + by)
+    else return @notify("A part lasts at least a minute.")
 
-  @change_segment((edit changed) => changed.parts[0].minutes = minutes)
+  @change_segment((edit changed) => changed.parts[index].minutes = minutes)
 }
 
 pub fn App.toggle_prepared(edit self, who: Who) {
@@ -95,28 +108,37 @@ pub fn App.toggle_prepared(edit self, who: Who) {
   @change((edit meeting) => meeting.team.member(who).toggle_prepared(segment.topic))
 }
 
-// Swaps the selected segment with the one that's `step` places on, and keeps it selected.
+// Swaps the selected segment with the one that's `step` places on, and keeps its part selected.
 pub fn App.move(edit self, step: Int) {
-  from = @selected
-  to = from + step
+  from = @selected_slot() else return
+  to = from.segment + step
   if not 0 <= to < @plan.meeting.segments.size { return }
-  @change((edit meeting) => meeting.segments.swap(from, to))
-  @selected = to
+  @change((edit meeting) => meeting.segments.swap(from.segment, to))
+  @select(to, from.part)
 }
 
+// Deletes the selected part, or the segment if it's undivided.
 pub fn App.delete(edit self) {
-  index = @selected
+  slot = @selected_slot() else return
   segment = @selected_segment() else return
-  @change((edit meeting) => _ = meeting.segments.remove(index))
-  @scrolled_to = Place {}  // The segment that takes its place is shown from the top.
-  if index > 0 and @selected_segment() is none { @selected = index - 1 }
-  @notify("Deleted “{segment.title}”. Press u to undo.")
+  title = wording.title(@plan.value, @selected)
+  if segment.is_divided() {
+    @change_segment((edit changed) => changed = changed.without_part(slot.part))
+    @select(slot.segment, min(slot.part, segment.parts.size - 2))
+  } else {
+    @change((edit meeting) => _ = meeting.segments.remove(slot.segment))
+    @scrolled_to = Place {}  // The segment that takes its place is shown from the top.
+    if @selected > 0 and @selected_slot() is none { @selected -= 1 }
+  }
+
+  @notify("Deleted “{title}”. Press u to undo.")
 }
 
 pub fn App.begin_new_segment(edit self) { @form = :new_segment(SegmentDraft {}) }
 
 pub fn App.begin_editing_segment(edit self) {
-  @form = :segment(SegmentDraft.of(@selected_segment() else return, 0))
+  slot = @selected_slot() else return
+  @form = :segment(SegmentDraft.of(@plan.segment_in(@selected), slot.part))
 }
 
 pub fn App.begin_editing_meeting(edit self) { @form = :meeting(MeetingDraft.of(@plan.meeting)) }
@@ -159,7 +181,7 @@ fn App.apply(edit self, form: Form) {
 }
 
 fn App.insert_after_selected(edit self, segment: Segment) {
-  index = if @selected_segment() is none { 0 } else { @selected + 1 }
+  index = if @selected_slot() is some(slot) { slot.segment + 1 } else { 0 }
   @change((edit meeting) => meeting.segments.insert(index, copy segment))
-  @selected = index
+  @select(index, 0)
 }

@@ -38,14 +38,28 @@ fn segment_fields(edit draft: SegmentDraft) -> Bool {
   var is_entered = false
   input("title", "Title", edit draft.title, edit is_entered)
   labeled("Kind (← →)", () => ui.tabs("kind", Kind.all.map(kind => kind.name), edit draft.kind))
-  input("minutes", "Minutes", edit draft.minutes, edit is_entered, "not counting looking time")
+  if draft.is_divided() {
+    input("heading", part_label("Heading", draft), edit draft.heading, edit is_entered, "none")
+  }
+
+  input(
+    "minutes",
+    part_label("Minutes", draft),
+    edit draft.minutes,
+    edit is_entered,
+    "not counting looking time",
+  )
   input("topic", "Topic", edit draft.topic, edit is_entered, "the same as the title")
-  input("slides", "Slides", edit draft.slides, edit is_entered, "none")
+  input("slides", part_label("Slides", draft), edit draft.slides, edit is_entered, "none")
   labeled(
     "Unbroken (Space)",
     () => ui.checkbox("unbroken", "no handover inside it", edit draft.is_unbroken),
   )
   is_entered
+}
+
+fn part_label(label: Str, draft: SegmentDraft) -> Text {
+  if draft.is_divided() { "{label} of part {draft.earlier_parts.size + 1}" } else { label }
 }
 
 fn meeting_fields(edit draft: MeetingDraft) -> Bool {

@@ -80,6 +80,20 @@ pub fn Segment.slides(self) -> Int { total_slides(@parts) }
 
 pub fn Segment.is_divided(self) -> Bool { @parts.size > 1 }
 
+// The segment with `replacement` in place of the parts at `from..until`. If that leaves it
+// undivided, it has only its title.
+fn Segment.spliced(self, from: Size, until: Size, replacement: [Part]) -> Segment {
+  var parts = @parts[..from] + replacement + @parts[until..]
+  if parts.size == 1 { parts[0].heading = none }
+  Segment { ..self, parts }
+}
+
+pub fn Segment.without_part(self, index: Size) -> Segment {
+  require @is_divided()
+
+  @spliced(index, index + 1, [])
+}
+
 pub data Interpreter {
   name: Name,
   // This counts only the minutes that are signed.

@@ -36,7 +36,7 @@ data Layout { time_width: Size, minutes_width: Size, is_wide: Bool }
 // A narrower table leaves out the kind and who has prepared, so that the titles can be read.
 const wide_columns = 68
 
-// Returns the segment that's selected now.
+// Returns the slot that's selected now.
 pub fn show(plan: Plan, selected: Size, edit scrolled_to: Place) -> Size {
   var now_selected = selected
   ui.with_size((columns, rows) => {
@@ -60,7 +60,7 @@ pub fn show(plan: Plan, selected: Size, edit scrolled_to: Place) -> Size {
     })
 
     if chosen != current { scrolled_to = pieces[chosen].place }
-    now_selected = pieces[chosen].place.segment
+    now_selected = pieces[chosen].place.slot
   })
 
   now_selected
@@ -73,12 +73,10 @@ type Line = title(slot: Size) | stretch(Stretch)
 data Piece { place: Place, lines: List<Line> }
 
 fn pieces_of(plan: Plan, max_rows: Int) -> List<Piece> {
-  var pieces = List<Piece>(), piece = 0
+  var pieces = List<Piece>()
   for slot in 0..plan.slots.size {
-    if plan.slots[slot].part == 0 { piece = 0 }
-    for chunk in lines_of(plan, slot).chunks(max_rows) {
-      pieces.push(Piece { place: Place { segment: plan.slots[slot].segment, piece }, lines: chunk })
-      piece += 1
+    for piece, chunk in lines_of(plan, slot).chunks(max_rows) {
+      pieces.push(Piece { place: Place { slot, piece }, lines: chunk })
     }
   }
 
@@ -94,12 +92,12 @@ fn lines_of(plan: Plan, slot: Size) -> List<Line> {
   lines
 }
 
-// Finds the piece of the selected segment that was last scrolled to, or else its first. It may have
+// Finds the piece of the selected slot that was last scrolled to, or else its first. It may have
 // fewer pieces by now.
 fn position_of(selected: Size, last: Place, pieces: [Piece]) -> Size {
-  wanted = if last.segment == selected { last.piece } else { 0 }
-  pieces.find_last_where(found => found.place.segment == selected and found.place.piece <= wanted)
-    else panic("every segment has a first piece")
+  wanted = if last.slot == selected { last.piece } else { 0 }
+  pieces.find_last_where(found => found.place.slot == selected and found.place.piece <= wanted)
+    else panic("every slot has a first piece")
 }
 
 fn draw(row: Row, layout: Layout) {

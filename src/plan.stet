@@ -40,6 +40,11 @@ pub fn Plan.segment_in(self, slot: Size) -> read Segment { @meeting.segments[@sl
 
 pub fn Plan.part_in(self, slot: Size) -> read Part { @segment_in(slot).parts[@slots[slot].part] }
 
+// The slot of a segment's first part.
+pub fn Plan.first_slot(self, segment: Size) -> Size {
+  @slots.partition_point(slot => slot.segment < segment)
+}
+
 // When the first part of this slot's segment begins, after its looking time.
 pub fn Plan.segment_starts(self, slot: Size) -> Int { @slots[slot - @slots[slot].part].starts }
 

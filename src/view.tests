@@ -176,6 +176,94 @@ test "new limits are planned for, and what's been prepared is kept" {
   expect terminal.app.plan.meeting.team.second.prepared_topics == ["Failover", "Rollout"]
 }
 
+// The minutes of each part of each segment.
+fn Terminal.minutes(self) -> List<List<Int>> {
+  @app.plan.meeting.segments.map(whole => whole.parts.map(part => Int(part.minutes)))
+}
+
+fn talk_and_discussion() -> Meeting {
+  case_of([divided(:talk, [(5, 0), (6, 0), (7, 0)]), segment(:discussion, 10)])
+}
+
+test "a segment moves with all its parts, d deletes one, and a adds after them all" {
+  var terminal = open(talk_and_discussion())
+  _ = terminal.press("{down}]")
+  expect terminal.minutes() == [[10], [5, 6, 7]]
+  expect shows(terminal.press("d"), "Deleted “talk, part 2”")
+  expect terminal.minutes() == [[10], [5, 7]]
+  _ = terminal.press("{up}aPlans\t\t3\r+")
+  expect terminal.minutes() == [[10], [5, 7], [4]]
+  _ = terminal.press("[[+")
+  expect terminal.minutes() == [[5], [10], [5, 7]]
+}
+
+test "+ and - change one part, and b, 1 and 2 the whole segment" {
+  var terminal = open(talk_and_discussion())
+  screen = terminal.press("{down}++{down}-b12")
+  expect terminal.minutes() == [[5, 8, 6], [10]]
+  expect shows(screen, "[unbroken] talk talk both 10:00 5 Part 1")
+}
+
+test "deleting stays in a segment, which shows only its title once it has one part" {
+  var meeting = talk_and_discussion()
+  meeting.segments[0].parts[0].heading = "Aims"
+  var terminal = open(meeting)
+  screen = terminal.press("{down}{down}dd")
+  expect terminal.minutes() == [[5], [10]]
+  expect shows(screen, "Signed by 10:00 5 talk talk ▸") and not shows(screen, "Aims")
+  _ = terminal.press("uu")
+  expect terminal.app.plan.meeting == meeting and terminal.app.selected == 2
+}
+
+test "e edits the selected part, along with its segment's other fields" {
+  var terminal = open(talk_in_three_parts())
+  expect shows(terminal.press("{down}e"), "Heading of part 2 Eviction")
+  _ = terminal.press("s\t{right}\t rules\t{erase_line}9\t{erase_line}Caching\t{erase_line}\t \r")
+  expect terminal.app.plan.meeting.segments == [
+    Segment {
+      title: "talks",
+      kind: :discussion,
+      topic: "Caching",
+      is_unbroken: true,
+      parts: [
+        Part { minutes: 14, slides: 5 },
+        Part { heading: "Eviction rules", minutes: 9 },
+        Part { minutes: 16, slides: 6 },
+      ],
+    },
+  ]
+}
+
+fn expect_refused(meeting: Meeting, keys: Str, reason: Str) {
+  var terminal = open(meeting)
+  expect shows(terminal.press(keys), reason)
+  expect terminal.app.revision == 0 and terminal.app.plan.meeting == meeting
+}
+
+test "a change that would take a part or its segment out of range is refused" {
+  full = case_of([divided(:talk, [(1000, 998), (440, 1)])])
+  expect_refused(full, each("+", "\x1b[F+"), "A segment lasts from 1 to 1440 minutes.")
+  expect_refused(
+    full,
+    "e\t\t\t{erase_line}1001\r",
+    "That makes 1441 minutes, and a segment can have 1440.",
+  )
+  expect_refused(
+    full,
+    "e\t\t\t\t\t{erase_line}999\r",
+    "That makes 1000 slides, and a segment can have 999.",
+  )
+  expect_refused(
+    case_of([divided(:talk, [(1, 0), (5, 0)])]),
+    "-",
+    "A part lasts at least a minute.",
+  )
+}
+
+test "a divided segment can't become reading" {
+  expect_refused(talk_in_three_parts(), "e\t{right.repeat(3)}\r", "Silent reading has no parts.")
+}
+
 test "an empty outline says how to begin" {
   var terminal = open(Meeting {})
   expect shows(terminal.press(""), "Press a to add a talk")
@@ -222,7 +310,8 @@ test "a screen of any size can be drawn" (columns: u8, rows: u8, page: Page, has
 test "whatever is pressed or clicked, a segment stays selected and undo leads back" (
   choices: List<u8>,
 ) {
-  var terminal = open(review())
+  meeting = each(review(), talk_in_three_parts())
+  var terminal = open(meeting)
   _ = terminal.press("")
   for choice in choices.first_items(60) {
     events = terminal.session.active_events()
@@ -232,7 +321,7 @@ test "whatever is pressed or clicked, a segment stays selected and undo leads ba
   }
 
   for _ in 0..terminal.app.revision { terminal.app.undo() }
-  expect terminal.app.plan.meeting == review()
+  expect terminal.app.plan.meeting == meeting
 }
 
 // This has room for all of a SmallMeeting, with no line wrapped. Its turn sheet can have 124 lines.
@@ -350,7 +439,7 @@ test "the outline's rows, totals and verdict match the model" (small: SmallMeeti
 // On a wide screen, this many rows leave room for 1 to 6 of the outline's.
 type FewRows = Int where 12 <= it <= 16
 
-test "the arrows reach every row of the outline, with the selected segment in view" (
+test "the arrows reach every row of the outline, with the selected part in view" (
   small: SmallMeeting,
   height: FewRows,
 ) {
@@ -370,6 +459,7 @@ test "the arrows reach every row of the outline, with the selected segment in vi
       seen.extend(rows)
       expect story.any(entry => {
         terminal.app.selected_segment() == entry.segment
+          and terminal.app.plan.slots[terminal.app.selected].part + 1 == entry.part
           and rows_for(entry, story, meeting).any(row => rows.has(row))
       })
     }
