@@ -1,6 +1,6 @@
 // The state of the interface, and what the user can do to it.
-import ./drafts { MeetingDraft, SegmentDraft, TeamDraft }
-import ./meeting { Meeting, Minutes, Segment, Who, minutes_per_day }
+import ./drafts { MeetingDraft, PauseDraft, SegmentDraft, TeamDraft }
+import ./meeting { Meeting, Minutes, Pause, Segment, Who, minutes_per_day }
 import ./plan { Plan }
 import ./timeline { Slot }
 import ./wording
@@ -39,6 +39,7 @@ pub table Page | title: Str {
 pub type Form =
   | new_segment(SegmentDraft)
   | segment(SegmentDraft)
+  | pause(PauseDraft)
   | meeting(MeetingDraft)
   | team(TeamDraft)
 
@@ -134,6 +135,25 @@ pub fn App.delete(edit self) {
   @notify("Deleted “{title}”. Press u to undo.")
 }
 
+// Removes the pause before the selected part.
+pub fn App.join(edit self) {
+  slot = @selected_slot() else return
+  if slot.part == 0 { return @notify("There's no pause before this to remove.") }
+  @change_segment((edit segment) => segment = segment.without_pause_before(slot.part))
+  @select(slot.segment, slot.part - 1)
+}
+
+pub fn App.begin_pause(edit self) {
+  segment = @selected_segment() else return
+  part = segment.parts[@plan.slots[@selected].part]
+  if segment.kind is :reading { return @notify("Silent reading has no parts.") }
+  if part.minutes == 1 {
+    return @notify("This is only a minute long, and each side of a pause needs one.")
+  }
+
+  @form = :pause(PauseDraft { part })
+}
+
 pub fn App.begin_new_segment(edit self) { @form = :new_segment(SegmentDraft {}) }
 
 pub fn App.begin_editing_segment(edit self) {
@@ -169,6 +189,7 @@ fn App.apply(edit self, form: Form) {
       finished = draft.finish()
       @change_segment((edit segment) => segment = finished)
     }
+    :pause(draft) => @mark_pause(draft.finish())
     :meeting(draft) => {
       finished = draft.finish(@plan.meeting)
       @change((edit meeting) => meeting = finished)
@@ -184,4 +205,10 @@ fn App.insert_after_selected(edit self, segment: Segment) {
   index = if @selected_slot() is some(slot) { slot.segment + 1 } else { 0 }
   @change((edit meeting) => meeting.segments.insert(index, copy segment))
   @select(index, 0)
+}
+
+fn App.mark_pause(edit self, pause: Pause) {
+  slot = @plan.slots[@selected]
+  @change_segment((edit segment) => segment = segment.with_pause(slot.part, pause))
+  @select(slot.segment, slot.part + 1)
 }

@@ -2,7 +2,7 @@
 import unicode
 import ./clock
 import ./meeting {
-  Interpreter, Kind, Meeting, Minutes, Name, Part, Segment, Team, Who, max_seconds_per_slide,
+  Interpreter, Kind, Meeting, Minutes, Name, Part, Pause, Segment, Team, Who, max_seconds_per_slide,
   max_slides, minutes_per_day, total_minutes, total_slides,
 }
 
@@ -62,6 +62,27 @@ pub fn SegmentDraft.finish(self) -> Segment {
 fn check_total(total: Int, most: Int, field: Str) {
   if total > most {
     fail Mistake { field, message: "That makes {total} {field}, and a segment can have {most}." }
+  }
+}
+
+// `part` is the one that the pause divides.
+pub data PauseDraft { part: Part, minutes: Text = "", slides: Text = "", heading: Text = "" }
+
+pub fn PauseDraft.finish(self) -> Pause {
+  Pause {
+    minutes: read_number(@minutes, "minutes", 1, @part.minutes - 1, "Each side needs a minute. "),
+    slides: if is_blank(@slides) {
+      0
+    } else {
+      read_number(
+        @slides,
+        "slides",
+        0,
+        @part.slides,
+        "It has {@part.slides.with_noun("slide", "slides")}. ",
+      )
+    },
+    heading: read_heading(@heading),
   }
 }
 
@@ -130,9 +151,9 @@ fn read_heading(text: Str) -> Name? {
 
 fn read_minutes(text: Str, field: Str) -> Minutes { read_number(text, field, 1, minutes_per_day) }
 
-fn read_number(text: Str, field: Str, low: Int, high: Int) -> Int {
+fn read_number(text: Str, field: Str, low: Int, high: Int, reason: Str = "") -> Int {
   claim if succeeds { low <= result <= high }
 
   if unicode.trim(text).to_int() is some(number) and low <= number <= high { return number }
-  fail Mistake { field, message: "Type a whole number from {low} to {high}." }
+  fail Mistake { field, message: "{reason}Type a whole number from {low} to {high}." }
 }

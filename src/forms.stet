@@ -1,7 +1,7 @@
 // The dialogs in which things are typed.
 import extra/term_ui as ui
 import ./app { App }
-import ./drafts { InterpreterDraft, MeetingDraft, SegmentDraft, TeamDraft }
+import ./drafts { InterpreterDraft, MeetingDraft, PauseDraft, SegmentDraft, TeamDraft }
 import ./meeting { Kind, Who }
 import ./styles
 
@@ -10,6 +10,7 @@ pub fn show(edit app: App) {
   title = match (app.form else return) {
     :new_segment(_) => "New segment"
     :segment(_) => "Segment"
+    :pause(_) => "Pause"
     :meeting(_) => "Meeting"
     :team(_) => "Interpreters"
   }
@@ -18,6 +19,7 @@ pub fn show(edit app: App) {
     edit form = app.form else return
     is_entered = match edit form {
       :new_segment(draft) | :segment(draft) => segment_fields(edit draft)
+      :pause(draft) => pause_fields(edit draft)
       :meeting(draft) => meeting_fields(edit draft)
       :team(draft) => team_fields(edit draft)
     }
@@ -60,6 +62,23 @@ fn segment_fields(edit draft: SegmentDraft) -> Bool {
 
 fn part_label(label: Str, draft: SegmentDraft) -> Text {
   if draft.is_divided() { "{label} of part {draft.earlier_parts.size + 1}" } else { label }
+}
+
+fn pause_fields(edit draft: PauseDraft) -> Bool {
+  var is_entered = false
+  ui.label(
+    "This divides {draft.part.minutes} min and {draft.part.slides.with_noun("slide", "slides")}."
+  )
+  input(
+    "minutes",
+    "Minutes before it",
+    edit draft.minutes,
+    edit is_entered,
+    "not counting looking time",
+  )
+  input("slides", "Slides before it", edit draft.slides, edit is_entered, "none")
+  input("heading", "Heading after it", edit draft.heading, edit is_entered, "none")
+  is_entered
 }
 
 fn meeting_fields(edit draft: MeetingDraft) -> Bool {

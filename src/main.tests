@@ -5,7 +5,7 @@ import extra/tui
 import server/scenarios {
   CommandResult, HostProcess, becomes_true, read_file, run_command, start_command, write_file,
 }
-import ./samples { case_of, divided, review, review_json }
+import ./samples { case_of, divided, review, review_json, segment, talk_in_three_parts }
 import ./story { squeezed }
 
 const meeting_file = "review/meeting.json"
@@ -137,13 +137,33 @@ test "every kind of change is saved, so that the planner opens as it was left" w
   with_review(() => {
     process = open_review()
     before = screen(process)
-    process.type_text(each("]", "+", "-", "b", "1", "2", "es\r", "aPlans\t\t5\r", "ms\r", "is\r"))
+    process.type_text(
+      each("]", "+", "-", "b", "1", "2", "es\r", "aPlans\t\t5\r", "ms\r", "is\r", "s1\r")
+    )
     scenarios.wait(1s)
     left = screen(process)
     expect left != before
 
     scenarios.power_loss()
     expect screen(open_review()) == left
+  })
+}
+
+test "pauses are saved as they're marked and removed" with scenarios {
+  with_review(() => {
+    write_file(meeting_file, folder.to_json(case_of([segment(:talk, 40, slides: 18)])))
+    process = start_command("review", has_terminal: true)
+    press(process, "s14\t5\tEviction\rs10\t7\r", "Part 3")
+    left = screen(process)
+    process.type_text("q")
+    expect process.wait_for_exit(1s) == 0 and saved_meeting() == talk_in_three_parts()
+
+    reopened = start_command("review", has_terminal: true)
+    press(reopened, "", "Part 3")
+    expect screen(reopened) == left
+    press(reopened, "\x1b[Bj", "slides 1 to 12")
+    scenarios.power_loss()
+    expect saved_meeting() == case_of([divided(:talk, [(24, 12), (16, 6)])])
   })
 }
 

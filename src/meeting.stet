@@ -88,6 +88,40 @@ fn Segment.spliced(self, from: Size, until: Size, replacement: [Part]) -> Segmen
   Segment { ..self, parts }
 }
 
+// The minutes and slides of a part that come before a pause, and the heading of what follows.
+pub data Pause { minutes: Minutes, slides: SlideCount, heading: Name? }
+
+pub fn Segment.with_pause(self, index: Size, pause: Pause) -> Segment {
+  require @kind is not :reading, index < @parts.size
+  require pause.minutes < @parts[index].minutes, pause.slides <= @parts[index].slides
+  claim result.minutes() == @minutes() and result.slides() == @slides()
+
+  part = @parts[index]
+  before = Part { ..part, minutes: pause.minutes, slides: pause.slides }
+  after = Part {
+    heading: pause.heading,
+    minutes: part.minutes - pause.minutes,
+    slides: part.slides - pause.slides,
+  }
+
+  @spliced(index, index + 1, [before, after])
+}
+
+// Joins this part to the one before it.
+pub fn Segment.without_pause_before(self, index: Size) -> Segment {
+  require 0 < index < @parts.size
+  claim result.minutes() == @minutes() and result.slides() == @slides()
+
+  (before, after) = (@parts[index - 1], @parts[index])
+  joined = Part {
+    ..before,
+    minutes: before.minutes + after.minutes,
+    slides: before.slides + after.slides,
+  }
+
+  @spliced(index - 1, index + 1, [joined])
+}
+
 pub fn Segment.without_part(self, index: Size) -> Segment {
   require @is_divided()
 

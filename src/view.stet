@@ -74,6 +74,8 @@ const first_steps = """
 const outline_hints = [
   ("a", "add"),
   ("e", "edit"),
+  ("s", "mark a pause"),
+  ("j", "join parts"),
   ("[ ]", "move"),
   ("+ -", "minutes"),
   ("b", "unbroken"),
@@ -94,6 +96,8 @@ const page_hints = [
 fn outline_keys(edit app: App) {
   if ui.is_pressed(:char('a')) { app.begin_new_segment() }
   if ui.is_pressed(:char('e')) or ui.is_pressed(:enter) { app.begin_editing_segment() }
+  if ui.is_pressed(:char('s')) { app.begin_pause() }
+  if ui.is_pressed(:char('j')) { app.join() }
   if ui.is_pressed(:char('[')) { app.move(-1) }
   if ui.is_pressed(:char(']')) { app.move(1) }
   if ui.is_pressed(:char('+')) or ui.is_pressed(:char('=')) { app.lengthen(1) }

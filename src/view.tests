@@ -1,8 +1,8 @@
 // A Session runs the view with no terminal.
 import ./meeting { Meeting, Part, Segment }
 import ./samples {
-  SmallMeeting, case_of, clock_time, divided, knows, meeting_of, nobody_for_the_third_talk, review,
-  segment, talk_in_three_parts,
+  FewMinutes, FewSlides, SmallMeeting, case_of, clock_time, divided, knows, meeting_of,
+  nobody_for_the_third_talk, review, segment, talk_in_three_parts,
 }
 import ./story { Entry, squeezed, story_of, totals_for }
 
@@ -125,7 +125,7 @@ test "deleting goes on up from the last segment, and undo brings them all back" 
 
 test "no key does anything to an empty outline" {
   var terminal = open(meeting_of([]))
-  expect shows(terminal.press("[]+-b12edu"), "There's nothing to undo.")
+  expect shows(terminal.press("[]+-b12esjdu"), "There's nothing to undo.")
   expect terminal.app.revision == 0
 }
 
@@ -264,6 +264,102 @@ test "a divided segment can't become reading" {
   expect_refused(talk_in_three_parts(), "e\t{right.repeat(3)}\r", "Silent reading has no parts.")
 }
 
+const mark_two_pauses = "s14\t5\tEviction\rs10\t7\r"
+
+fn undivided_talk() -> Meeting { case_of([segment(:talk, 40, slides: 18)]) }
+
+test "s marks a pause, and selects what follows it" {
+  var terminal = open(undivided_talk())
+  screen = terminal.press(mark_two_pauses)
+  expect terminal.app.plan.meeting == talk_in_three_parts() and terminal.app.selected == 2
+  expect shows(screen, "10:31 3 Looking time, slides 13 to 18 10:34 16 Part 3 ▸ 1 Ana")
+  expect shows(screen, "with no handover in mid-flow and 1 at a pause.")
+}
+
+test "either side of a pause may have no slides" {
+  var terminal = open(undivided_talk())
+  _ = terminal.press("s1\rs38\t18\r")
+  expect terminal.app.plan.meeting == case_of([divided(:talk, [(1, 0), (38, 18), (1, 0)])])
+}
+
+test "j joins a part to the one before, whose heading stays, and u brings the pauses back" {
+  var meeting = talk_in_three_parts()
+  meeting.segments[0].parts[0].heading = "Aims"
+  meeting.segments[0].parts[2].heading = "Costs"
+  var terminal = open(meeting)
+  _ = terminal.press("{down}{down}j")
+  expect terminal.app.plan.meeting.segments[0].parts == [
+    Part { heading: "Aims", minutes: 14, slides: 5 },
+    Part { heading: "Eviction", minutes: 26, slides: 13 },
+  ]
+
+  screen = terminal.press("j")
+  expect terminal.app.plan.meeting == undivided_talk()
+  expect shows(screen, "10:00 to 10:49")
+  expect shows(
+    screen,
+    "10:00 9 Looking time, 18 slides 10:09 20 talk talk ▸ 1 Ana 10:29 20 continues ▸ 2 Ben",
+  )
+  expect shows(screen, "with 1 handover in mid-flow and none at a pause.")
+
+  _ = terminal.press("uu")
+  expect terminal.app.plan.meeting == meeting
+}
+
+test "a pause that can't be marked or removed is refused" {
+  expect_refused(case_of([segment(:reading, 10)]), "s", "Silent reading has no parts.")
+  meeting = case_of([divided(:talk, [(10, 3), (1, 0)]), segment(:talk, 5)])
+  expect_refused(meeting, "{down}s", "each side of a pause needs one.")
+  expect_refused(
+    meeting,
+    "s{each("", "0", "10")}\r",
+    "Each side needs a minute. Type a whole number from 1 to 9.",
+  )
+  expect_refused(meeting, "s5\t4\r", "It has 3 slides. Type a whole number from 0 to 3.")
+  expect_refused(meeting, "{down.repeat(each(0, 2))}j", "There's no pause before this")
+}
+
+type PauseKey = up | down | join | mark(FewMinutes, FewSlides)
+
+test "marking and removing pauses never changes a segment's minutes or slides" (
+  small: SmallMeeting,
+  keys: List<PauseKey>,
+) {
+  meeting = small.meeting()
+  var terminal = open(meeting)
+  for key in keys.first_items(12) {
+    _ = terminal.press(match key {
+      :up => up
+      :down => down
+      :join => "j"
+      :mark(_, _) => "s"
+    })
+
+    if key is :mark(minutes, slides) and terminal.app.form is not none {
+      _ = terminal.press("{minutes}\t{slides}\tNext\r")
+      _ = terminal.press(escape)
+    }
+
+    expect undivided(terminal.app.plan.meeting) == undivided(meeting)
+  }
+}
+
+fn undivided(meeting: Meeting) -> List<Segment> {
+  meeting.segments.map(whole => Segment {
+    ..whole,
+    parts: [Part { minutes: whole.minutes(), slides: whole.slides() }],
+  })
+}
+
+test "the hints show every key in 80 columns, on two lines" {
+  var terminal = open(review())
+  [.., first, second, _] =
+    terminal.press("").replace("\u{a0}", " ").lines() else panic("it has 24 lines")
+  expect squeezed("{first} {second}")
+    == "a add e edit s mark a pause j join parts [ ] move + - minutes b unbroken 1 2 prepared "
+      + "d delete u undo i interpreters m meeting"
+}
+
 test "an empty outline says how to begin" {
   var terminal = open(Meeting {})
   expect shows(terminal.press(""), "Press a to add a talk")
@@ -304,7 +400,7 @@ test "a narrow screen keeps the titles and who signs" {
 test "a screen of any size can be drawn" (columns: u8, rows: u8, page: Page, has_form: Bool) {
   var terminal = open(review(), (Int(columns), Int(rows)))
   terminal.app.page = page
-  _ = terminal.press(if has_form { "a" } else { "" })
+  _ = terminal.press(if has_form { each("a", "s") } else { "" })
 }
 
 test "whatever is pressed or clicked, a segment stays selected and undo leads back" (
