@@ -101,6 +101,7 @@ pub fn App.lengthen(edit self, by: Int) {
   minutes = Minutes.of(segment.parts[index].minutes + by)
     else return @notify("A part lasts at least a minute.")
 
+  // allow(slow-guard): it adds up one segment's parts, once for each key.
   @change_segment((edit changed) => changed.parts[index].minutes = minutes)
 }
 

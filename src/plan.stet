@@ -88,7 +88,13 @@ pub fn turn_needed(who: Who, segment: Segment, meeting: Meeting) -> Int {
 
   rest = meeting.team.member(who).shortest_rest
   var longest = 0, since_rest = 0
-  for part in segment.parts {
+  for index, part in segment.parts {
+    invariant since_rest == spoken_since_rest(segment, index - 1, rest, meeting.seconds_per_slide)
+    invariant (longest <= longest_turn(who, meeting.team)) == every done in 0..index {
+      spoken_since_rest(segment, done, rest, meeting.seconds_per_slide)
+        <= longest_turn(who, meeting.team)
+    }
+
     if looking_minutes(segment.kind, part, meeting.seconds_per_slide) >= rest { since_rest = 0 }
     since_rest += part.minutes
     longest = max(longest, since_rest)
@@ -156,6 +162,8 @@ pub fn Plan.failure(self) -> Failure? {
   last = @turns.last() else panic("anyone can sign the first minute")
   minute = @spoken.get(last.end) else return none
 
+  proof timeline.has_first_slot(@slots, @meeting, minute.slot)
+  proof falls_short(self, @turns, @turns.size - 1)
   proof other_is_resting(self)
   proof nobody_can_begin_the_failing_segment(self)
 
@@ -173,11 +181,28 @@ pub fn Plan.failure(self) -> Failure? {
   Failure { at: minute.at, slot: minute.slot, tired: last.who, cause }
 }
 
-// These two say by the clock what must never happen, without the marks that the search goes by.
+// These say by the clock what must never happen, without the marks that the search goes by.
 
 pub proof fn no_turn_begins_inside_an_unbroken_part(plan: Plan, turn: Turn, index: Size) {
   require plan.turns.has(turn), index < plan.slots.size, plan.segment_in(index).is_unbroken
   claim not plan.slots[index].starts < plan.starts(turn) < plan.slots[index].ends
+}
+
+// `first` and `last` are any two parts of the segment.
+pub proof fn nobody_swaps_inside_an_unbroken_segment(
+  plan: Plan,
+  index: Size,
+  first: Size,
+  last: Size,
+) {
+  require 0 < index < plan.turns.size, first <= last < plan.slots.size
+  require plan.slots[first].segment == plan.slots[last].segment, plan.segment_in(first).is_unbroken
+  require plan.slots[first].starts < plan.starts(plan.turns[index]) < plan.slots[last].ends
+  claim plan.turns[index].who == plan.turns[index - 1].who
+
+  spec slot = plan.spoken[plan.turns[index].start].slot
+  timeline.parts_are_together(plan.slots, plan.meeting, first, slot)
+  timeline.parts_are_together(plan.slots, plan.meeting, slot, last)
 }
 
 pub proof fn looking_time_is_never_interpreted(plan: Plan, minute: SpokenMinute, slot: Slot) {

@@ -120,6 +120,9 @@ pub proof fn nobody_is_shown_joining_an_unbroken_segment(plan: Plan, stretch: St
   require is_true_to(stretch, plan), stretch.activity is :signed(_)
   require plan.segment_in(stretch.slot).is_unbroken
   claim not stretch.is_continuation(plan)
+  claim if stretch.activity is :signed(signing) and signing.is_handover {
+    plan.slots[stretch.slot].part == 0
+  }
 }
 
 pub proof fn nothing_is_uncovered_before_the_failure(plan: Plan, stretch: Stretch) {

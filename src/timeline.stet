@@ -1,6 +1,8 @@
 // Lays a meeting out on the clock. Times here are minutes since the meeting began.
 import ./meeting { Kind, Meeting, Part, SecondsPerSlide, Segment }
 
+part proofs/timeline
+
 // When one part of a segment happens. Its looking time runs from `opens` to `starts`.
 pub data Slot {
   segment: Size,
@@ -78,8 +80,19 @@ pub fn slots_of(meeting: Meeting) -> List<Slot> {
 
   var slots = List<Slot>()
   for index, segment in meeting.segments {
+    invariant begin_meeting(slots, meeting) and never_overlap(slots)
+    invariant is_next(index, 0, slots.size, slots, meeting.segments)
+
     var slides_before = 0
     for position, part in segment.parts {
+      invariant begin_meeting(slots, meeting) and never_overlap(slots)
+      invariant slides_before == segment.parts[..position].sum(earlier => Int(earlier.slides))
+      invariant if position < segment.parts.size {
+        is_next(index, position, slots.size, slots, meeting.segments)
+      } else {
+        is_next(index + 1, 0, slots.size, slots, meeting.segments)
+      }
+
       opens = slots.last()?.ends else 0
       starts = opens + looking_minutes(segment.kind, part, meeting.seconds_per_slide)
       ends = starts + part.minutes
@@ -138,8 +151,15 @@ pub spec fn are_spoken_minutes(spoken: [SpokenMinute], segments: [Segment], slot
     and (every minute in spoken { is_spoken_in(minute, segments, slots) })
     and skip_only_silence(spoken, segments, slots)
     and is_silent(end_before(spoken.size, spoken), slots.last()?.ends else 0, segments, slots)
-    and spoken.size
-      == segments.sum(segment => if segment.kind is :reading { 0 } else { segment.minutes() })
+    and spoken.size == spoken_in(segments)
+}
+
+pub spec fn spoken_in(segments: [Segment]) -> Int {
+  segments.sum(segment => if segment.kind is :reading {
+    0
+  } else {
+    segment.parts.sum(part => Int(part.minutes))
+  })
 }
 
 pub fn spoken_minutes(meeting: Meeting, slots: [Slot]) -> List<SpokenMinute> {
@@ -148,11 +168,13 @@ pub fn spoken_minutes(meeting: Meeting, slots: [Slot]) -> List<SpokenMinute> {
 
   var spoken = List<SpokenMinute>()
   for index, slot in slots {
+    invariant spoken.size == spoken_before(index, slots, meeting.segments)
     invariant is_in_order(spoken) and skip_only_silence(spoken, meeting.segments, slots)
     invariant every minute in spoken {
       minute.slot < index and is_spoken_in(minute, meeting.segments, slots)
     }
 
+    proof counts_slot(slots, meeting, index)
     segment = meeting.segments[slot.segment]
     if not segment.kind.is_spoken { continue }
     starts = slot.starts

@@ -35,50 +35,209 @@ proof fn other_is_resting(plan: Plan) {
     }
 
   more = plan.turns + [Turn { who: last.who.other(), start: last.end, end: last.end + 1 }]
-  turns_take_time(plan, plan.turns.size - 1)
+  turns_take_time(plan, plan.turns, plan.turns.size - 1)
   prove not keep_limits(more, plan.spoken, plan.meeting.team)
 }
 
 // There are no more turns than minutes, so a list has room for another.
-proof fn turns_take_time(plan: Plan, index: Int) {
-  require 0 <= index < plan.turns.size
-  claim index < plan.turns[index].end
+proof fn turns_take_time(plan: Plan, turns: [Turn], index: Int) {
+  require keep_limits(turns, plan.spoken, plan.meeting.team), 0 <= index < turns.size
+  claim index < turns[index].end
   decreases index
 
-  if index > 0 { turns_take_time(plan, index - 1) }
+  if index > 0 { turns_take_time(plan, turns, index - 1) }
 }
 
 proof fn nobody_can_begin_the_failing_segment(plan: Plan) {
   require covered(plan.turns) < plan.spoken.size
 
   spec failing = plan.spoken[covered(plan.turns)].slot
-  claim nobody_can_begin(plan.segment_starts(failing), plan.segment_in(failing), plan)
 
+  require plan.slots[failing].part <= failing
+
+  claim nobody_can_begin(
+    plan.slots[failing - plan.slots[failing].part].starts,
+    plan.meeting.segments[plan.slots[failing].segment],
+    plan,
+  )
+
+  spec starts = plan.slots[failing - plan.slots[failing].part].starts
+  spec segment = plan.meeting.segments[plan.slots[failing].segment]
   prove every rival: List<Turn> {
     if keep_limits(rival, plan.spoken, plan.meeting.team) {
       every turn in rival {
-        time_at(turn.start, plan.spoken) != plan.segment_starts(failing)
-          or not could_sign_alone(turn.who, plan.segment_in(failing), plan.meeting)
+        time_at(turn.start, plan.spoken) != starts
+          or not could_sign_alone(turn.who, segment, plan.meeting)
       }
     }
   } by {
     if keep_limits(rival, plan.spoken, plan.meeting.team) {
       prove every index in 0..rival.size {
-        time_at(rival[index].start, plan.spoken) + longest_turn(rival[index].who, plan.meeting.team)
-          <= plan.spoken[covered(plan.turns)].at
+        time_at(rival[index].start, plan.spoken) != starts
+          or not could_sign_alone(rival[index].who, segment, plan.meeting)
       } by {
-        falls_short(plan, rival, index)
-        clock_keeps_up(plan.spoken, rival[index].start, covered(plan.turns))
+        if time_at(rival[index].start, plan.spoken) == starts { cannot_begin(plan, rival, index) }
       }
     }
   }
 }
 
-// At least as much time passes as is spoken.
-proof fn clock_keeps_up(spoken: [SpokenMinute], from: Int, to: Int) {
-  require is_in_order(spoken), 0 <= from <= to < spoken.size
-  claim spoken[to].at - spoken[from].at >= to - from
-  decreases to
+// Whoever can begin a turn at the start of the failing segment couldn't sign all of it.
+proof fn cannot_begin(plan: Plan, rival: [Turn], index: Int) {
+  require covered(plan.turns) < plan.spoken.size
+  require keep_limits(rival, plan.spoken, plan.meeting.team), 0 <= index < rival.size
 
-  if from < to { clock_keeps_up(spoken, from, to - 1) }
+  spec failing = plan.spoken[covered(plan.turns)].slot
+
+  require plan.slots[failing].part <= failing
+  require time_at(rival[index].start, plan.spoken)
+    == plan.slots[failing - plan.slots[failing].part].starts
+
+  claim not could_sign_alone(
+    rival[index].who,
+    plan.meeting.segments[plan.slots[failing].segment],
+    plan.meeting,
+  )
+
+  timeline.has_first_slot(plan.slots, plan.meeting, failing)
+  turn = rival[index]
+  prove plan.spoken[turn.start].slot == failing - plan.slots[failing].part
+  begun = rival[..index] + [Turn { ..turn, end: turn.start + 1 }]
+  prove keep_limits(begun, plan.spoken, plan.meeting.team)
+  cannot_go_on(plan, begun)
+}
+
+// The turn ends in this segment, and is no longer than what's been spoken of it since a rest.
+spec fn is_signing_alone(turn: Turn, segment: Size, plan: Plan) -> Bool {
+  minute = plan.spoken.get(turn.end - 1) else return false
+  slot = plan.slots.get(minute.slot) else return false
+  whole = plan.meeting.segments.get(segment) else return false
+  rest = shortest_rest(turn.who, plan.meeting.team)
+  minute.segment == segment
+    and turn.end - turn.start + (slot.ends - minute.at - 1)
+      <= spoken_since_rest(whole, slot.part, rest, plan.meeting.seconds_per_slide)
+}
+
+// If they could sign all of the failing segment, they'd go on a minute at a time to pass the plan.
+proof fn cannot_go_on(plan: Plan, rival: List<Turn>) {
+  require covered(plan.turns) < plan.spoken.size
+
+  spec failing = plan.spoken[covered(plan.turns)].segment
+
+  require keep_limits(rival, plan.spoken, plan.meeting.team), rival.size > 0
+  require is_signing_alone(rival[rival.size - 1], failing, plan)
+
+  claim not could_sign_alone(
+    rival[rival.size - 1].who,
+    plan.meeting.segments[failing],
+    plan.meeting,
+  )
+
+  decreases covered(plan.turns) - covered(rival)
+
+  last = rival[rival.size - 1]
+  turns_take_time(plan, rival, rival.size - 1)
+  prove last.end <= covered(plan.turns)
+  if could_sign_alone(last.who, plan.meeting.segments[failing], plan.meeting) {
+    stays_alone(plan, last, covered(plan.turns))
+    if rested_at(last, plan.spoken, plan.meeting.team) <= time_at(last.end, plan.spoken) {
+      begins_again(plan, rival)
+      cannot_go_on(plan, rival + [Turn { who: last.who, start: last.end, end: last.end + 1 }])
+    } else {
+      signs_on(plan, rival)
+      cannot_go_on(plan, rival[..rival.size - 1] + [Turn { ..last, end: last.end + 1 }])
+    }
+  }
+}
+
+// Someone who could sign a segment alone is either rested before its next minute, or has room for
+// it.
+proof fn stays_alone(plan: Plan, turn: Turn, later: Int) {
+  require turn.end <= later < plan.spoken.size
+
+  spec segment = plan.spoken[later].segment
+
+  require is_signing_alone(turn, segment, plan),
+    could_sign_alone(turn.who, plan.meeting.segments[segment], plan.meeting)
+
+  claim if rested_at(turn, plan.spoken, plan.meeting.team) <= time_at(turn.end, plan.spoken) {
+    plan.spoken[turn.end].boundary is not :inside_unbroken
+      and is_signing_alone(
+        Turn { who: turn.who, start: turn.end, end: turn.end + 1 },
+        segment,
+        plan,
+      )
+  } else {
+    is_signing_alone(Turn { ..turn, end: turn.end + 1 }, segment, plan)
+      and turn.end - turn.start < longest_turn(turn.who, plan.meeting.team)
+  }
+
+  comes_next(plan, turn.end, later)
+  spec part = plan.slots[plan.spoken[turn.end].slot].part
+  spec rest = shortest_rest(turn.who, plan.meeting.team)
+  prove spoken_since_rest(
+    plan.meeting.segments[segment],
+    part,
+    rest,
+    plan.meeting.seconds_per_slide,
+  ) <= longest_turn(turn.who, plan.meeting.team)
+}
+
+// After a rest, an interpreter can follow their own turn.
+proof fn begins_again(plan: Plan, rival: [Turn]) {
+  require keep_limits(rival, plan.spoken, plan.meeting.team), rival.size > 0
+
+  spec last = rival[rival.size - 1]
+
+  require last.end < plan.spoken.size, plan.spoken[last.end].boundary is not :inside_unbroken
+  require rested_at(last, plan.spoken, plan.meeting.team) <= time_at(last.end, plan.spoken)
+
+  claim keep_limits(
+    rival + [Turn { who: last.who, start: last.end, end: last.end + 1 }],
+    plan.spoken,
+    plan.meeting.team,
+  )
+}
+
+proof fn signs_on(plan: Plan, rival: [Turn]) {
+  require keep_limits(rival, plan.spoken, plan.meeting.team), rival.size > 0
+
+  spec last = rival[rival.size - 1]
+
+  require last.end < plan.spoken.size,
+    last.end - last.start < longest_turn(last.who, plan.meeting.team)
+
+  claim keep_limits(
+    rival[..rival.size - 1] + [Turn { ..last, end: last.end + 1 }],
+    plan.spoken,
+    plan.meeting.team,
+  )
+}
+
+// Until a segment is over, each spoken minute follows on in the same part, or begins the next.
+proof fn comes_next(plan: Plan, position: Int, later: Int) {
+  require 0 < position <= later < plan.spoken.size
+
+  spec before = plan.spoken[position - 1]
+  spec minute = plan.spoken[position]
+
+  require before.segment == plan.spoken[later].segment
+
+  claim minute.segment == before.segment
+  claim if minute.slot == before.slot {
+    minute.at == before.at + 1
+  } else {
+    plan.slots[minute.slot].part == plan.slots[before.slot].part + 1
+      and plan.slots[before.slot].ends == before.at + 1
+      and plan.slots[minute.slot].opens == before.at + 1
+      and plan.slots[minute.slot].starts == minute.at
+  }
+
+  timeline.parts_are_together(plan.slots, plan.meeting, before.slot, minute.slot)
+  timeline.parts_are_together(plan.slots, plan.meeting, minute.slot, plan.spoken[later].slot)
+  prove is_silent(before.at + 1, minute.at, plan.meeting.segments, plan.slots)
+  if before.slot < minute.slot {
+    timeline.parts_are_together(plan.slots, plan.meeting, before.slot + 1, minute.slot)
+    timeline.parts_are_together(plan.slots, plan.meeting, before.slot, before.slot + 1)
+  }
 }
