@@ -94,6 +94,7 @@ pub data Pause { minutes: Minutes, slides: SlideCount, heading: Name? }
 pub fn Segment.with_pause(self, index: Size, pause: Pause) -> Segment {
   require @kind is not :reading, index < @parts.size
   require pause.minutes < @parts[index].minutes, pause.slides <= @parts[index].slides
+  claim never panics
   claim result.minutes() == @minutes() and result.slides() == @slides()
 
   part = @parts[index]
@@ -110,6 +111,7 @@ pub fn Segment.with_pause(self, index: Size, pause: Pause) -> Segment {
 // Joins this part to the one before it.
 pub fn Segment.without_pause_before(self, index: Size) -> Segment {
   require 0 < index < @parts.size
+  claim never panics
   claim result.minutes() == @minutes() and result.slides() == @slides()
 
   (before, after) = (@parts[index - 1], @parts[index])

@@ -209,3 +209,41 @@ pub proof fn looking_time_is_never_interpreted(plan: Plan, minute: SpokenMinute,
   require plan.spoken.has(minute), plan.slots.has(slot)
   claim not slot.opens <= minute.at < slot.starts
 }
+
+// Slides are numbered from 1 through their segment.
+pub spec fn shows_slide(slot: Slot, segment: Int, slide: Int, meeting: Meeting) -> Bool {
+  whole = meeting.segments.get(slot.segment) else return false
+  part = whole.parts.get(slot.part) else return false
+  slot.segment == segment
+    and slot.slides_before < slide <= slot.slides_before + part.slides
+    and (slot.starts - slot.opens) * 60 >= part.slides * meeting.seconds_per_slide
+}
+
+pub proof fn every_slide_is_looked_at(plan: Plan, segment: Size, slide: Int) {
+  require segment < plan.meeting.segments.size, plan.meeting.segments[segment].kind is not :reading
+  require 1 <= slide <= plan.meeting.segments[segment].slides()
+  claim any slot in plan.slots { shows_slide(slot, segment, slide, plan.meeting) }
+
+  is_shown_before(plan, plan.slots.size, segment, slide)
+}
+
+pub proof fn no_slide_is_looked_at_twice(
+  plan: Plan,
+  earlier: Size,
+  later: Size,
+  segment: Int,
+  slide: Int,
+) {
+  require earlier < later < plan.slots.size,
+    shows_slide(plan.slots[earlier], segment, slide, plan.meeting)
+  claim not shows_slide(plan.slots[later], segment, slide, plan.meeting)
+
+  timeline.parts_are_together(plan.slots, plan.meeting, earlier, later)
+  if plan.slots[later].segment == segment {
+    timeline.slides_add_up(
+      plan.meeting.segments[segment].parts,
+      plan.slots[earlier].part,
+      plan.slots[later].part,
+    )
+  }
+}

@@ -47,3 +47,13 @@ proof fn counts_slot(slots: [Slot], meeting: Meeting, index: Int) {
     == spoken_before(index, slots, meeting.segments)
       + if meeting.segments[slot.segment].kind is :reading { 0 } else { slot.ends - slot.starts }
 }
+
+// A later part's slides are numbered after an earlier part's.
+pub proof fn slides_add_up(parts: [Part], earlier: Int, later: Int) {
+  require 0 <= earlier < later <= parts.size
+  claim parts[..earlier].sum(part => Int(part.slides)) + parts[earlier].slides
+    <= parts[..later].sum(part => Int(part.slides))
+  decreases later
+
+  if earlier < later - 1 { slides_add_up(parts, earlier, later - 1) }
+}
