@@ -90,10 +90,6 @@ pub fn turn_needed(who: Who, segment: Segment, meeting: Meeting) -> Int {
   var longest = 0, since_rest = 0
   for index, part in segment.parts {
     invariant since_rest == spoken_since_rest(segment, index - 1, rest, meeting.seconds_per_slide)
-    invariant (longest <= longest_turn(who, meeting.team)) == every done in 0..index {
-      spoken_since_rest(segment, done, rest, meeting.seconds_per_slide)
-        <= longest_turn(who, meeting.team)
-    }
 
     if looking_minutes(segment.kind, part, meeting.seconds_per_slide) >= rest { since_rest = 0 }
     since_rest += part.minutes

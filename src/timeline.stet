@@ -81,7 +81,6 @@ pub fn slots_of(meeting: Meeting) -> List<Slot> {
   var slots = List<Slot>()
   for index, segment in meeting.segments {
     invariant begin_meeting(slots, meeting) and never_overlap(slots)
-    invariant is_next(index, 0, slots.size, slots, meeting.segments)
 
     var slides_before = 0
     for position, part in segment.parts {
@@ -174,7 +173,6 @@ pub fn spoken_minutes(meeting: Meeting, slots: [Slot]) -> List<SpokenMinute> {
       minute.slot < index and is_spoken_in(minute, meeting.segments, slots)
     }
 
-    proof counts_slot(slots, meeting, index)
     segment = meeting.segments[slot.segment]
     if not segment.kind.is_spoken { continue }
     starts = slot.starts

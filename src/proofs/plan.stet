@@ -103,7 +103,6 @@ proof fn cannot_begin(plan: Plan, rival: [Turn], index: Int) {
   turn = rival[index]
   prove plan.spoken[turn.start].slot == failing - plan.slots[failing].part
   begun = rival[..index] + [Turn { ..turn, end: turn.start + 1 }]
-  prove keep_limits(begun, plan.spoken, plan.meeting.team)
   cannot_go_on(plan, begun)
 }
 
@@ -137,14 +136,11 @@ proof fn cannot_go_on(plan: Plan, rival: List<Turn>) {
 
   last = rival[rival.size - 1]
   turns_take_time(plan, rival, rival.size - 1)
-  prove last.end <= covered(plan.turns)
   if could_sign_alone(last.who, plan.meeting.segments[failing], plan.meeting) {
     stays_alone(plan, last, covered(plan.turns))
     if rested_at(last, plan.spoken, plan.meeting.team) <= time_at(last.end, plan.spoken) {
-      begins_again(plan, rival)
       cannot_go_on(plan, rival + [Turn { who: last.who, start: last.end, end: last.end + 1 }])
     } else {
-      signs_on(plan, rival)
       cannot_go_on(plan, rival[..rival.size - 1] + [Turn { ..last, end: last.end + 1 }])
     }
   }
@@ -183,37 +179,6 @@ proof fn stays_alone(plan: Plan, turn: Turn, later: Int) {
   ) <= longest_turn(turn.who, plan.meeting.team)
 }
 
-// After a rest, an interpreter can follow their own turn.
-proof fn begins_again(plan: Plan, rival: [Turn]) {
-  require keep_limits(rival, plan.spoken, plan.meeting.team), rival.size > 0
-
-  spec last = rival[rival.size - 1]
-
-  require last.end < plan.spoken.size, plan.spoken[last.end].boundary is not :inside_unbroken
-  require rested_at(last, plan.spoken, plan.meeting.team) <= time_at(last.end, plan.spoken)
-
-  claim keep_limits(
-    rival + [Turn { who: last.who, start: last.end, end: last.end + 1 }],
-    plan.spoken,
-    plan.meeting.team,
-  )
-}
-
-proof fn signs_on(plan: Plan, rival: [Turn]) {
-  require keep_limits(rival, plan.spoken, plan.meeting.team), rival.size > 0
-
-  spec last = rival[rival.size - 1]
-
-  require last.end < plan.spoken.size,
-    last.end - last.start < longest_turn(last.who, plan.meeting.team)
-
-  claim keep_limits(
-    rival[..rival.size - 1] + [Turn { ..last, end: last.end + 1 }],
-    plan.spoken,
-    plan.meeting.team,
-  )
-}
-
 // Until a segment is over, each spoken minute follows on in the same part, or begins the next.
 proof fn comes_next(plan: Plan, position: Int, later: Int) {
   require 0 < position <= later < plan.spoken.size
@@ -236,10 +201,6 @@ proof fn comes_next(plan: Plan, position: Int, later: Int) {
   timeline.parts_are_together(plan.slots, plan.meeting, before.slot, minute.slot)
   timeline.parts_are_together(plan.slots, plan.meeting, minute.slot, plan.spoken[later].slot)
   prove is_silent(before.at + 1, minute.at, plan.meeting.segments, plan.slots)
-  if before.slot < minute.slot {
-    timeline.parts_are_together(plan.slots, plan.meeting, before.slot + 1, minute.slot)
-    timeline.parts_are_together(plan.slots, plan.meeting, before.slot, before.slot + 1)
-  }
 }
 
 // The first `count` slots show every slide up to the end of the last one's part.

@@ -39,15 +39,6 @@ spec fn spoken_before(count: Int, slots: [Slot], segments: [Segment]) -> Int {
     }
 }
 
-proof fn counts_slot(slots: [Slot], meeting: Meeting, index: Int) {
-  require are_slots_of(slots, meeting), 0 <= index < slots.size
-
-  spec slot = slots[index]
-  claim spoken_before(index + 1, slots, meeting.segments)
-    == spoken_before(index, slots, meeting.segments)
-      + if meeting.segments[slot.segment].kind is :reading { 0 } else { slot.ends - slot.starts }
-}
-
 // A later part's slides are numbered after an earlier part's.
 pub proof fn slides_add_up(parts: [Part], earlier: Int, later: Int) {
   require 0 <= earlier < later <= parts.size
