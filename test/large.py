@@ -6,8 +6,14 @@ import re
 import subprocess
 
 
-def check(name, segments, limits):
-    """Each segment is (minutes, slides), and each interpreter's limits are (turn, rest)."""
+def sizes(parts):
+    """An undivided segment is written as it was before there were parts."""
+    written = [{"minutes": minutes, "slides": slides} for minutes, slides in parts]
+    return written[0] if len(parts) == 1 else {"stet_version": 2, "parts": written}
+
+
+def check(name, segments, limits, is_unbroken=False):
+    """Each segment is a list of (minutes, slides), and each interpreter's limits are (turn, rest)."""
     os.mkdir(name)
     meeting = {
         "team": {
@@ -16,13 +22,13 @@ def check(name, segments, limits):
         },
         "segments": [
             {
-                "title": f"Part {index}",
+                "title": f"Item {index}",
                 "kind": "talk",
-                "minutes": minutes,
                 "topic": ["first", "second", "neither"][index % 3],
-                "slides": slides,
+                "is_unbroken": is_unbroken,
+                **sizes(parts),
             }
-            for index, (minutes, slides) in enumerate(segments)
+            for index, parts in enumerate(segments)
         ],
     }
     with open(f"{name}/meeting.json", "w") as file:
@@ -31,12 +37,20 @@ def check(name, segments, limits):
     command = [os.environ["PROGRAM"], name, "--print", "turns"]
     sheet = subprocess.run(command, capture_output=True, encoding="utf-8", check=True).stdout
     turns = re.findall(r"^Turn \d+: (\w+), .*, (\d+) min of interpreting$", sheet, re.MULTILINE)
-    assert sum(int(length) for _, length in turns) == sum(minutes for minutes, _ in segments), name
+    spoken = sum(minutes for parts in segments for minutes, _ in parts)
+    assert sum(int(length) for _, length in turns) == spoken, name
     assert all(int(length) <= limits[who][0] for who, length in turns), name
 
 
-check("many-segments", [(5, 1)] * 20_000, {"first": (20, 10), "second": (25, 15)})
-check("largest-segments", [(1440, 999)] * 100, {"first": (20, 10), "second": (25, 15)})
+check("many-segments", [[(5, 1)]] * 20_000, {"first": (20, 10), "second": (25, 15)})
+check("largest-segments", [[(1440, 999)]] * 100, {"first": (20, 10), "second": (25, 15)})
 
 # This gives the search the most to keep: any turn is allowed, and every silence is a full rest.
-check("most-choices", [(1, 1)] * 720, {"first": (1440, 1), "second": (1440, 1440)})
+check("most-choices", [[(1, 1)]] * 720, {"first": (1440, 1), "second": (1440, 1440)})
+
+most_parts = [(1, 1)] * 999 + [(1, 0)] * 441
+check("most-parts", [most_parts] * 100, {"first": (20, 10), "second": (25, 15)})
+check("most-choices-of-pause", [most_parts], {"first": (1440, 1), "second": (1440, 1440)})
+
+# The last 442 parts have no looking time between them, so they take one whole turn.
+check("unbroken-parts", [most_parts] * 20, {"first": (442, 1), "second": (441, 1)}, is_unbroken=True)
