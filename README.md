@@ -15,6 +15,18 @@ A full-screen terminal program for outlining a meeting that two sign language in
 
 A ▸ marks the start of a turn.
 
+You can mark the natural pauses in a talk, a discussion or a demonstration. They divide it into parts, which move together. Each part's slides are looked at straight before it, and a handover goes to a pause rather than into mid-flow.
+
+                The new cache                   talk
+     10:00    3   Looking time, slides 1 to 5
+     10:03   14   Part 1                                               ▸ 2 Ben
+     10:17    4   Looking time, slides 6 to 12
+     10:21   10   Part 2: Eviction                                       2 Ben
+     10:31    3   Looking time, slides 13 to 18
+     10:34   16   Part 3                                               ▸ 1 Ana
+
+One interpreter signs all the parts of an unbroken segment. They may begin a new turn at a pause whose looking time is as long as their shortest rest.
+
 ## Running it
 
     stet build -o tmp/handover
@@ -27,11 +39,15 @@ Each meeting has a folder, and every change is saved at once in its meeting.json
 
 | Key | What it does |
 |-|-|
-| ↑ ↓ | Select a segment, or scroll a sheet |
-| a, e, d | Add a segment after the selected one, edit it, or delete it |
-| [ ] | Move it earlier or later |
+| ↑ ↓ | Select a part or an undivided segment, or scroll a sheet |
+| s | Mark a pause in it: give the minutes and slides before the pause, and any heading for what follows |
+| j | Join it to the part before, whose heading stays |
 | + - | Make it a minute longer or shorter |
-| b | Mark it unbroken, or clear the mark |
+| d | Delete it |
+| e | Edit it, along with its segment's other fields |
+| a | Add a segment after the whole of the selected one |
+| [ ] | Move the whole segment earlier or later |
+| b | Mark the segment unbroken, or clear the mark |
 | 1, 2 | Note that this interpreter has prepared for its topic, or hasn't |
 | i | Set each interpreter's name, longest turn and shortest rest |
 | m | Set the meeting's title, its start, and the looking time for each slide |
@@ -40,19 +56,45 @@ Each meeting has a folder, and every change is saved at once in its meeting.json
 | p | Print both sheets into the folder, as agenda.txt and turns.txt |
 | q | Quit |
 
-Of all the turns that fit the limits, it picks those with the fewest handovers inside segments. Ties go to the fewest minutes signed unprepared, then the fewest turns, then taking turns alternately, and then the most even lengths.
+Two things to watch for:
+- `p` replaces any agenda.txt and turns.txt in the folder without asking, so notes that were added to them by hand are lost.
+- The two interpreters may have the same name. The outline tells them apart as 1 and 2, but the sheets can't.
+
+A handover inside a part or an undivided segment is *in mid-flow*. Of all the turns that fit the limits, it picks those with the fewest handovers in mid-flow. Ties go to the fewest minutes signed unprepared, then the fewest turns, then the fewest turns begun at a pause, then taking turns alternately, and then the most even lengths.
+
+## Parts in the meeting's file
+Each of the `segments` in meeting.json lists its `parts`, and an undivided one has just one.
+
+    {
+      "stet_version": 2,
+      "title": "The new cache",
+      "kind": "talk",
+      "topic": "Caching",
+      "is_unbroken": false,
+      "parts": [
+        { "minutes": 14, "slides": 5 },
+        { "heading": "Eviction", "minutes": 10, "slides": 7 },
+        { "minutes": 16, "slides": 6 }
+      ]
+    }
+
+Each part has at least a minute, and may leave out `heading` and `slides`. Together they have at most 1,440 minutes and 999 slides. Silent reading has only one part, and an only part has no heading. A file that breaks these rules is refused and left alone.
+
+A segment with `parts` needs `"stet_version": 2`. Without that it's read the older way, with its own `minutes` and `slides`, as in example/meeting.json. The next save writes every segment the new way, which a planner from before there were parts can't open.
 
 ## What's proved
 These hold for every plan that the program makes (src/plan.stet, with the limits defined in src/turns.stet):
-- No turn begins inside an unbroken segment.
+- The interpreters never swap inside an unbroken segment. A turn begins inside one only at a pause, with the interpreter who was already signing.
 - The turns run from the first spoken minute with no gap or overlap. None is longer than its interpreter's longest turn, and nobody begins one before they've had their rest.
 - If any turns on whole minutes can cover the meeting within those limits, the plan's do. If none can, the failure is placed at the first minute that none can reach.
-- The reason for a failure is true. Either the segment is unbroken and too long for both, or it's unbroken and no turns could have anyone who may sign all of it ready at its start, or a handover is allowed but the other interpreter hasn't had their rest. Putting the reason into words is only tested.
-- Each spoken segment comes straight after looking time for all of its slides. Neither that nor silent reading is ever among the minutes that a turn counts.
+- The reason for a failure is true. Either the segment is unbroken and too long for both, even with rests at its pauses, or it's unbroken and no turns could have anyone who could sign all of it ready at its start, or a handover is allowed but the other interpreter hasn't had their rest. Putting the reason into words is only tested.
+- Every slide of a spoken segment gets its looking time exactly once, straight before its part. Neither that nor silent reading is ever among the minutes that a turn counts.
+
+Marking or removing a pause never changes a segment's spoken minutes or its slides (src/meeting.stet). That `s` and `j` do so at the selected part is only tested.
 
 The outline and both sheets take their lines from one running order (src/stretches.stet):
 - It fills the meeting with no gap or overlap, and gives each minute to the looking time, the reading or the turn that the plan has there. It marks just the starts of turns and the handovers that the plan has.
-- It never has anyone signing during looking time or silent reading, or joining an unbroken segment partway. It has an interpreter for every spoken minute up to a failure, and for none after it.
+- It never has anyone signing during looking time or silent reading, or taking over partway through an unbroken segment. It has an interpreter for every spoken minute up to a failure, and for none after it.
 
 Those proofs stop at the running order. Turning it into text and times of day is only tested.
 
@@ -64,12 +106,12 @@ For the meeting's file (src/main.stet, src/folder.stet and src/app.stet):
 Those proofs don't say which file is written or what's in it, that the lock is kept, that `autosave` runs after each key, or that its warning is drawn. Those are only tested.
 
 ## What's only tested
-The generated meetings here have up to five short segments, with any start time, and varied topics, limits and times for each slide.
+The generated meetings here have up to five short segments and three pauses, with any start time, and varied topics, limits and times for each slide.
 - That the turns are the best by the preferences above. They're compared with a search of every possibility, on generated meetings.
-- The text of the outline and the sheets: each row, heading, note on preparation and interpreter's total. On generated meetings, each is compared with a model that goes a minute at a time (src/story.tests), and the three are compared with each other.
-- The names, limits and times in the explanation of a failure, and that its advice to shorten, split or add silent reading gets the turns further. Moving the segment, or allowing a handover inside it, may not be enough.
+- The text of the outline and the sheets: each row, heading, range of slides, note on preparation and interpreter's total. On generated meetings, each is compared with a model that goes a minute at a time (src/story.tests), and the three are compared with each other.
+- The names, parts, limits and times in the explanation of a failure, and that its advice to shorten the segment, make two of it or add silent reading gets the turns further. Moving the segment, or allowing a handover inside it, may not be enough.
 - That the arrows reach every row of the outline on a short screen.
-- The keys, the forms and undo, and that a meeting comes back unchanged from a form or from its file.
+- The keys, the forms and undo, and that a meeting comes back unchanged from a form or from its file, and that a file from before there were parts still opens.
 - Saving and printing, including a full or failing disk, a kill, a power cut, an unreadable file and a second planner on the same folder.
 - That it doesn't crash. Arithmetic and indexes that aren't proved safe are checked as it runs, and the proofs about results cover the calls that return.
 

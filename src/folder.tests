@@ -1,5 +1,6 @@
 import system { FakeDisk }
 import ./meeting { Part, Segment }
+import ./samples { talk_in_three_parts }
 
 with Fs, Disk, FileInfo, FileControl = FakeDisk.new()
 
@@ -26,4 +27,15 @@ test "a segment that was saved before there were parts is undivided" {
   }
 
   expect load("review") == Meeting { segments: [expected] }
+}
+
+test "parts are read as README.md shows them" {
+  _lock = reserve("review")
+  io.save(
+    "review/meeting.json",
+    `{"segments": [{"stet_version": 2, "title": "talk", "kind": "talk", "topic": "talk",`
+      + ` "is_unbroken": false, "parts": [{"minutes": 14, "slides": 5},`
+      + ` {"heading": "Eviction", "minutes": 10, "slides": 7}, {"minutes": 16, "slides": 6}]}]}`,
+  )
+  expect load("review")?.segments == talk_in_three_parts().segments
 }
