@@ -1,7 +1,7 @@
 # Notes
 
 ## Open questions about the spec
-None.
+- What should happen when the interpreters' limits can only be kept with a turn that's under the shortest turn? A 3-minute meeting with a shortest turn of 5 is one case, and an unbroken talk that fills a whole turn before a 2-minute wrap-up is another. The ticket says that no turn is shorter, but rule 3 says that such an order gets turns, and the ticket doesn't name that rule. So rule 3 is kept, and the planner says that a turn is short. Should such a meeting fail instead?
 
 ## Rules that must always hold
 1. The interpreters never swap in the middle of something that I marked unbroken, even at one of its pauses.
@@ -12,11 +12,17 @@ None.
 6. The agenda and the turn sheet tell the same story as the screen.
 7. I don't lose my outline: each change is saved, or I'm told that it wasn't, and a file that can't be read is left alone.
 8. Marking or removing a pause never changes a segment's spoken minutes or its slides.
+9. No turn is shorter than my shortest turn, not even the first or the last, unless rule 3 can't be kept without one.
+10. Looking time and silent reading never help a turn to reach the shortest length.
+11. With a shortest turn of 1, every meeting gets the same turns and sheets as before there was a shortest turn.
 
 ## Other rules
 - Each interpreter states two limits: their longest turn, and the shortest rest between two of their own turns.
+- The shortest turn is the meeting's, and is the same for both interpreters. It comes before every other preference, but it isn't one of their limits: it never makes a meeting fail or moves a failure, and it may be over a longest turn.
+- If short turns can't be avoided, there are as few as possible, and then they fall short by the fewest minutes in all. The screen and the turn sheet say how many there are and when the first is, unless they have a failure to show. `--print` still exits with 0.
+- When the shortest turn is over 1, the turn sheet gives it under the interpreters' limits.
 - Preparation is a preference. It never makes a meeting fail, and never causes an extra handover in mid-flow.
-- A handover in mid-flow, which is inside a part or an undivided segment, is a last resort. It falls on a whole minute, and never in an unbroken segment.
+- A handover in mid-flow, which is inside a part or an undivided segment, is a last resort, though it's better than a short turn. It falls on a whole minute, and never in an unbroken segment.
 - A part's looking time is its slides times the meeting's seconds for each slide, rounded up to whole minutes by itself. An undivided segment counts as one part.
 - Slides are numbered through a divided segment, and its looking time says which to show. An undivided segment's says how many.
 - One interpreter signs all the parts of an unbroken segment. They may begin a new turn at a pause whose looking time is as long as their shortest rest.
@@ -31,8 +37,8 @@ None.
 - Only the first failure is shown. The turns up to it are shown and printed too, and both sheets then carry a warning.
 - A segment's topic starts as its title. Preparation belongs to the topic, whatever its capitals, so it covers every segment with that topic. It's remembered if the topic goes out of use, or the interpreter is renamed.
 - The turn sheet marks an unprepared stretch only if the other interpreter has prepared for it.
-- A new meeting starts at 10:00, with 30 seconds for each slide, turns of up to 20 minutes and rests of at least 10.
-- A segment, a turn and a rest are each 1 to 1,440 whole minutes. A segment has up to 999 slides in all its parts, and a slide gets 1 to 3,600 seconds. A time on the next day is written as 00:15+1.
+- A new meeting starts at 10:00, with 30 seconds for each slide, turns of up to 20 minutes and rests of at least 10. Its shortest turn is 1, as it is in a file that doesn't give one.
+- A segment, a longest or shortest turn and a rest are each 1 to 1,440 whole minutes. A segment has up to 999 slides in all its parts, and a slide gets 1 to 3,600 seconds. A time on the next day is written as 00:15+1.
 - agenda.txt and turns.txt change only when p is pressed, so they don't follow later edits. If printing stops halfway, turns.txt says so in place of the turns, so that it never disagrees with agenda.txt.
 - In the outline, ↑ and ↓ go through a segment or part that's taller than the screen a screenful at a time, and it stays selected meanwhile.
 - Undo goes back to when the planner was opened.
