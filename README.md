@@ -50,7 +50,7 @@ Each meeting has a folder, and every change is saved at once in its meeting.json
 | b | Mark the segment unbroken, or clear the mark |
 | 1, 2 | Note that this interpreter has prepared for its topic, or hasn't |
 | i | Set each interpreter's name, longest turn and shortest rest |
-| m | Set the meeting's title, its start, and the looking time for each slide |
+| m | Set the meeting's title, its start, the looking time for each slide, and the shortest turn |
 | u | Undo |
 | ← → | Go between the outline, the agenda and the turn sheet |
 | p | Print both sheets into the folder, as agenda.txt and turns.txt |
@@ -61,6 +61,13 @@ Two things to watch for:
 - The two interpreters may have the same name. The outline tells them apart as 1 and 2, but the sheets can't.
 
 A handover inside a part or an undivided segment is *in mid-flow*. Of all the turns that fit the limits, it picks those with the fewest handovers in mid-flow. Ties go to the fewest minutes signed unprepared, then the fewest turns, then the fewest turns begun at a pause, then taking turns alternately, and then the most even lengths.
+
+## The shortest turn in the meeting's file
+It's `shortest_turn`, at the top level of meeting.json, and is a whole number of minutes from 1 to 1,440. A file with any other value is refused and left alone.
+
+    { "title": "Standup", "shortest_turn": 5 }
+
+If it's left out, it's 1. Every save writes it, and a planner from before there was a shortest turn can't open that file until the line is removed.
 
 ## Parts in the meeting's file
 Each of the `segments` in meeting.json lists its `parts`, and an undivided one has just one.

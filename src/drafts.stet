@@ -86,13 +86,14 @@ pub fn PauseDraft.finish(self) -> Pause {
   }
 }
 
-pub data MeetingDraft { title: Text, start: Text, seconds_per_slide: Text }
+pub data MeetingDraft { title: Text, start: Text, seconds_per_slide: Text, shortest_turn: Text }
 
 pub fn MeetingDraft.of(meeting: Meeting) -> MeetingDraft {
   MeetingDraft {
     title: meeting.title,
     start: clock.time_of_day(meeting.start, 0),
     seconds_per_slide: "{meeting.seconds_per_slide}",
+    shortest_turn: "{meeting.shortest_turn}",
   }
 }
 
@@ -103,6 +104,7 @@ pub fn MeetingDraft.finish(self, before: Meeting) -> Meeting {
     start: clock.read(unicode.trim(@start))
       else fail Mistake { field: "start", message: "Type a time such as 9:30 or 14:00." },
     seconds_per_slide: read_number(@seconds_per_slide, "seconds", 1, max_seconds_per_slide),
+    shortest_turn: read_minutes(@shortest_turn, "shortest turn"),
   }
 }
 

@@ -39,3 +39,11 @@ test "parts are read as README.md shows them" {
   )
   expect load("review")?.segments == talk_in_three_parts().segments
 }
+
+test "the shortest turn is read as README.md shows it, and is 1 if it's left out" {
+  _lock = reserve("review")
+  io.save("review/meeting.json", `{"title": "Standup", "shortest_turn": 5}`)
+  expect load("review")?.shortest_turn == 5
+  io.save("review/meeting.json", `{"title": "Standup"}`)
+  expect load("review")?.shortest_turn == 1
+}

@@ -86,6 +86,7 @@ fn meeting_fields(edit draft: MeetingDraft) -> Bool {
   input("title", "Title", edit draft.title, edit is_entered)
   input("start", "Starts at", edit draft.start, edit is_entered)
   input("seconds", "Seconds per slide", edit draft.seconds_per_slide, edit is_entered)
+  input("shortest turn", "Shortest turn", edit draft.shortest_turn, edit is_entered, "in minutes")
   is_entered
 }
 

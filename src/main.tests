@@ -49,6 +49,8 @@ test "a file that isn't a meeting is left alone" with scenarios {
       "shopping list",
       `{"title": "Bell \u0007"}`,
       `{"segments": [{"title": "a", "kind": "talk", "minutes": 0, "topic": "a"}]}`,
+      `{"shortest_turn": 0}`,
+      `{"shortest_turn": 1441}`,
       `{"from_a_later_version": 1}`,
     ] {
       write_file(meeting_file, contents)

@@ -178,6 +178,8 @@ pub data Meeting {
   title: Name = "Meeting",
   start: StartTime = StartTime { hour: 10, minute: 0 },
   seconds_per_slide: SecondsPerSlide = 30,
+  // This is for both interpreters, and counts only the minutes that are signed.
+  shortest_turn: Minutes = 1,
   team: Team = Team {},
   segments: List<Segment> = [],
 }

@@ -59,6 +59,7 @@ pub fn nobody_for_the_third_talk() -> Meeting {
 pub data SmallMeeting {
   start: StartTime,
   seconds_per_slide: FewSeconds,
+  shortest_turn: FewMinutes,
   segments: List<SmallSegment>,
   first: SmallInterpreter,
   second: SmallInterpreter,
@@ -124,6 +125,7 @@ pub fn SmallMeeting.meeting(self) -> Meeting {
   Meeting {
     start: @start,
     seconds_per_slide: @seconds_per_slide,
+    shortest_turn: @shortest_turn,
     team: Team { first: @first.interpreter("Ana"), second: @second.interpreter("Ben") },
     segments,
   }

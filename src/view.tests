@@ -168,6 +168,25 @@ test "the meeting's start and time for each slide move the outline" {
   expect shows(screen, "23:59 5 Looking time, 5 slides 00:04+1 15 The new cache")
 }
 
+test "the shortest turn starts at 1, and can be set and undone" {
+  var terminal = open(Meeting {})
+  expect shows(terminal.press("m"), "Shortest turn 1 ")
+  minutes = each(2, 1440)
+  _ = terminal.press("\t\t\t{erase_line}{minutes}\r")
+  expect terminal.app.plan.meeting == Meeting { shortest_turn: minutes }
+  expect shows(terminal.press("um"), "Shortest turn 1 ")
+  expect terminal.app.plan.meeting == Meeting {}
+}
+
+test "a shortest turn that's out of range is refused, at its field" {
+  var terminal = open(review())
+  typed = each("", "0", "1441", "five", "2.5")
+  screen = terminal.press("m\t\t\t{erase_line}{typed}{up}\r")
+  expect shows(screen, "Type a whole number from 1 to 1440.") and terminal.app.revision == 0
+  _ = terminal.press("{erase_line}5\r")
+  expect terminal.app.plan.meeting == Meeting { ..review(), shortest_turn: 5 }
+}
+
 test "new limits are planned for, and what's been prepared is kept" {
   var terminal = open(review())
   _ = terminal.press("i\t\t\tji\t{erase_line}0\t\r")
