@@ -60,7 +60,9 @@ Two things to watch for:
 - `p` replaces any agenda.txt and turns.txt in the folder without asking, so notes that were added to them by hand are lost.
 - The two interpreters may have the same name. The outline tells them apart as 1 and 2, but the sheets can't.
 
-A handover inside a part or an undivided segment is *in mid-flow*. Of all the turns that fit the limits, it picks those with the fewest handovers in mid-flow. Ties go to the fewest minutes signed unprepared, then the fewest turns, then the fewest turns begun at a pause, then taking turns alternately, and then the most even lengths.
+A handover inside a part or an undivided segment is *in mid-flow*. Of all the turns that fit the limits, it picks those with no turn under the meeting's *shortest turn*, in minutes of interpreting. Ties go to the fewest handovers in mid-flow, then the fewest minutes signed unprepared, then the fewest turns, then the fewest turns begun at a pause, then taking turns alternately, and then the most even lengths.
+
+The shortest turn never makes a meeting fail. If the limits can't be kept without short turns, you get as few as possible, and they're as long as possible.
 
 ## The shortest turn in the meeting's file
 It's `shortest_turn`, at the top level of meeting.json, and is a whole number of minutes from 1 to 1,440. A file with any other value is refused and left alone.

@@ -1,10 +1,14 @@
 // What makes one set of turns better than another, when both keep the limits.
-import ./meeting { Interpreter, Meeting, Who }
+import ./meeting { Interpreter, Meeting, Minutes, Who }
 import ./timeline { Boundary, SpokenMinute }
 import ./turns { Turn }
 
 // Less is better. Each field only breaks ties in the ones above it.
 pub data Cost {
+  // The shortest turn is a cost and not a limit, so that it never leaves a meeting without turns.
+  short_turns: Int = 0,
+  // How many minutes those turns lack, in all.
+  shortfall: Int = 0,
   handovers_in_mid_flow: Int = 0,
   unprepared_minutes: Int = 0,
   turns: Int = 0,
@@ -19,6 +23,7 @@ pub Cost is Ordered
 
 // Gives the cost of any turn in one meeting, in constant time.
 pub type Scorer {
+  shortest_turn: Minutes,
   boundaries: List<Boundary>,
   // For each position, how many of the minutes before it that interpreter hasn't prepared for.
   first_unprepared: List<Int>,
@@ -27,6 +32,7 @@ pub type Scorer {
 
 pub fn Scorer.new(meeting: Meeting, spoken: [SpokenMinute]) -> Scorer {
   Scorer {
+    shortest_turn: meeting.shortest_turn,
     boundaries: spoken.map(minute => minute.boundary),
     first_unprepared: unprepared_totals(meeting.team.first, meeting, spoken),
     second_unprepared: unprepared_totals(meeting.team.second, meeting, spoken),
@@ -51,7 +57,10 @@ fn unprepared_totals(
 pub fn Scorer.add_turn(self, before: Cost, turn: Turn, next: Who?) -> Cost {
   unprepared = if turn.who is :first { @first_unprepared[..] } else { @second_unprepared[..] }
   boundary = @boundaries[turn.start]
+  shortfall = max(@shortest_turn - turn.length(), 0)
   Cost {
+    short_turns: before.short_turns + Int(shortfall > 0),
+    shortfall: before.shortfall + shortfall,
     handovers_in_mid_flow: before.handovers_in_mid_flow + Int(boundary is :mid_flow),
     unprepared_minutes: before.unprepared_minutes + unprepared[turn.end] - unprepared[turn.start],
     turns: before.turns + 1,

@@ -116,6 +116,12 @@ test "what a failure says about the interpreters is true" (small: SmallMeeting) 
   }
 }
 
+test "the shortest turn never causes a failure, or moves one" (small: SmallMeeting) {
+  meeting = Meeting { ..small.meeting(), shortest_turn: each(Int(small.shortest_turn), 1440) }
+  without = Meeting { ..meeting, shortest_turn: 1 }
+  expect Plan.new(meeting).failure()?.at == Plan.new(without).failure()?.at
+}
+
 // The least longest turn with which this interpreter gets through the segment, as a whole meeting.
 fn least_turn_for(one: Interpreter, whole: Segment, meeting: Meeting) -> Int {
   for longest_turn in 1..whole.minutes() {

@@ -47,6 +47,18 @@ pub fn talk_in_three_parts() -> Meeting {
   case_of([talk])
 }
 
+// Only Ben has prepared for the talk, and only Ana for the discussion.
+pub fn prepared_case_of(segments: [Segment], shortest_turn: Minutes) -> Meeting {
+  var meeting = Meeting { ..case_of(segments), shortest_turn }
+  meeting.team.first.prepared_topics = ["discussion"]
+  meeting.team.second.prepared_topics = ["talk"]
+  meeting
+}
+
+pub fn talk_and_wrap_up(shortest_turn: Minutes) -> Meeting {
+  prepared_case_of([segment(:talk, 25), segment(:discussion, 2)], shortest_turn)
+}
+
 // The turns fail between two segments, which generated meetings seldom do.
 pub fn nobody_for_the_third_talk() -> Meeting {
   talk = segment(:talk, 20)

@@ -1,5 +1,8 @@
 import ./meeting { Meeting }
-import ./samples { SmallMeeting, case_of, divided, knows, meeting_of, segment, talk_in_three_parts }
+import ./samples {
+  SmallMeeting, case_of, divided, knows, meeting_of, segment, prepared_case_of, talk_and_wrap_up,
+  talk_in_three_parts,
+}
 import ./timeline
 
 fn turns_for(meeting: Meeting) -> List<Turn> {
@@ -116,6 +119,52 @@ test "of two ways with as many turns, a new turn begins between segments, not at
   expect shares(meeting) == [(:first, 15), (:first, 10)]
 }
 
+test "a handover goes into mid-flow rather than leave a short last turn" {
+  expect shares(talk_and_wrap_up(each(1, 2))) == [(:second, 25), (:first, 2)]
+  expect shares(talk_and_wrap_up(3)) == [(:second, 24), (:first, 3)]
+  expect shares(talk_and_wrap_up(5)) == [(:second, 22), (:first, 5)]
+}
+
+test "a short turn is avoided at a pause rather than in mid-flow" {
+  meeting = prepared_case_of([divided(:talk, [(18, 0), (7, 0)]), segment(:discussion, 2)], 5)
+  expect shares(meeting) == [(:second, 18), (:first, 9)]
+}
+
+test "minutes are signed unprepared rather than in a short first turn" {
+  segments = [segment(:discussion, 2), segment(:talk, 15)]
+  expect shares(prepared_case_of(segments, 1)) == [(:first, 2), (:second, 15)]
+  expect shares(prepared_case_of(segments, 5)) == [(:second, 17)]
+}
+
+test "looking time doesn't help a turn to reach the shortest length" {
+  segments = [divided(:discussion, [(2, 0), (2, 8)]), segment(:talk, 15)]
+  expect shares(prepared_case_of(segments, 4)) == [(:first, 4), (:second, 15)]
+  expect shares(prepared_case_of(segments, 5)) == [(:second, 19)]
+}
+
+test "silent reading doesn't help a turn to reach the shortest length" {
+  welcome = segment(:discussion, 2)
+  segments = [welcome, segment(:reading, 4), welcome, segment(:talk, 15)]
+  expect shares(prepared_case_of(segments, 4)) == [(:first, 4), (:second, 15)]
+  expect shares(prepared_case_of(segments, 5)) == [(:second, 19)]
+}
+
+test "a meeting that can't do without a short turn still gets turns" {
+  expect shares(prepared_case_of([segment(:talk, 3)], each(5, 1440))) == [(:second, 3)]
+
+  var meeting = talk_and_wrap_up(5)
+  meeting.segments[0].is_unbroken = true
+  expect shares(meeting) == [(:second, 25), (:first, 2)]
+}
+
+test "short turns that can't be avoided are as few as possible, and then as long" {
+  expect shares(talk_and_wrap_up(15)) == [(:second, 15), (:first, 12)]
+}
+
+test "a shortest turn that's over one interpreter's longest leaves the signing to the other" {
+  expect shares(prepared_case_of([segment(:discussion, 22)], 21)) == [(:second, 22)]
+}
+
 // The rest of this file is a slow model, which tries every set of turns. It shares no code with the
 // timeline or the search.
 
@@ -162,9 +211,13 @@ fn is_next_turn(turns: [Turn], turn: Turn, minutes: [ModelMinute], team: Team) -
 }
 
 // Less is better.
-fn score(turns: [Turn], minutes: [ModelMinute], team: Team) -> List<Int> {
+fn score(turns: [Turn], minutes: [ModelMinute], meeting: Meeting) -> List<Int> {
+  team = meeting.team
+  short = turns.map(turn => turn.end - turn.start).filter(length => length < meeting.shortest_turn)
   [
     minutes.size - (turns.last()?.end else 0),
+    short.size,
+    short.size * meeting.shortest_turn - short.sum(),
     turns.count(turn => not minutes[turn.start].begins_part),
     turns.sum(turn => {
       signer = if turn.who is :first { team.first } else { team.second }
@@ -178,8 +231,8 @@ fn score(turns: [Turn], minutes: [ModelMinute], team: Team) -> List<Int> {
 }
 
 // Lowers `best` to the score of the best turns that begin with these.
-fn try_all(turns: [Turn], edit best: List<Int>, minutes: [ModelMinute], team: Team) {
-  so_far = score(turns, minutes, team)
+fn try_all(turns: [Turn], edit best: List<Int>, minutes: [ModelMinute], meeting: Meeting) {
+  so_far = score(turns, minutes, meeting)
   if so_far < best { best = so_far }
 
   // More turns can only add to the rest of the score.
@@ -189,22 +242,22 @@ fn try_all(turns: [Turn], edit best: List<Int>, minutes: [ModelMinute], team: Te
   for end in reverse start + 1..minutes.size + 1 {
     for who in Who.all {
       turn = Turn { who, start, end }
-      if is_next_turn(turns, turn, minutes, team) {
-        try_all(turns + [turn], edit best, minutes, team)
+      if is_next_turn(turns, turn, minutes, meeting.team) {
+        try_all(turns + [turn], edit best, minutes, meeting)
       }
     }
   }
 }
 
 test "the turns keep the limits, and no others get further or are better" (small: SmallMeeting) {
-  meeting = small.meeting()
+  meeting = Meeting { ..small.meeting(), shortest_turn: each(1, Int(small.shortest_turn)) }
   turns = turns_for(meeting)
   minutes = model_minutes(meeting)
   for index, turn in turns {
     expect is_next_turn(turns[..index], turn, minutes, meeting.team)
   }
 
-  var best = score([], minutes, meeting.team)
-  try_all([], edit best, minutes, meeting.team)
-  expect score(turns, minutes, meeting.team) == best
+  var best = score([], minutes, meeting)
+  try_all([], edit best, minutes, meeting)
+  expect score(turns, minutes, meeting) == best
 }

@@ -2,7 +2,7 @@
 import ./meeting { Meeting, Part, Segment }
 import ./samples {
   FewMinutes, FewSlides, SmallMeeting, case_of, clock_time, divided, knows, meeting_of,
-  nobody_for_the_third_talk, review, segment, talk_in_three_parts,
+  nobody_for_the_third_talk, prepared_case_of, review, segment, talk_in_three_parts,
 }
 import ./story { Entry, squeezed, story_of, totals_for }
 
@@ -49,6 +49,14 @@ test "handovers in mid-flow and at pauses are counted separately" {
   meeting.team.first.prepared_topics = ["discussion"]
   var terminal = open(meeting, (each(50, 80), 24))
   expect shows(terminal.press(""), "with 1 handover in mid-flow and 1 at a pause.")
+}
+
+test "a handover that avoids a short turn is counted where it falls" {
+  wrap_up = segment(:discussion, 2)
+  var whole = open(prepared_case_of([segment(:talk, 25), wrap_up], 5))
+  expect shows(whole.press(""), "with 1 handover in mid-flow and none at a pause.")
+  var in_parts = open(prepared_case_of([divided(:talk, [(18, 0), (7, 0)]), wrap_up], 5))
+  expect shows(in_parts.press(""), "with no handover in mid-flow and 1 at a pause.")
 }
 
 test "a new turn at a pause isn't counted as a handover if the interpreter is the same" {
