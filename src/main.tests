@@ -169,6 +169,39 @@ test "pauses are saved as they're marked and removed" with scenarios {
   })
 }
 
+// This is how a planner from before there was a shortest turn saved it.
+const talk_and_wrap_up_json = `{"title": "Meeting", "start": {"hour": 10, "minute": 0},`
+  + ` "seconds_per_slide": 30, "team": {`
+  + `"first": {"name": "Ana", "longest_turn": 20, "shortest_rest": 10, "prepared_topics": ["b"]},`
+  + `"second": {"name": "Ben", "longest_turn": 25, "shortest_rest": 15, "prepared_topics": ["a"]}`
+  + `}, "segments": [{"stet_version": 2, "title": "Talk", "kind": "talk", "topic": "a",`
+  + ` "is_unbroken": false, "parts": [{"minutes": 25, "slides": 0}]},`
+  + ` {"stet_version": 2, "title": "Wrap-up", "kind": "discussion", "topic": "b",`
+  + ` "is_unbroken": false, "parts": [{"minutes": 2, "slides": 0}]}]}`
+
+test "a shortest turn is set in an older file, undone, and saved" with scenarios {
+  with_review(() => {
+    write_file(meeting_file, talk_and_wrap_up_json)
+    expect not run_command("review --print turns").stdout.contains("Shortest turn")
+    process = start_command("review", has_terminal: true)
+    press(process, "m", "Shortest turn")
+    expect squeezed(screen(process)).contains("Shortest turn 1 ")
+    press(process, "\t\t\t\x15{each("0", "1441", "five")}\r", "a whole number from 1 to 1440.")
+    expect read_file(meeting_file) == talk_and_wrap_up_json
+
+    press(process, "\x155\r", "Ana signs 5 min")
+    expect squeezed(screen(process)).contains("10:22 3 continues ▸ 1 Ana")
+    press(process, "u", "Ana signs 2 min")
+    expect squeezed(screen(process)).contains("10:25 2 Wrap-up discussion 1 Ana ▸ 1 Ana")
+    expect saved_meeting()?.shortest_turn == 1
+
+    process.type_text("m\t\t\t\x155\rq")
+    expect process.wait_for_exit(1s) == 0
+    turns = run_command("review --print turns")
+    expect turns.exit_code == 0 and turns.stdout.contains("Turn 2: Ana, 10:22 to 10:27")
+  })
+}
+
 test "whatever the disk does, each change is saved or the screen says not" with scenarios {
   with_review(() => {
     process = open_review()

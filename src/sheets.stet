@@ -67,6 +67,8 @@ fn reminders(plan: Plan) -> List<Text> {
 fn turn_sheet(plan: Plan) -> List<Text> {
   var lines: List<Text> = ["{plan.meeting.title}: turn sheet", wording.span(plan)]
   for who in Who.all { lines.push(wording.workload(plan, who)) }
+  shortest_turn = plan.meeting.shortest_turn
+  if shortest_turn > 1 { lines.push("Shortest turn: {shortest_turn} min") }
   lines.append(warning(plan))
 
   // A new section is headed at the first stretch after the last section has ended.

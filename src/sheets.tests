@@ -1,7 +1,7 @@
 import ./meeting { Meeting }
 import ./samples {
-  SmallMeeting, case_of, clock_time, divided, knows, meeting_of, nobody_for_the_third_talk, review,
-  talk_in_three_parts,
+  SmallMeeting, case_of, clock_time, divided, knows, meeting_of, nobody_for_the_third_talk,
+  prepared_case_of, review, segment, talk_and_wrap_up, talk_in_three_parts,
 }
 import ./story { Entry, squeezed, story_of, totals_for }
 
@@ -114,6 +114,33 @@ test "looking time inside a turn isn't counted as interpreting" {
   meeting.team.first.prepared_topics = ["demonstration"]
   expect text(:turns, Plan.new(meeting))
     .contains("Turn 1: Ben, 10:00 to 10:28, 24 min of interpreting")
+}
+
+test "the turn sheet gives the shortest turn under the limits, if it's over 1" {
+  expected = """
+    Meeting: turn sheet
+    10:00 to 10:27
+    Ana signs 5 min in 1 turn (limits: 20 min a turn, 10 min of rest)
+    Ben signs 22 min in 1 turn (limits: 25 min a turn, 15 min of rest)
+    Shortest turn: 5 min
+
+    Turn 1: Ben, 10:00 to 10:22, 22 min of interpreting
+      10:00   22 min  talk (talk) [prepared: talk]
+
+    Turn 2: Ana, 10:22 to 10:27, 5 min of interpreting
+      10:22    3 min  talk, continued [only Ben prepared: talk]
+      10:25    2 min  discussion (discussion) [prepared: discussion]
+    """
+  expect text(:turns, Plan.new(talk_and_wrap_up(5))) == "{expected}\n"
+  expect not text(:turns, Plan.new(talk_and_wrap_up(1))).contains("Shortest")
+}
+
+test "a turn is measured against the shortest without the looking time inside it" {
+  segments = [divided(:discussion, [(2, 0), (2, 8)]), segment(:talk, 15)]
+  expect text(:turns, Plan.new(prepared_case_of(segments, 4)))
+    .contains("Turn 1: Ana, 10:00 to 10:08, 4 min of interpreting")
+  expect text(:turns, Plan.new(prepared_case_of(segments, 5)))
+    .contains("Turn 1: Ben, 10:00 to 10:23, 19 min of interpreting")
 }
 
 test "the turn sheet shows where the interpreters run out" {
@@ -236,12 +263,14 @@ test "the turn sheet counts only the minutes that are signed" (small: SmallMeeti
   meeting = small.meeting()
   plan = Plan.new(meeting)
   story = story_of(meeting, plan.turns)
-  expect paragraphs(:turns, plan)[0] == [
+  var expected: List<Text> = [
     "Meeting: turn sheet",
     span_of(story, meeting),
     totals_for(:first, story, meeting),
     totals_for(:second, story, meeting),
   ]
+  if meeting.shortest_turn != 1 { expected.push("Shortest turn: {meeting.shortest_turn} min") }
+  expect paragraphs(:turns, plan)[0] == expected
 }
 
 // An entry comes under a turn if it's between that turn's first and last signed minutes.

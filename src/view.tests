@@ -447,7 +447,7 @@ test "whatever is pressed or clicked, a segment stays selected and undo leads ba
   expect terminal.app.plan.meeting == meeting
 }
 
-// This has room for all of a SmallMeeting, with no line wrapped. Its turn sheet can have 124 lines.
+// This has room for all of a SmallMeeting, with no line wrapped. Its turn sheet can have 125 lines.
 const large_screen = (200, 140)
 
 // Returns the parts of a screen that are between its rules, each as its lines that aren't blank.
