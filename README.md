@@ -62,7 +62,7 @@ Two things to watch for:
 
 A handover inside a part or an undivided segment is *in mid-flow*. Of all the turns that fit the limits, it picks those with no turn under the meeting's *shortest turn*, in minutes of interpreting. Ties go to the fewest handovers in mid-flow, then the fewest minutes signed unprepared, then the fewest turns, then the fewest turns begun at a pause, then taking turns alternately, and then the most even lengths.
 
-The shortest turn never makes a meeting fail. If the limits can't be kept without short turns, you get as few as possible, and they're as long as possible.
+The shortest turn never makes a meeting fail. If the limits can't be kept without short turns, you get as few as possible, and they're as long as possible. The screen and the turn sheet then say so, unless they have a failure to show.
 
 ## The shortest turn in the meeting's file
 It's `shortest_turn`, at the top level of meeting.json, and is a whole number of minutes from 1 to 1,440. A file with any other value is refused and left alone.

@@ -3,7 +3,7 @@ import ./samples {
   SmallMeeting, case_of, clock_time, divided, knows, meeting_of, nobody_for_the_third_talk,
   prepared_case_of, review, segment, talk_and_wrap_up, talk_in_three_parts,
 }
-import ./story { Entry, squeezed, story_of, totals_for }
+import ./story { Entry, short_turns_in, squeezed, story_of, totals_for }
 
 test "the example's agenda" {
   expected = """
@@ -143,6 +143,13 @@ test "a turn is measured against the shortest without the looking time inside it
     .contains("Turn 1: Ben, 10:00 to 10:23, 19 min of interpreting")
 }
 
+test "the turn sheet says so if short turns can't be avoided" {
+  expect squeezed(text(:turns, Plan.new(talk_and_wrap_up(26)))).contains(
+    "Shortest turn: 26 min 2 turns are under 26 min, the first at 10:00. "
+      + "No choice of turns has fewer. Turn 1:"
+  )
+}
+
 test "the turn sheet shows where the interpreters run out" {
   var meeting = review()
   meeting.segments[2].parts[0].minutes = 28
@@ -200,9 +207,14 @@ fn paragraphs(sheet: Sheet, plan: Plan) -> List<List<Text>> {
 }
 
 // Returns the paragraphs after a sheet's heading and its warning, which it has to have just when a
-// minute has no interpreter.
+// minute has no interpreter, or else when it's the turn sheet and a turn is short.
 fn body(sheet: Sheet, plan: Plan, story: [Entry]) -> List<List<Text>> {
   all = paragraphs(sheet, plan)
+  if sheet is :turns and short_turns_in(story, plan.meeting) is some(words) {
+    expect all[1].join(" ") == words
+    return all[2..]
+  }
+
   gap = story.first_where(entry => entry.doing is :uncovered) else return all[1..]
   expect all[1].join(" ").starts_with(
     "THIS ORDER DOESN'T WORK. The turns fail at {clock_time(plan.meeting, gap.at)}, "

@@ -1,6 +1,7 @@
 // A slow model of the running order, which goes through a meeting a minute at a time. It takes the
 // plan's turns as given, and shares no code with the timeline or the stretches.
 import ./meeting { Meeting, Segment, Who }
+import ./samples { clock_time }
 import ./turns { Turn }
 
 // A run of minutes in one part, in which the same thing goes on.
@@ -95,6 +96,22 @@ pub fn totals_for(who: Who, story: [Entry], meeting: Meeting) -> Text {
   turns = signed.count(entry => entry.begins_turn)
   "{one.name} signs {signed.sum(entry => entry.minutes)} min in {turns.with_noun("turn", "turns")} "
     + "(limits: {one.longest_turn} min a turn, {one.shortest_rest} min of rest)"
+}
+
+// What the screen and the turn sheet should say of short turns, if anything.
+pub fn short_turns_in(story: [Entry], meeting: Meeting) -> Text? {
+  if story.any(entry => entry.doing is :uncovered) { return none }
+  short = story.filter(first => {
+    signed = story.filter(entry => entry.turn() == first.turn()).sum(entry => entry.minutes)
+    first.begins_turn and signed < meeting.shortest_turn
+  })
+
+  at = clock_time(meeting, (try short.first()).at)
+  under = "under {meeting.shortest_turn} min"
+  match short.size {
+    1 => "The turn at {at} is {under}. No choice of turns can avoid a short one."
+    else => "{short.size} turns are {under}, the first at {at}. No choice of turns has fewer."
+  }
 }
 
 // Returns the text with a single space between its words.

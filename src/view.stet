@@ -127,5 +127,6 @@ fn verdict(plan: Plan) {
     ui.text("✗ {wording.failure(plan, failure)}", style: styles.alarm)
   } else {
     ui.text("✓ {wording.success(plan)}", style: Style { color: :green })
+    if wording.short_turns(plan) is some(words) { ui.text("! {words}", style: styles.alarm) }
   }
 }

@@ -2,9 +2,10 @@
 import ./meeting { Meeting, Part, Segment }
 import ./samples {
   FewMinutes, FewSlides, SmallMeeting, case_of, clock_time, divided, knows, meeting_of,
-  nobody_for_the_third_talk, prepared_case_of, review, segment, talk_in_three_parts,
+  nobody_for_the_third_talk, prepared_case_of, review, segment, talk_and_wrap_up,
+  talk_in_three_parts,
 }
-import ./story { Entry, squeezed, story_of, totals_for }
+import ./story { Entry, short_turns_in, squeezed, story_of, totals_for }
 
 const up = "\x1b[A"
 const down = "\x1b[B"
@@ -57,6 +58,14 @@ test "a handover that avoids a short turn is counted where it falls" {
   expect shows(whole.press(""), "with 1 handover in mid-flow and none at a pause.")
   var in_parts = open(prepared_case_of([divided(:talk, [(18, 0), (7, 0)]), wrap_up], 5))
   expect shows(in_parts.press(""), "with no handover in mid-flow and 1 at a pause.")
+}
+
+test "the screen says so while a short turn can't be avoided" {
+  warning = "! The turn at 10:25 is under 5 min. No choice of turns can avoid a short one."
+  var terminal = open(talk_and_wrap_up(5))
+  screen = terminal.press("b")
+  expect shows(screen, "✓ The turns fit the limits") and shows(screen, warning)
+  expect not terminal.press("{down}+++").contains("under 5 min")
 }
 
 test "a new turn at a pause isn't counted as a handover if the interpreter is the same" {
@@ -447,7 +456,7 @@ test "whatever is pressed or clicked, a segment stays selected and undo leads ba
   expect terminal.app.plan.meeting == meeting
 }
 
-// This has room for all of a SmallMeeting, with no line wrapped. Its turn sheet can have 125 lines.
+// This has room for all of a SmallMeeting, with no line wrapped. Its turn sheet can have 128 lines.
 const large_screen = (200, 140)
 
 // Returns the parts of a screen that are between its rules, each as its lines that aren't blank.
@@ -553,6 +562,8 @@ fn expect_outline_of(meeting: Meeting) {
     == ["1 {totals_for(:first, story, meeting)}", "2 {totals_for(:second, story, meeting)}"]
   expect story.is_empty() or rows[1..] == story.flat_map(entry => rows_for(entry, story, meeting))
   expect foot[0].starts_with(verdict_for(story, meeting))
+  expect foot.first_where(line => line.starts_with("!"))
+    == short_turns_in(story, meeting).map(words => "! {words}")
 }
 
 test "the outline's rows, totals and verdict match the model" (small: SmallMeeting) {

@@ -76,6 +76,18 @@ fn handovers_at(boundary: Boundary, plan: Plan) -> Int {
   count
 }
 
+// Returns none if every turn is long enough.
+pub fn short_turns(plan: Plan) -> Text? {
+  shortest = plan.meeting.shortest_turn
+  short = plan.turns.filter(turn => turn.length() < shortest)
+  at = time(plan, plan.starts(try short.first()))
+  if short.size == 1 {
+    "The turn at {at} is under {shortest} min. No choice of turns can avoid a short one."
+  } else {
+    "{short.size} turns are under {shortest} min, the first at {at}. No choice of turns has fewer."
+  }
+}
+
 // Says where the turns fail, why, and what would help.
 pub fn failure(plan: Plan, failure: Failure) -> Text {
   segment = plan.segment_in(failure.slot)
