@@ -96,6 +96,7 @@ These hold for every plan that the program makes (src/plan.stet, with the limits
 - The interpreters never swap inside an unbroken segment. A turn begins inside one only at a pause, with the interpreter who was already signing.
 - The turns run from the first spoken minute with no gap or overlap. None is longer than its interpreter's longest turn, and nobody begins one before they've had their rest.
 - If any turns on whole minutes can cover the meeting within those limits, the plan's do. If none can, the failure is placed at the first minute that none can reach.
+- No turn is under the shortest turn, if any turns within those limits can get as far without a short one. Otherwise no such turns have fewer short ones than the plan's. A turn's length is its spoken minutes alone.
 - The reason for a failure is true. Either the segment is unbroken and too long for both, even with rests at its pauses, or it's unbroken and no turns could have anyone who could sign all of it ready at its start, or a handover is allowed but the other interpreter hasn't had their rest. Putting the reason into words is only tested.
 - Every slide of a spoken segment gets its looking time exactly once, straight before its part. Neither that nor silent reading is ever among the minutes that a turn counts.
 
@@ -116,11 +117,11 @@ Those proofs don't say which file is written or what's in it, that the lock is k
 
 ## What's only tested
 The generated meetings here have up to five short segments and three pauses, with any start time, and varied topics, limits and times for each slide.
-- That the turns are the best by the preferences above. They're compared with a search of every possibility, on generated meetings.
-- The text of the outline and the sheets: each row, heading, range of slides, note on preparation and interpreter's total. On generated meetings, each is compared with a model that goes a minute at a time (src/story.tests), and the three are compared with each other.
+- That the turns are the best by the preferences above, apart from how many are short. They're compared with a search of every possibility, on generated meetings.
+- The text of the outline and the sheets: each row, heading, range of slides, note on preparation or on short turns, and interpreter's total. On generated meetings, each is compared with a model that goes a minute at a time (src/story.tests), and the three are compared with each other.
 - The names, parts, limits and times in the explanation of a failure, and that its advice to shorten the segment, make two of it or add silent reading gets the turns further. Moving the segment, or allowing a handover inside it, may not be enough.
 - That the arrows reach every row of the outline on a short screen.
-- The keys, the forms and undo, and that a meeting comes back unchanged from a form or from its file, and that a file from before there were parts still opens.
+- The keys, the forms and undo, and that a meeting comes back unchanged from a form or from its file, and that a file from before there were parts, or a shortest turn, still opens.
 - Saving and printing, including a full or failing disk, a kill, a power cut, an unreadable file and a second planner on the same folder.
 - That it doesn't crash. Arithmetic and indexes that aren't proved safe are checked as it runs, and the proofs about results cover the calls that return.
 

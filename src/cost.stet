@@ -23,7 +23,7 @@ pub Cost is Ordered
 
 // Gives the cost of any turn in one meeting, in constant time.
 pub type Scorer {
-  shortest_turn: Minutes,
+  pub readonly shortest_turn: Minutes,
   boundaries: List<Boundary>,
   // For each position, how many of the minutes before it that interpreter hasn't prepared for.
   first_unprepared: List<Int>,
@@ -31,6 +31,8 @@ pub type Scorer {
 }
 
 pub fn Scorer.new(meeting: Meeting, spoken: [SpokenMinute]) -> Scorer {
+  claim result.shortest_turn == meeting.shortest_turn
+
   Scorer {
     shortest_turn: meeting.shortest_turn,
     boundaries: spoken.map(minute => minute.boundary),
@@ -55,6 +57,8 @@ fn unprepared_totals(
 
 // Adds a turn to the cost of those before it. `next` has the turn after it, if there is one.
 pub fn Scorer.add_turn(self, before: Cost, turn: Turn, next: Who?) -> Cost {
+  claim result.short_turns == before.short_turns + Int(turn.end - turn.start < @shortest_turn)
+
   unprepared = if turn.who is :first { @first_unprepared[..] } else { @second_unprepared[..] }
   boundary = @boundaries[turn.start]
   shortfall = max(@shortest_turn - turn.length(), 0)

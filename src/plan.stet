@@ -8,7 +8,8 @@ import ./timeline {
   never_overlap,
 }
 import ./turns {
-  Turn, covered, get_furthest, keep_limits, longest_turn, rested_at, shortest_rest, time_at,
+  Turn, covered, get_furthest, have_fewest_short, keep_limits, longest_turn, rested_at,
+  shortest_rest, time_at,
 }
 
 part proofs/plan
@@ -23,6 +24,7 @@ pub type Plan {
   claim are_spoken_minutes(@spoken, @meeting.segments, @slots)
   claim keep_limits(@turns, @spoken, @meeting.team)
   claim get_furthest(@turns, @spoken, @meeting.team)
+  claim have_fewest_short(@turns, @meeting.shortest_turn, @spoken, @meeting.team)
 
 pub fn Plan.new(take meeting: Meeting) -> Plan {
   claim result.meeting == old meeting
@@ -204,6 +206,14 @@ pub proof fn nobody_swaps_inside_an_unbroken_segment(
 pub proof fn looking_time_is_never_interpreted(plan: Plan, minute: SpokenMinute, slot: Slot) {
   require plan.spoken.has(minute), plan.slots.has(slot)
   claim not slot.opens <= minute.at < slot.starts
+}
+
+// Nobody is called up for a short turn if the whole meeting could be signed without one.
+pub proof fn no_turn_is_short_without_need(plan: Plan, rival: List<Turn>, turn: Turn) {
+  require keep_limits(rival, plan.spoken, plan.meeting.team), covered(rival) == plan.spoken.size
+  require every other in rival { other.end - other.start >= plan.meeting.shortest_turn }
+  require plan.turns.has(turn)
+  claim turn.end - turn.start >= plan.meeting.shortest_turn
 }
 
 // Slides are numbered from 1 through their segment.

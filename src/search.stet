@@ -7,7 +7,8 @@ import ./cost { Cost, Scorer }
 import ./meeting { Team, Who }
 import ./timeline { SpokenMinute, is_in_order }
 import ./turns {
-  Turn, are_allowed, covered, get_furthest, keep_limits, longest_turn, rested_at, time_at,
+  Turn, are_allowed, covered, get_furthest, have_fewest_short, keep_limits, longest_turn, rested_at,
+  short_count, time_at,
 }
 
 part proofs/search
@@ -31,19 +32,23 @@ pub fn best_turns(spoken: [SpokenMinute], team: Team, scorer: Scorer) -> List<Tu
   proved require is_in_order(spoken)
   claim keep_limits(result, spoken, team)
   claim get_furthest(result, spoken, team)
+  claim have_fewest_short(result, scorer.shortest_turn, spoken, team)
   claim terminates
 
   var openings = List<List<Opening>>()
   while openings.size < spoken.size {
     // Each opening that's kept can be reached, and none that's needed is missing.
-    invariant are_reached(openings, spoken, team) and are_complete(openings, spoken, team)
+    invariant are_reached(openings, spoken, team) and are_complete(openings, spoken, team, scorer)
+    invariant are_counted(openings, scorer)
 
     openings.push(next_openings(openings, spoken, team, scorer))
   }
 
   (last, end) = best_last_turn(openings, spoken, team, scorer)
-  proof no_turns_pass(end, openings, spoken, team)
-  trace_back(openings, last else return [], end, spoken, team)
+  proof no_turns_pass(end, openings, spoken, team, scorer)
+  link = last else return []
+  proof no_turns_have_fewer_short(link, end, openings, spoken, team, scorer)
+  trace_back(openings, link, end, spoken, team, scorer)
 }
 
 // Returns the openings at the position that follows those in `openings`.
@@ -55,7 +60,8 @@ fn next_openings(
 ) -> List<Opening> {
   proved require openings.size < spoken.size
   claim every opening in result { is_reached(opening, openings.size, openings, spoken, team) }
-  claim misses_none(result, openings.size, openings, spoken, team)
+  claim every opening in result { is_counted(opening, openings.size, openings, scorer) }
+  claim misses_none(result, openings.size, openings, spoken, team, scorer)
 
   end = openings.size
   if spoken[end].boundary is :inside_unbroken { return [] }
@@ -72,25 +78,23 @@ fn next_openings(
   longest = max(team.first.longest_turn, team.second.longest_turn)
   for start in max(end - longest, 0)..end {
     invariant every kept in found { is_reached(kept, end, openings, spoken, team) }
+    invariant every kept in found { is_counted(kept, end, openings, scorer) }
     invariant every done in 0..start {
       every opening in openings[done] {
-        follows_up(found, opening, done, end, :first, spoken, team)
-          and follows_up(found, opening, done, end, :second, spoken, team)
+        follows_up(found, opening, done, end, :first, spoken, team, scorer)
+          and follows_up(found, opening, done, end, :second, spoken, team, scorer)
       }
     }
 
     spec found_before = found
     for index, opening in openings[start] {
       invariant every kept in found { is_reached(kept, end, openings, spoken, team) }
-      invariant every who: Who {
-        every time: Int {
-          if offers(found_before, who, time) { offers(found, who, time) }
-        }
-      }
+      invariant every kept in found { is_counted(kept, end, openings, scorer) }
+      invariant offers_as_much(found, found_before)
 
       invariant every done in 0..index {
-        follows_up(found, openings[start][done], start, end, :first, spoken, team)
-          and follows_up(found, openings[start][done], start, end, :second, spoken, team)
+        follows_up(found, openings[start][done], start, end, :first, spoken, team, scorer)
+          and follows_up(found, openings[start][done], start, end, :second, spoken, team, scorer)
       }
 
       turn = Turn { who: opening.who, start, end }
@@ -126,12 +130,8 @@ fn hand_over(opening: Opening, turn: Turn, next: Who, spoken: [SpokenMinute], te
 
 fn keep_unbeaten(edit found: List<Opening>, opening: Opening) {
   claim every kept in found { kept == opening or (old found).has(kept) }
-  claim offers(found, opening.who, opening.other_rested_at)
-  claim every who: Who {
-    every time: Int {
-      if offers(old found, who, time) { offers(found, who, time) }
-    }
-  }
+  claim offers(found, opening.who, opening.other_rested_at, opening.cost.short_turns)
+  claim offers_as_much(found, old found)
 
   if found.any(rival => is_as_good(rival, opening)) { return }
   found.retain(rival => not is_as_good(opening, rival))
@@ -153,10 +153,44 @@ fn best_last_turn(
   proved require openings.size == spoken.size
   claim none_pass(result.1, openings, spoken, team)
   claim is_last_turn(result.0, result.1, openings, spoken, team)
+  claim if result.0 is some(last) {
+    none_have_fewer(
+      short_through(last, result.1, openings, scorer),
+      result.1,
+      openings,
+      spoken,
+      team,
+      scorer,
+    )
+  }
 
   var best: Link? = none, best_end: Size = 0, best_cost = Cost {}
   for start, here in openings {
+    invariant if best is some(last) {
+      best_cost.short_turns == short_through(last, best_end, openings, scorer)
+    }
+
+    invariant every done in 0..start {
+      every earlier in openings[done] {
+        is_no_better(earlier, done, best_end, best_cost.short_turns, spoken, team, scorer)
+      }
+    }
+
     for index, opening in here {
+      invariant if best is some(last) {
+        best_cost.short_turns == short_through(last, best_end, openings, scorer)
+      }
+
+      invariant every done in 0..start {
+        every earlier in openings[done] {
+          is_no_better(earlier, done, best_end, best_cost.short_turns, spoken, team, scorer)
+        }
+      }
+
+      invariant every done in 0..index {
+        is_no_better(here[done], start, best_end, best_cost.short_turns, spoken, team, scorer)
+      }
+
       end = min(start + team.member(opening.who).longest_turn, spoken.size)
       cost = scorer.add_turn(opening.cost, Turn { who: opening.who, start, end }, none)
       if end > best_end or (end == best_end and cost < best_cost) {
@@ -175,10 +209,13 @@ fn trace_back(
   end: Size,
   spoken: [SpokenMinute],
   team: Team,
+  scorer: Scorer,
 ) -> List<Turn> {
   proved require is_in_order(spoken) and are_reached(openings, spoken, team)
   proved require is_last_turn(last, end, openings, spoken, team)
+  proved require are_counted(openings, scorer)
   claim keep_limits(result, spoken, team) and covered(result) == end
+  claim short_count(result, scorer.shortest_turn) == short_through(last, end, openings, scorer)
 
   var link = last
   var turns: List<Turn> = [Turn { who: opening_at(link, openings).who, start: link.position, end }]
@@ -187,6 +224,9 @@ fn trace_back(
       and covered(turns) == end
       and are_allowed(turns, spoken, team)
     invariant can_follow(turns, openings[link.position][link.index], link.position, spoken)
+    invariant openings[link.position][link.index].cost.short_turns
+        + short_count(turns, scorer.shortest_turn)
+      == short_through(last, end, openings, scorer)
 
     who = opening_at(previous, openings).who
     turns.insert(0, Turn { who, start: previous.position, end: link.position })

@@ -65,3 +65,21 @@ pub spec fn get_furthest(turns: [Turn], spoken: [SpokenMinute], team: Team) -> B
     if keep_limits(rival, spoken, team) { covered(rival) <= covered(turns) }
   }
 }
+
+pub spec fn short_count(turns: [Turn], shortest_turn: Int) -> Int {
+  turns.count(turn => turn.end - turn.start < shortest_turn)
+}
+
+// No turns that keep the limits, and get as far as these, have fewer short ones.
+pub spec fn have_fewest_short(
+  turns: [Turn],
+  shortest_turn: Int,
+  spoken: [SpokenMinute],
+  team: Team,
+) -> Bool {
+  every rival: List<Turn> {
+    if keep_limits(rival, spoken, team) and covered(rival) == covered(turns) {
+      short_count(turns, shortest_turn) <= short_count(rival, shortest_turn)
+    }
+  }
+}

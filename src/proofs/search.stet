@@ -54,9 +54,40 @@ spec fn is_reached(
       == other_rested_after(before, link.position, position, opening.who, spoken, team)
 }
 
-spec fn offers(found: [Opening], who: Who, other_rested_at: Int) -> Bool {
+// How many turns are short, after one more from `opening` at `start` to `end`.
+spec fn short_after(opening: Opening, start: Int, end: Int, scorer: Scorer) -> Int {
+  opening.cost.short_turns + Int(end - start < scorer.shortest_turn)
+}
+
+// The same, for the opening at `link`.
+spec fn short_through(link: Link, end: Int, openings: [List<Opening>], scorer: Scorer) -> Int {
+  if not has_link(openings, link) { return 0 }
+  short_after(openings[link.position][link.index], link.position, end, scorer)
+}
+
+// The opening's cost counts the short turns that lead to it.
+spec fn is_counted(
+  opening: Opening,
+  position: Size,
+  openings: [List<Opening>],
+  scorer: Scorer,
+) -> Bool {
+  link = opening.previous else return opening.cost.short_turns == 0
+  has_link(openings, link)
+    and opening.cost.short_turns == short_through(link, position, openings, scorer)
+}
+
+spec fn offers(found: [Opening], who: Who, other_rested_at: Int, short_turns: Int) -> Bool {
   any opening in found {
-    opening.who == who and opening.other_rested_at <= other_rested_at
+    opening.who == who
+      and opening.other_rested_at <= other_rested_at
+      and opening.cost.short_turns <= short_turns
+  }
+}
+
+spec fn offers_as_much(found: [Opening], before: [Opening]) -> Bool {
+  every kept in before {
+    offers(found, kept.who, kept.other_rested_at, kept.cost.short_turns)
   }
 }
 
@@ -69,9 +100,15 @@ spec fn follows_up(
   next: Who,
   spoken: [SpokenMinute],
   team: Team,
+  scorer: Scorer,
 ) -> Bool {
   not can_hand_over(opening, start, end, next, spoken, team)
-    or offers(found, next, other_rested_after(opening, start, end, next, spoken, team))
+    or offers(
+      found,
+      next,
+      other_rested_after(opening, start, end, next, spoken, team),
+      short_after(opening, start, end, scorer),
+    )
 }
 
 // `found` has every opening that there is at `end`.
@@ -81,17 +118,18 @@ spec fn misses_none(
   openings: [List<Opening>],
   spoken: [SpokenMinute],
   team: Team,
+  scorer: Scorer,
 ) -> Bool {
   if end >= spoken.size or end > openings.size { return false }
   if spoken[end].boundary is :inside_unbroken { return true }
   if end == 0 {
-    return offers(found, :first, spoken[0].at) and offers(found, :second, spoken[0].at)
+    return offers(found, :first, spoken[0].at, 0) and offers(found, :second, spoken[0].at, 0)
   }
 
   every start in 0..end {
     every opening in openings[start] {
-      follows_up(found, opening, start, end, :first, spoken, team)
-        and follows_up(found, opening, start, end, :second, spoken, team)
+      follows_up(found, opening, start, end, :first, spoken, team, scorer)
+        and follows_up(found, opening, start, end, :second, spoken, team, scorer)
     }
   }
 }
@@ -102,8 +140,19 @@ spec fn are_reached(openings: [List<Opening>], spoken: [SpokenMinute], team: Tea
   }
 }
 
-spec fn are_complete(openings: [List<Opening>], spoken: [SpokenMinute], team: Team) -> Bool {
-  every position, here in openings { misses_none(here, position, openings, spoken, team) }
+spec fn are_counted(openings: [List<Opening>], scorer: Scorer) -> Bool {
+  every position, here in openings {
+    every opening in here { is_counted(opening, position, openings, scorer) }
+  }
+}
+
+spec fn are_complete(
+  openings: [List<Opening>],
+  spoken: [SpokenMinute],
+  team: Team,
+  scorer: Scorer,
+) -> Bool {
+  every position, here in openings { misses_none(here, position, openings, spoken, team, scorer) }
 }
 
 // The opening lets the turn at `index` begin, and keeps the other interpreter waiting no longer
@@ -123,22 +172,32 @@ spec fn matches(
     })
 }
 
-// Whatever turns keep the limits, the search has an opening for each of them.
+// Whatever turns keep the limits, the search has an opening for each of them, with no more
+// short turns before it.
 proof fn has_opening_for(
   turns: [Turn],
   index: Int,
   openings: [List<Opening>],
   spoken: [SpokenMinute],
   team: Team,
+  scorer: Scorer,
 ) {
-  require is_in_order(spoken), openings.size == spoken.size, are_complete(openings, spoken, team)
+  require is_in_order(spoken),
+    openings.size == spoken.size,
+    are_complete(openings, spoken, team, scorer)
   require keep_limits(turns, spoken, team), 0 <= index < turns.size
-  claim any opening in openings[turns[index].start] { matches(opening, turns, index, spoken, team) }
+  claim any opening in openings[turns[index].start] {
+    matches(opening, turns, index, spoken, team)
+      and opening.cost.short_turns <= short_count(turns[..index], scorer.shortest_turn)
+  }
+
   decreases index
 
   turn = turns[index]
-  prove misses_none(openings[turn.start], turn.start, openings, spoken, team)
-  if index > 0 { has_opening_for(turns, index - 1, openings, spoken, team) }
+  prove misses_none(openings[turn.start], turn.start, openings, spoken, team, scorer)
+  if index > 0 {
+    has_opening_for(turns, index - 1, openings, spoken, team, scorer)
+  }
 }
 
 // No turn from any opening gets past `end`.
@@ -150,14 +209,80 @@ spec fn none_pass(end: Int, openings: [List<Opening>], spoken: [SpokenMinute], t
   }
 }
 
-proof fn no_turns_pass(end: Int, openings: [List<Opening>], spoken: [SpokenMinute], team: Team) {
-  require is_in_order(spoken), openings.size == spoken.size, are_complete(openings, spoken, team)
+proof fn no_turns_pass(
+  end: Int,
+  openings: [List<Opening>],
+  spoken: [SpokenMinute],
+  team: Team,
+  scorer: Scorer,
+) {
+  require is_in_order(spoken),
+    openings.size == spoken.size,
+    are_complete(openings, spoken, team, scorer)
   require end >= 0, none_pass(end, openings, spoken, team)
   claim every rival: List<Turn> {
     if keep_limits(rival, spoken, team) { covered(rival) <= end }
   } by {
     if rival.size > 0 and keep_limits(rival, spoken, team) {
-      has_opening_for(rival, rival.size - 1, openings, spoken, team)
+      has_opening_for(rival, rival.size - 1, openings, spoken, team, scorer)
+    }
+  }
+}
+
+// A last turn from `opening` stops before `end`, or gets there with no fewer short turns in all.
+spec fn is_no_better(
+  opening: Opening,
+  start: Int,
+  end: Int,
+  short_turns: Int,
+  spoken: [SpokenMinute],
+  team: Team,
+  scorer: Scorer,
+) -> Bool {
+  reach = min(start + longest_turn(opening.who, team), spoken.size)
+  reach < end or (reach == end and short_turns <= short_after(opening, start, end, scorer))
+}
+
+// No turn from any opening gets to `end` with fewer short turns in all.
+spec fn none_have_fewer(
+  short_turns: Int,
+  end: Int,
+  openings: [List<Opening>],
+  spoken: [SpokenMinute],
+  team: Team,
+  scorer: Scorer,
+) -> Bool {
+  every start, here in openings {
+    every opening in here {
+      is_no_better(opening, start, end, short_turns, spoken, team, scorer)
+    }
+  }
+}
+
+proof fn no_turns_have_fewer_short(
+  last: Link,
+  end: Int,
+  openings: [List<Opening>],
+  spoken: [SpokenMinute],
+  team: Team,
+  scorer: Scorer,
+) {
+  require is_in_order(spoken),
+    openings.size == spoken.size,
+    are_complete(openings, spoken, team, scorer)
+
+  spec fewest = short_through(last, end, openings, scorer)
+
+  require end > 0, none_pass(end, openings, spoken, team)
+  require none_have_fewer(fewest, end, openings, spoken, team, scorer)
+
+  claim every rival: List<Turn> {
+    if keep_limits(rival, spoken, team) and covered(rival) == end {
+      fewest <= short_count(rival, scorer.shortest_turn)
+    }
+  } by {
+    if rival.size > 0 and keep_limits(rival, spoken, team) {
+      has_opening_for(rival, rival.size - 1, openings, spoken, team, scorer)
     }
   }
 }
