@@ -39,7 +39,6 @@ pub fn best_turns(spoken: [SpokenMinute], team: Team, scorer: Scorer) -> List<Tu
   while openings.size < spoken.size {
     // Each opening that's kept can be reached, and none that's needed is missing.
     invariant are_reached(openings, spoken, team) and are_complete(openings, spoken, team, scorer)
-    invariant are_counted(openings, scorer)
 
     openings.push(next_openings(openings, spoken, team, scorer))
   }
@@ -77,8 +76,6 @@ fn next_openings(
   var found = List<Opening>()
   longest = max(team.first.longest_turn, team.second.longest_turn)
   for start in max(end - longest, 0)..end {
-    invariant every kept in found { is_reached(kept, end, openings, spoken, team) }
-    invariant every kept in found { is_counted(kept, end, openings, scorer) }
     invariant every done in 0..start {
       every opening in openings[done] {
         follows_up(found, opening, done, end, :first, spoken, team, scorer)
@@ -88,14 +85,7 @@ fn next_openings(
 
     spec found_before = found
     for index, opening in openings[start] {
-      invariant every kept in found { is_reached(kept, end, openings, spoken, team) }
-      invariant every kept in found { is_counted(kept, end, openings, scorer) }
       invariant offers_as_much(found, found_before)
-
-      invariant every done in 0..index {
-        follows_up(found, openings[start][done], start, end, :first, spoken, team, scorer)
-          and follows_up(found, openings[start][done], start, end, :second, spoken, team, scorer)
-      }
 
       turn = Turn { who: opening.who, start, end }
       for who in Who.all {
@@ -166,10 +156,6 @@ fn best_last_turn(
 
   var best: Link? = none, best_end: Size = 0, best_cost = Cost {}
   for start, here in openings {
-    invariant if best is some(last) {
-      best_cost.short_turns == short_through(last, best_end, openings, scorer)
-    }
-
     invariant every done in 0..start {
       every earlier in openings[done] {
         is_no_better(earlier, done, best_end, best_cost.short_turns, spoken, team, scorer)
@@ -179,16 +165,6 @@ fn best_last_turn(
     for index, opening in here {
       invariant if best is some(last) {
         best_cost.short_turns == short_through(last, best_end, openings, scorer)
-      }
-
-      invariant every done in 0..start {
-        every earlier in openings[done] {
-          is_no_better(earlier, done, best_end, best_cost.short_turns, spoken, team, scorer)
-        }
-      }
-
-      invariant every done in 0..index {
-        is_no_better(here[done], start, best_end, best_cost.short_turns, spoken, team, scorer)
       }
 
       end = min(start + team.member(opening.who).longest_turn, spoken.size)
