@@ -12,10 +12,12 @@ def sizes(parts):
     return written[0] if len(parts) == 1 else {"stet_version": 2, "parts": written}
 
 
-def check(name, segments, limits, is_unbroken=False):
-    """Each segment is a list of (minutes, slides), and each interpreter's limits are (turn, rest)."""
+def check(name, segments, limits, is_unbroken=False, shortest_turn=1):
+    """Each segment is a list of (minutes, slides), and each interpreter's limits are (turn, rest).
+    Returns the lengths of the turns."""
     os.mkdir(name)
     meeting = {
+        "shortest_turn": shortest_turn,
         "team": {
             who: {"name": who, "longest_turn": turn, "shortest_rest": rest, "prepared_topics": [who]}
             for who, (turn, rest) in limits.items()
@@ -40,6 +42,7 @@ def check(name, segments, limits, is_unbroken=False):
     spoken = sum(minutes for parts in segments for minutes, _ in parts)
     assert sum(int(length) for _, length in turns) == spoken, name
     assert all(int(length) <= limits[who][0] for who, length in turns), name
+    return [int(length) for _, length in turns]
 
 
 check("many-segments", [[(5, 1)]] * 20_000, {"first": (20, 10), "second": (25, 15)})
@@ -54,3 +57,12 @@ check("most-choices-of-pause", [most_parts], {"first": (1440, 1), "second": (144
 
 # The last 442 parts have no looking time between them, so they take one whole turn.
 check("unbroken-parts", [most_parts] * 20, {"first": (442, 1), "second": (441, 1)}, is_unbroken=True)
+
+usual = {"first": (20, 10), "second": (25, 15)}
+assert min(check("long-turns", [most_parts] * 100, usual, shortest_turn=20)) >= 20
+
+# Every turn is short, so there are as few as can cover 144,000 minutes.
+assert len(check("all-turns-short", [most_parts] * 100, usual, shortest_turn=1440)) == 6400
+
+widest = {"first": (1440, 1), "second": (1440, 1440)}
+assert check("largest-shortest-turn", [most_parts] * 2, widest, shortest_turn=1440) == [1440, 1440]
