@@ -230,34 +230,65 @@ fn score(turns: [Turn], minutes: [ModelMinute], meeting: Meeting) -> List<Int> {
   ]
 }
 
+// What can follow some turns depends only on where each interpreter's last one ended. This has the
+// best score that's been tried for each such pair of ends.
+type Tried = Map<List<Int>, List<Int>>
+
 // Lowers `best` to the score of the best turns that begin with these.
-fn try_all(turns: [Turn], edit best: List<Int>, minutes: [ModelMinute], meeting: Meeting) {
+fn try_all(
+  turns: [Turn],
+  edit best: List<Int>,
+  edit tried: Tried,
+  minutes: [ModelMinute],
+  meeting: Meeting,
+) {
   so_far = score(turns, minutes, meeting)
   if so_far < best { best = so_far }
 
   // More turns can only add to the rest of the score.
   if best[0] == 0 and so_far[1..] >= best[1..] { return }
 
+  ends = Who.all.map(who => Int(turns.last_where(turn => turn.who == who)?.end else 0))
+  if tried.get(ends) is some(earlier) and earlier <= so_far { return }
+  tried[ends] = so_far
+
   start = turns.last()?.end else 0
   for end in reverse start + 1..minutes.size + 1 {
     for who in Who.all {
       turn = Turn { who, start, end }
       if is_next_turn(turns, turn, minutes, meeting.team) {
-        try_all(turns + [turn], edit best, minutes, meeting)
+        try_all(turns + [turn], edit best, edit tried, minutes, meeting)
       }
     }
   }
 }
 
-test "the turns keep the limits, and no others get further or are better" (small: SmallMeeting) {
-  meeting = Meeting { ..small.meeting(), shortest_turn: each(1, Int(small.shortest_turn)) }
+fn expect_best_turns(meeting: Meeting) {
   turns = turns_for(meeting)
   minutes = model_minutes(meeting)
   for index, turn in turns {
     expect is_next_turn(turns[..index], turn, minutes, meeting.team)
   }
 
-  var best = score([], minutes, meeting)
-  try_all([], edit best, minutes, meeting)
+  var best = score([], minutes, meeting), tried: Tried = Map()
+  try_all([], edit best, edit tried, minutes, meeting)
   expect score(turns, minutes, meeting) == best
+}
+
+test "the turns keep the limits, and no others get further or are better" (small: SmallMeeting) {
+  expect_best_turns(Meeting { ..small.meeting(), shortest_turn: each(1, Int(small.shortest_turn)) })
+}
+
+test "the turns are the best when there are many, and all of them are short" {
+  var meeting = meeting_of([
+    divided(:demonstration, [(4, 3), (4, 2)]),
+    segment(:talk, 4, slides: 2),
+    segment(:demonstration, 4, slides: 2),
+    divided(:talk, [(4, 0), (4, 2), (4, 2)]),
+    segment(:demonstration, 4, is_unbroken: true, slides: 2),
+  ])
+  (meeting.shortest_turn, meeting.seconds_per_slide) = (4, 2)
+  (meeting.team.first.longest_turn, meeting.team.second.longest_turn) = (3, 2)
+  for who in Who.all { meeting.team.member(who).shortest_rest = 1 }
+  expect_best_turns(meeting)
 }
