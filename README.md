@@ -96,24 +96,30 @@ These hold for every plan that the program makes (src/plan.stet, with the limits
 - The interpreters never swap inside an unbroken segment. A turn begins inside one only at a pause, with the interpreter who was already signing.
 - The turns run from the first spoken minute with no gap or overlap. None is longer than its interpreter's longest turn, and nobody begins one before they've had their rest.
 - If any turns on whole minutes can cover the meeting within those limits, the plan's do. If none can, the failure is placed at the first minute that none can reach.
-- No turn is under the shortest turn, if any turns within those limits can get as far without a short one. Otherwise no such turns have fewer short ones than the plan's. A turn's length is its spoken minutes alone.
-- The reason for a failure is true. Either the segment is unbroken and too long for both, even with rests at its pauses, or it's unbroken and no turns could have anyone who could sign all of it ready at its start, or a handover is allowed but the other interpreter hasn't had their rest. Putting the reason into words is only tested.
-- Every slide of a spoken segment gets its looking time exactly once, straight before its part. Neither that nor silent reading is ever among the minutes that a turn counts.
+- No turn is under the shortest turn, unless the limits force it, and then as few as possible are. If the meeting fails, this is about the turns up to the failure. A turn's length is all its spoken minutes, even those on either side of a long silence.
+- The reason for a failure is true. It's one of these three:
+  - The segment is unbroken and too long for both interpreters, even with rests at its pauses.
+  - The segment is unbroken, and nobody who could sign all of it can be ready when it starts.
+  - A handover is allowed there, but the other interpreter hasn't had their rest.
+- Every slide of a spoken segment gets its looking time exactly once, straight before its part. Looking time and silent reading never count toward a turn's length.
 
-Marking or removing a pause never changes a segment's spoken minutes or its slides (src/meeting.stet). That `s` and `j` do so at the selected part is only tested.
+Marking or removing a pause never changes a segment's spoken minutes or its slides (src/meeting.stet). That `s` and `j` add or remove the pause where you asked is only tested.
 
 The outline and both sheets take their lines from one running order (src/stretches.stet):
 - It fills the meeting with no gap or overlap, and gives each minute to the looking time, the reading or the turn that the plan has there. It marks just the starts of turns and the handovers that the plan has.
 - It never has anyone signing during looking time or silent reading, or taking over partway through an unbroken segment. It has an interpreter for every spoken minute up to a failure, and for none after it.
 
-Those proofs stop at the running order. Turning it into text and times of day is only tested.
+Turning the running order and a failure's reason into words and times of day is only tested.
 
 For the meeting's file (src/main.stet, src/folder.stet and src/app.stet):
-- No meeting is saved until the folder's lock has been taken, and after that the file has been read as a valid meeting or found to be missing. `--print` changes no file.
-- `save_changes` records a change as saved only once the write has succeeded.
-- Each of `App`'s actions that changes the meeting gives it a new revision. `autosave` either saves a new revision or sets the warning, and never clears that warning while a change is unsaved.
+- Before it saves a meeting, the planner locks the folder, and then reads meeting.json. It saves only if that file held a valid meeting or was missing.
+- A change counts as saved only once the write has succeeded.
+- Autosave notices each change to the meeting, including an undo, and either saves it or sets the "Not saved" warning. It never clears that warning while a change is unsaved.
+- `--print` changes no file.
 
-Those proofs don't say which file is written or what's in it, that the lock is kept, that `autosave` runs after each key, or that its warning is drawn. Those are only tested.
+It's only tested that the right text goes into the right file, that the lock is kept, that autosave runs after each key, and that its warning appears and stays on the screen.
+
+The folder is locked and read just once, when the planner opens. If you then move or rename it, and another meeting takes its name, the open planner saves over that meeting without warning (see REVIEWS.md). So quit before you move a folder.
 
 ## What's only tested
 The generated meetings here have up to five short segments and three pauses, with any start time, and varied topics, limits and times for each slide.
