@@ -32,3 +32,46 @@ Not in the notes: on a very small screen, such as 60 by 12, the key hints leave 
 - **Speed:** 150 day-long meetings, with limits and shortest turns from 1 to 1,440. The slowest took 0.6 s.
 - **The screen, in a real terminal:** bursts of keys, pasting, command keys and clicks while a form is open, undoing everything, long and Japanese titles, small screens, Ctrl-C and a closed terminal.
 - **Files:** empty, cut short, doubled, with a byte-order mark, repeated or unknown fields, other versions, escape codes and bad shortest turns. Also a second planner through a link to the folder, a meeting.json that links out of its folder (it's refused), and a full standard output.
+
+## 2027-01-07, a second look (fc485de)
+I found two more ways to lose a meeting, both through a symbolic link, and one small bug in matching topics. The code hasn't changed since the review above, so its bug is still open.
+
+### Bug: two planners can have one meeting open, and one saves over the other
+1. Run `mkdir team`, `cp -r example team/jan` and `ln -s jan/meeting.json team/meeting.json`, so that `team` stands for this month's meeting.
+2. Run `handover team`, and in another terminal `handover team/jan`. Both open.
+3. In the second, add a 9-minute talk, "Budget", and quit. `handover team --print agenda` lists it.
+4. In the first, press `+` and then `q`.
+
+**The right answer:** "Budget" survives, or the second planner is refused with "that meeting is open in another planner". NOTES.md says "I don't lose my outline" (rule 7). Nothing was moved or changed by hand while a planner was open.
+
+**What it did:** "Budget" is gone from team/jan/meeting.json. Neither planner gave a warning, and both exited with 0.
+
+### Bug: an open planner saves over another meeting when a link to its folder is repointed
+This is a near relation of the first review's bug. But no folder is moved, so README.md's advice to "quit before you move a folder" doesn't prevent it.
+1. Run `cp -r example w1` and `ln -s w1 current`. Have another meeting, titled "Budget", in `w2`.
+2. Run `handover current`, and leave it open.
+3. In another terminal, run `ln -sfn w2 current`.
+4. In the planner, press `+` and then `q`.
+
+**The right answer:** w2 is left alone, and the change is saved in w1 or reported as not saved (rule 7).
+
+**What it did:** w2/meeting.json now holds "Storage design review", and "Budget" is gone for good. There was no warning, and it exited with 0.
+
+### Small bug: a Turkish topic doesn't match itself in other capitals
+1. In a new meeting, add a 15-minute talk "İzin", 10 minutes of reading, and a 15-minute talk "izin".
+2. Select the first talk, and press `2`.
+
+**The right answer:** Second has prepared for both talks and signs both, as happens with "Leave" and "leave". NOTES.md says that preparation belongs to the topic "whatever its capitals", and İ is the Turkish capital of i.
+
+**What it did:** the later talk shows nobody as prepared, and goes to First with no note on the turn sheet. "Işık" and "IŞIK" don't match either. The German, Greek and French topics that I tried did.
+
+### For the owner to decide
+The first review's list still stands. I have one thing to add.
+- **Spaces inside a topic count.** With two spaces between its words, it's a different topic from the same words with one, so preparation for one doesn't cover the other.
+
+### What I tried
+- **Editing:** 300 sessions of 70 random actions in the built program, with every form, undo, canceled forms, resizing down to no rows, and Persian, Japanese and emoji text. I compared the saved file with a model of my own, and `p`'s sheets with `--print`. None panicked, and 299 agreed. In the other, an arrow left the selection one place off, and five reruns agreed. It seems to have arrived while the screen was tiny, where the arrows go a screenful at a time, as NOTES.md says. Doing that by hand had the same effect.
+- **Older planners:** on 3,000 meetings of up to 22 segments, both sheets match the build from before the shortest turn, byte for byte (rule 11). The 1,500 with no parts also match the build from before parts, and print the same from either layout of the file.
+- **Changing one thing:** in those meetings, neither a shortest turn nor swapping the interpreters moved a failure, and looser limits never brought one forward. In all 1,095 that failed, the advice to shorten, split or add reading got past the failure.
+- **The terminal:** the wheel, paging keys and resizing while a form is open, Ctrl-Z and `fg` with a field half typed, and the "Not saved" warning on small screens.
+- **Folders:** one meeting's folder inside another's with both open, one deleted while open, dangling links, an agenda.txt that links to meeting.json (it's refused), odd and non-UTF-8 names, options in any order, and a private meeting.json (it stays private).
