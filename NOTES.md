@@ -1,7 +1,7 @@
 # Notes
 
 ## Open questions about the spec
-- What should happen when the interpreters' limits can only be kept with a turn that's under the shortest turn? A 3-minute meeting with a shortest turn of 5 is one case, and an unbroken talk that fills a whole turn before a 2-minute wrap-up is another. The ticket says that no turn is shorter, but rule 3 says that such an order gets turns, and the ticket doesn't name that rule. So rule 3 is kept, and the planner says that a turn is short. Should such a meeting fail instead?
+None.
 
 ## Rules that must always hold
 1. The interpreters never swap in the middle of something that I marked unbroken, even at one of its pauses.
@@ -32,6 +32,7 @@
 - Deleting a part takes its minutes and slides with it. The next part of that segment is selected, or else the one before.
 - A change is refused, with a reason, if it would leave a part with no minutes, divide silent reading, or take a segment's totals out of range.
 - Silence counts as rest. After a silence as long as their shortest rest, the same interpreter may start a new turn. A shorter one leaves the turn running.
+- A turn counts its spoken minutes on both sides of a silence, however long, since nobody changes places there.
 - All of a demonstration counts as interpreting time, since someone may speak at any point of it.
 - Silent reading gets no looking time, since nothing is being discussed.
 - Only the first failure is shown. The turns up to it are shown and printed too, and both sheets then carry a warning.
