@@ -1,4 +1,5 @@
 // These tests run the real main on a simulated machine.
+import file_details
 import json
 import sim
 import extra/tui
@@ -366,5 +367,118 @@ test "a print that's cut off never leaves the sheets of two different plans" wit
     after: List<Text?> = Sheet.all.map(sheet => some(sheets.text(sheet, Plan.new(changed))))
     if screen(process).contains("Printed") { expect printed() == after }
     expect printed() == before or printed() == after or printed()[1] == folder.unfinished_sheet
+  })
+}
+
+// The user does these in another terminal.
+
+fn rename(from: Path, to: Path) {
+  scenarios.main_host().run_function(() => io.rename(from, to))
+}
+
+// As `ln -sfn` does.
+fn link(target: Path, at: Path) {
+  scenarios.main_host().run_function(() => {
+    io.remove(at)
+    file_details.make_symlink(target, at)
+  })
+}
+
+fn files_in(name: Str) -> List<Text?> {
+  ["meeting.json", "agenda.txt", "turns.txt"].map(file => read_file("{name}/{file}"))
+}
+
+// Puts another meeting and its sheets in a folder, and returns the three files.
+fn write_budget(name: Str) -> List<Text?> {
+  write_file("{name}/meeting.json", `{"title": "Budget"}`)
+  for sheet in Sheet.all {
+    write_file("{name}/{sheet.file_name}", "The budget's {sheet.name}")
+  }
+
+  files_in(name)
+}
+
+// Whether the folder holds the example, with a minute more of "Welcome".
+fn has_longer_welcome(name: Str) -> Bool {
+  var longer = review()
+  longer.segments[0].parts[0].minutes = 5
+  read_file("{name}/meeting.json") == folder.to_json(longer)
+}
+
+fn has_its_sheets(name: Str) -> Bool {
+  Sheet.all.all(sheet => {
+    read_file("{name}/{sheet.file_name}") == run_command("{name} --print {sheet.name}").stdout
+  })
+}
+
+fn quit(process: HostProcess) {
+  process.type_text("q")
+  expect process.wait_for_exit(1s) == 0
+}
+
+test "a change follows a renamed folder, and spares a new meeting with its name" with scenarios {
+  with_review(() => {
+    first = open_review()
+    rename("review", "last-week")
+    second = start_command("review", has_terminal: true)
+    press(second, "aBudget\t\t40\r", "Budget   ")
+    quit(second)
+    budget = files_in("review")
+
+    press(first, "+", "10:00 to 11:27")
+    quit(first)
+    expect files_in("review") == budget
+    expect has_longer_welcome("last-week")
+  })
+}
+
+test "the sheets follow a renamed folder, and spare a meeting that takes its name" with scenarios {
+  with_review(() => {
+    budget = write_budget("budget")
+    process = open_review()
+    rename("review", "last-week")
+    press(process, "+", "10:00 to 11:27")
+    rename("budget", "review")
+    scenarios.wait(5s)
+    expect files_in("review") == budget
+
+    press(process, "p", "Printed agenda.txt and turns.txt beside the meeting, which is no longer")
+    quit(process)
+    expect files_in("review") == budget
+    expect has_longer_welcome("last-week") and has_its_sheets("last-week")
+  })
+}
+
+test "a meeting that's opened through a link stays open if the link is repointed" with scenarios {
+  with_review(() => {
+    budget = write_budget("budget")
+    link("review", "current")
+    process = start_command("current", has_terminal: true)
+    press(process, "", "Storage design review")
+    is_repointed = each(false, true)
+    if is_repointed { link("budget", "current") }
+    press(process, "+p", "Printed")
+    expect files_in("budget") == budget
+    expect screen(process)
+      .contains(if is_repointed { "no longer in current." } else { "txt in current." })
+    quit(process)
+    expect has_longer_welcome("review") and has_its_sheets("review")
+  })
+}
+
+test "if its folder is deleted, a change is reported and spares the next meeting there"
+    with scenarios {
+  with_review(() => {
+    process = open_review()
+    scenarios.main_host().run_function(() => io.remove_tree("review"))
+    press(process, "+", "Not saved")
+    budget = write_budget("review")
+    scenarios.wait(5s)
+    expect files_in("review") == budget
+
+    press(process, "p", "Not printed")
+    process.type_text("q")
+    expect process.wait_for_exit(1s) == 1 and files_in("review") == budget
+    expect process.terminal_output().contains(`"title": "Next steps"`)
   })
 }
