@@ -482,3 +482,53 @@ test "if its folder is deleted, a change is reported and spares the next meeting
     expect process.terminal_output().contains(`"title": "Next steps"`)
   })
 }
+
+// `team` stands for January's meeting, which is the example.
+fn with_team(scene: fn()) {
+  scenarios.run(main, autostart: false, files: [("team/jan/meeting.json", review_json)], () => {
+    link("jan/meeting.json", "team/meeting.json")
+    scene()
+  })
+}
+
+test "a meeting can't be opened a second time through a link to its file" with scenarios {
+  with_team(() => {
+    is_link_first = each(false, true)
+    first = start_command(if is_link_first { "team" } else { "team/jan" }, has_terminal: true)
+    scenarios.wait(1s)
+    second = start_command(if is_link_first { "team/jan" } else { "team" }, has_terminal: true)
+    (linked, direct) = if is_link_first { (first, second) } else { (second, first) }
+    linked.type_text("+")
+    expect linked.wait_for_exit(1s) == 1
+    expect linked.terminal_output().contains("meeting.json is a link")
+    expect read_file("team/jan/meeting.json") == review_json
+
+    press(direct, "", "Storage design review")
+    for name in ["team", "team/jan"] {
+      expect run_command("{name} --print agenda")
+        == CommandResult { stdout: sheets.text(:agenda, Plan.new(review())) }
+    }
+
+    quit(direct)
+  })
+}
+
+test "a save doesn't follow a meeting.json that's pointed at another meeting" with scenarios {
+  with_team(() => {
+    february = write_budget("team/feb")
+    is_link_at_start = each(true, false)
+    if not is_link_at_start {
+      scenarios.remove_file("team/meeting.json")
+      write_file("team/meeting.json", review_json)
+    }
+
+    process = start_command("team", has_terminal: true)
+    scenarios.wait(1s)
+    link("feb/meeting.json", "team/meeting.json")
+    process.type_text("+q")
+    exit_code = process.wait_for_exit(1s)
+    expect files_in("team/feb") == february and exit_code == 1
+    expect process.terminal_output()
+      .contains(if is_link_at_start { "meeting.json is a link" } else { `"title": "Next steps"` })
+  })
+}
