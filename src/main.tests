@@ -532,3 +532,111 @@ test "a save doesn't follow a meeting.json that's pointed at another meeting" wi
       .contains(if is_link_at_start { "meeting.json is a link" } else { `"title": "Next steps"` })
   })
 }
+
+// Two meetings are kept in the three folders team/a, team/b and team/c. `current` links to one of
+// those, and team/meeting.json to the file in one.
+table Shelf | path: Path | file_in_team: Path {
+  a         | "team/a"   | "a/meeting.json"
+  b         | "team/b"   | "b/meeting.json"
+  c         | "team/c"   | "c/meeting.json"
+}
+
+type Which = one | other
+type Route = shelf(Shelf) | linked_folder | linked_file
+
+type Step =
+  | open(Route)
+  | move_to_free_shelf(Which)
+  | swap_shelves
+  | repoint_folder(Shelf)
+  | repoint_file(Shelf)
+  | quit(Which)
+
+// What should be true of one of the two meetings.
+data Kept { meeting: Meeting, shelf: Shelf, is_printed: Bool = false, planner: HostProcess? = none }
+
+data Office { kept: List<Kept>, folder_link: Shelf = :a, file_link: Shelf = :a }
+
+fn Office.move(edit self, which: Which) {
+  free = Shelf.all.first_where(shelf => not @kept.any(kept => kept.shelf == shelf))
+    else panic("there are more shelves than meetings")
+  rename(@kept[Int(which)].shelf.path, free.path)
+  @kept[Int(which)].shelf = free
+}
+
+fn Office.open(edit self, route: Route) {
+  (name, shelf) = match route {
+    :shelf(named) => ("team/{named.name}", named)
+    :linked_folder => ("current", @folder_link)
+    :linked_file => ("team", @file_link)
+  }
+
+  edit kept = @kept.first_where(found => found.shelf == shelf) else return
+  process = start_command(name, has_terminal: true)
+  if process.wait_for_exit(1s) is some(exit_code) {
+    expect exit_code == 1 and (kept.planner is not none or route is :linked_file)
+  } else {
+    expect kept.planner is none and screen(process).contains(kept.meeting.title)
+    kept.planner = process
+  }
+}
+
+fn Office.take_step(edit self, step: Step) {
+  match step {
+    :open(route) => @open(route)
+    :move_to_free_shelf(which) => @move(which)
+    :swap_shelves => for which in [Which.one, Which.other, Which.one] { @move(which) }
+    :repoint_folder(shelf) => {
+      link(shelf.path, "current")
+      @folder_link = shelf
+    }
+    :repoint_file(shelf) => {
+      link(shelf.file_in_team, "team/meeting.json")
+      @file_link = shelf
+    }
+    :quit(which) => quit(@kept[Int(which)].planner.take() else return)
+  }
+}
+
+fn Kept.change_and_print(edit self) {
+  planner = @planner else return
+  @meeting.segments[0].parts[0].minutes += 1
+  @is_printed = true
+  planner.type_text("+p")
+}
+
+fn Kept.files(self) -> List<Text?> {
+  [some(folder.to_json(@meeting))] + Sheet.all.map(sheet => if @is_printed {
+    some(sheets.text(sheet, Plan.new(@meeting)))
+  } else {
+    none
+  })
+}
+
+test "however names change, each meeting has one planner, and just its own changes and sheets" (
+  steps: [Step; 12],
+) with scenarios {
+  meeting = case_of([segment(:talk, 1)])
+  var office = Office {
+    kept: [
+      Kept { meeting: Meeting { ..meeting, title: "Hiring" }, shelf: :a },
+      Kept { meeting: Meeting { ..meeting, title: "Budget" }, shelf: :b },
+    ],
+  }
+
+  scenarios.run(main, autostart: false, () => {
+    for kept in office.kept {
+      write_file("team/{kept.shelf.name}/meeting.json", folder.to_json(kept.meeting))
+    }
+
+    office.take_step(:repoint_folder(:a))
+    office.take_step(:repoint_file(:a))
+    office.take_step(:open(each(Route.shelf(:a), Route.linked_folder, Route.linked_file)))
+    for step in steps {
+      office.take_step(step)
+      for edit kept in office.kept { kept.change_and_print() }
+      scenarios.wait(100ms)
+      for kept in office.kept { expect files_in("team/{kept.shelf.name}") == kept.files() }
+    }
+  })
+}
