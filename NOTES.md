@@ -1,7 +1,8 @@
 # Notes
 
 ## Open questions about the spec
-None.
+- Is a file that's copied or moved over an open meeting.json another meeting (rule 12), or a change made by hand? The planner can't tell it from an editor's save, so it counts as a change made by hand, and the next save replaces it.
+- Are two hard links to a meeting.json one meeting (rule 13)? They count as two copies, since a save replaces only its own folder's file. So both can be open, and neither planner loses work.
 
 ## Rules that must always hold
 1. The interpreters never swap in the middle of something that I marked unbroken, even at one of its pauses.
@@ -15,6 +16,8 @@ None.
 9. No turn is shorter than my shortest turn, not even the first or the last, unless rule 3 can't be kept without one.
 10. Looking time and silent reading never help a turn to reach the shortest length.
 11. With a shortest turn of 1, every meeting gets the same turns and sheets as before there was a shortest turn.
+12. A planner never saves or prints over a meeting other than the one that it opened.
+13. Two planners never edit one meeting at once, whatever names they reach it by.
 
 ## Other rules
 - Each interpreter states two limits: their longest turn, and the shortest rest between two of their own turns.
@@ -43,5 +46,6 @@ None.
 - agenda.txt and turns.txt change only when p is pressed, so they don't follow later edits. If printing stops halfway, turns.txt says so in place of the turns, so that it never disagrees with agenda.txt.
 - In the outline, ↑ and ↓ go through a segment or part that's taller than the screen a screenful at a time, and it stays selected meanwhile.
 - Undo goes back to when the planner was opened.
-- Only one planner can have a folder open, though `--print` works meanwhile. Changes made to meeting.json by hand while it's open are overwritten at the next save.
+- A second planner on a meeting is refused and exits with 1, though `--print` works meanwhile.
+- `p` names the folder that it printed in, or says that the meeting is no longer there. It prints nothing through a sheet that's a symbolic link.
 - A save that fails is tried again every two seconds. If it still fails at the end, the meeting is printed as JSON, and the program exits with 1, or by the signal if one stopped it.

@@ -64,6 +64,13 @@ A handover inside a part or an undivided segment is *in mid-flow*. Of all the tu
 
 The shortest turn never makes a meeting fail. If the limits can't be kept without short turns, you get as few as possible, and they're as long as possible. The screen and the turn sheet then say so, unless they have a failure to show.
 
+## Moved folders and links
+A planner stays with the folder that it opened, and you can open that through a link.
+- If you rename or move the folder, or repoint the link, your changes are still saved in the meeting that you opened, and `p` prints beside it. Whatever has the name by then is left alone.
+- If you delete the folder, or move it to another disk, the screen says "Not saved" or "Not printed". A meeting that isn't saved is printed when you quit.
+- A folder whose meeting.json is a symbolic link can't be edited, so open the folder that the link leads to. `--print` works on both. If meeting.json becomes such a link while it's open, the screen says "Not saved".
+- A change made by hand to an open meeting.json is replaced at the next save. So is a file that you copy or move over it.
+
 ## The shortest turn in the meeting's file
 It's `shortest_turn`, at the top level of meeting.json, and is a whole number of minutes from 1 to 1,440. A file with any other value is refused and left alone.
 
@@ -113,13 +120,12 @@ Turning the running order and a failure's reason into words and times of day is 
 
 For the meeting's file (src/main.stet, src/folder.stet and src/app.stet):
 - Before it saves a meeting, the planner locks the folder, and then reads meeting.json. It saves only if that file held a valid meeting or was missing.
+- It opens just one folder for changes. Every save and print goes through that open folder, and never looks the folder up by its name again.
 - A change counts as saved only once the write has succeeded.
 - Autosave notices each change to the meeting, including an undo, and either saves it or sets the "Not saved" warning. It never clears that warning while a change is unsaved.
 - `--print` changes no file.
 
-It's only tested that the right text goes into the right file, that the lock is kept, that autosave runs after each key, and that its warning appears and stays on the screen.
-
-The folder is locked and read just once, when the planner opens. If you then move or rename it, and another meeting takes its name, the open planner saves over that meeting without warning (see REVIEWS.md). So quit before you move a folder.
+It's only tested that the right text goes into the right file, that the lock is kept, that the open folder stays the same one when names change, that no link inside it is followed, that autosave runs after each key, and that its warning appears and stays on the screen.
 
 ## What's only tested
 The generated meetings here have up to five short segments and three pauses, with any start time, and varied topics, limits and times for each slide.
@@ -128,7 +134,7 @@ The generated meetings here have up to five short segments and three pauses, wit
 - The names, parts, limits and times in the explanation of a failure, and that its advice to shorten the segment, make two of it or add silent reading gets the turns further. Moving the segment, or allowing a handover inside it, may not be enough.
 - That the arrows reach every row of the outline on a short screen.
 - The keys, the forms and undo, and that a meeting comes back unchanged from a form or from its file, and that a file from before there were parts, or a shortest turn, still opens.
-- Saving and printing, including a full or failing disk, a kill, a power cut, an unreadable file and a second planner on the same folder.
+- Saving and printing, including a full or failing disk, a kill, a power cut, an unreadable file and a second planner on the same meeting. Generated runs move folders and repoint links under two open planners, and check each meeting's files after every step.
 - That it doesn't crash. Arithmetic and indexes that aren't proved safe are checked as it runs, and the proofs about results cover the calls that return.
 
 The ranges of numbers are checked when they're typed or read from the file.

@@ -5,14 +5,14 @@ import ./samples { talk_in_three_parts }
 with Fs, Disk, FileInfo, FileControl = FakeDisk.new()
 
 test "any meeting that's saved is loaded as it was" (meeting: Meeting) {
-  _lock = reserve("review")
-  expect load("review") is none
-  save("review", meeting)
-  expect load("review") == meeting
+  reserved = reserve("review")
+  expect load(reserved) is none
+  save(reserved, meeting)
+  expect load(reserved) == meeting
 }
 
 test "a segment that was saved before there were parts is undivided" {
-  _lock = reserve("review")
+  reserved = reserve("review")
   io.save(
     "review/meeting.json",
     `{"segments": [{"title": "Failover, live", "kind": "demonstration", "minutes": 1440,`
@@ -26,24 +26,24 @@ test "a segment that was saved before there were parts is undivided" {
     parts: [Part { minutes: 1440, slides: 999 }],
   }
 
-  expect load("review") == Meeting { segments: [expected] }
+  expect load(reserved) == Meeting { segments: [expected] }
 }
 
 test "parts are read as README.md shows them" {
-  _lock = reserve("review")
+  reserved = reserve("review")
   io.save(
     "review/meeting.json",
     `{"segments": [{"stet_version": 2, "title": "talk", "kind": "talk", "topic": "talk",`
       + ` "is_unbroken": false, "parts": [{"minutes": 14, "slides": 5},`
       + ` {"heading": "Eviction", "minutes": 10, "slides": 7}, {"minutes": 16, "slides": 6}]}]}`,
   )
-  expect load("review")?.segments == talk_in_three_parts().segments
+  expect load(reserved)?.segments == talk_in_three_parts().segments
 }
 
 test "the shortest turn is read as README.md shows it, and is 1 if it's left out" {
-  _lock = reserve("review")
+  reserved = reserve("review")
   io.save("review/meeting.json", `{"title": "Standup", "shortest_turn": 5}`)
-  expect load("review")?.shortest_turn == 5
+  expect load(reserved)?.shortest_turn == 5
   io.save("review/meeting.json", `{"title": "Standup"}`)
-  expect load("review")?.shortest_turn == 1
+  expect load(reserved)?.shortest_turn == 1
 }

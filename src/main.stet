@@ -7,7 +7,7 @@ import screen_io { ScreenIo }
 import terminal
 import extra/term_ui as ui
 import ./app { App }
-import ./folder { Unusable }
+import ./folder { Reserved, Unusable }
 import ./meeting { Meeting }
 import ./plan { Plan }
 import ./sheets { Sheet }
@@ -25,7 +25,18 @@ Options is cli.Cli { folder as "FOLDER", print as "--print" }
 // Nothing is saved until the folder is reserved, and no meeting until the old one has been read.
 claim before folder.save(_, _) { folder.reserve returned _ and folder.load returned _ }
 claim before folder.save_sheets(_, _) { folder.reserve returned _ }
-claim never uses files except [folder.load, folder.reserve, folder.save, folder.save_sheets]
+
+claim never uses files except [
+  folder.is_at,
+  folder.load,
+  folder.peek,
+  folder.reserve,
+  folder.save,
+  folder.save_sheets,
+]
+
+// Only one folder is ever opened for changes, so the one that's saved in is the one that was read.
+claim before io.Folder.open_to_edit(_) { io.Folder.open_to_edit never called }
 
 // How long the program has to finish after a signal such as SIGTERM.
 const time_to_stop = 5s
@@ -36,7 +47,7 @@ const turns_fail_code: u8 = 3
 // was tried for.
 data State { app: App, saved: Int = 0, tried: Int = 0 }
 
-fn save_changes(path: Path, edit state: State) {
+fn save_changes(reserved: Reserved, edit state: State) {
   claim if succeeds { state.saved == state.app.revision }
 
   // A change only counts as saved once the meeting as it stands has been written.
@@ -45,12 +56,12 @@ fn save_changes(path: Path, edit state: State) {
 
   if state.saved == state.app.revision { return }
   state.tried = state.app.revision
-  folder.save(path, state.app.plan.meeting)
+  folder.save(reserved, state.app.plan.meeting)
   state.saved = state.app.revision
 }
 
 // After a failure, the warning stays on the screen until a later try works.
-fn autosave(path: Path, edit state: State) {
+fn autosave(reserved: Reserved, edit state: State) {
   // A new change is saved or warned of, and a warning is never dropped while a change is unsaved.
   claim if old state.tried != old state.app.revision or old state.app.save_warning is not none {
     state.saved == state.app.revision or state.app.save_warning is not none
@@ -59,25 +70,32 @@ fn autosave(path: Path, edit state: State) {
   if state.saved == state.app.revision { return }
   if state.tried != state.app.revision or ui.every("retry", retry_interval) {
     state.app.save_warning = none
-    save_changes(path, edit state) catch e { state.app.save_warning = "Not saved: {e}" }
+    save_changes(reserved, edit state) catch e { state.app.save_warning = "Not saved: {e}" }
   }
 }
 
-fn print_to_folder(path: Path, edit app: App) {
-  folder.save_sheets(path, app.plan.value) catch e { return app.notify("Not printed: {e}") }
-  app.notify("Printed {Sheet.all.map(sheet => sheet.file_name).join(" and ")} in {path.display()}.")
+fn print_to_folder(reserved: Reserved, path: Path, edit app: App) {
+  folder.save_sheets(reserved, app.plan.value) catch e { return app.notify("Not printed: {e}") }
+  place = if folder.is_at(reserved, path) {
+    "in"
+  } else {
+    "beside the meeting, which is no longer in"
+  }
+
+  files = Sheet.all.map(sheet => sheet.file_name).join(" and ")
+  app.notify("Printed {files} {place} {path.display()}.")
 }
 
 fn edit_meeting(path: Path) -> ui.Ending {
   // Otherwise another planner could save and quit in between, and its changes would be overwritten.
   claim before folder.load(_) { folder.reserve returned _ }
 
-  _lock = folder.reserve(path)
-  var state = State { app: App.new(folder.load(path) else Meeting {}) }
+  reserved = folder.reserve(path)
+  var state = State { app: App.new(folder.load(reserved) else Meeting {}) }
   (ending, received) = terminal.full_screen(time_to_stop, screen => with ScreenIo = screen.io() {
     ui.run(edit state, (edit draft, edit provider) => with ui.View = edit provider {
-      if view.show(edit draft.app) is :print { print_to_folder(path, edit draft.app) }
-      autosave(path, edit draft)
+      if view.show(edit draft.app) is :print { print_to_folder(reserved, path, edit draft.app) }
+      autosave(reserved, edit draft)
     })
   }) catch e {
     fail Unusable { message: "can't use the terminal: {e}" }
@@ -86,7 +104,7 @@ fn edit_meeting(path: Path) -> ui.Ending {
   // If a signal stopped the program, it exits by that signal once main has returned.
   if received is some(signal) { Signals.exit_with_signal(signal) }
 
-  save_changes(path, edit state) catch e {
+  save_changes(reserved, edit state) catch e {
     Console.print(folder.to_json(state.app.plan.meeting))
     fail Unusable { message: "can't save the meeting, so it's printed above: {e}" }
   }
@@ -98,8 +116,7 @@ fn edit_meeting(path: Path) -> ui.Ending {
 fn print_sheet(path: Path, sheet: Sheet) -> u8 {
   claim never uses files except [files.read]
 
-  meeting = folder.load(path) else fail Unusable { message: "that folder has no meeting.json" }
-  plan = Plan.new(meeting)
+  plan = Plan.new(folder.peek(path))
   io.write_stdout(sheets.text(sheet, plan)) catch e {
     fail Unusable { message: "can't print the sheet: {e}" }
   }

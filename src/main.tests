@@ -459,7 +459,7 @@ test "a meeting that's opened through a link stays open if the link is repointed
     if is_repointed { link("budget", "current") }
     press(process, "+p", "Printed")
     expect files_in("budget") == budget
-    expect screen(process)
+    expect squeezed(screen(process))
       .contains(if is_repointed { "no longer in current." } else { "txt in current." })
     quit(process)
     expect has_longer_welcome("review") and has_its_sheets("review")
@@ -513,12 +513,42 @@ test "a meeting can't be opened a second time through a link to its file" with s
   })
 }
 
+test "a hard link to a meeting's file is a copy, which gets just its own changes" with scenarios {
+  with_review(() => {
+    scenarios.main_host().run_function(() => {
+      io.make_folders("copy")
+      file_details.make_hard_link("review/meeting.json", "copy/meeting.json")
+    })
+
+    first = open_review()
+    second = start_command("copy", has_terminal: true)
+    press(second, "d", "Deleted")
+    press(first, "+", "10:00 to 11:27")
+    expect has_longer_welcome("review")
+    expect not run_command("copy --print agenda").stdout.contains("Welcome")
+  })
+}
+
+test "p doesn't print through a link to another meeting's sheet" with scenarios {
+  with_review(() => {
+    budget = write_budget("review/budget")
+    if each(true, false) {
+      link("budget/agenda.txt", "review/agenda.txt")
+    } else {
+      link("budget/turns.txt", "review/turns.txt")
+    }
+
+    press(open_review(), "p", "Not printed")
+    expect files_in("review/budget") == budget
+  })
+}
+
 test "a save doesn't follow a meeting.json that's pointed at another meeting" with scenarios {
   with_team(() => {
     february = write_budget("team/feb")
     is_link_at_start = each(true, false)
     if not is_link_at_start {
-      scenarios.remove_file("team/meeting.json")
+      scenarios.main_host().run_function(() => io.remove("team/meeting.json"))
       write_file("team/meeting.json", review_json)
     }
 
