@@ -134,6 +134,35 @@ test "preparation is noted for the topic, and so for each segment that has it" {
   expect shows(terminal.press("2"), "Rollout questions discussion 1 Ana")
 }
 
+// A talk, some reading and another talk, with Second prepared for the first talk's topic.
+fn prepared_for_first_of(earlier: Str, later: Str) -> Terminal {
+  var terminal = open(Meeting {})
+  _ = terminal.press("a{earlier}\t\t15\raNotes\t{right.repeat(3)}\t10\ra{later}\t\t15\r{up}{up}2")
+  terminal
+}
+
+test "preparation covers a Turkish topic in other capitals, which is kept as it was typed" {
+  (earlier, later) = each(("İzin", "izin"), ("Işık", "IŞIK"), ("sır", "sir"))
+  var terminal = prepared_for_first_of(earlier, later)
+  screen = terminal.press("")
+  expect shows(screen, "10:00 15 {earlier} talk 2 Second ▸ 2 Second")
+  expect shows(screen, "10:25 15 {later} talk 2 Second")
+  expect terminal.app.plan.turns.all(turn => turn.who is :second)
+  meeting = terminal.app.plan.meeting
+  expect meeting.segments.map(whole => whole.topic) == [earlier, "Notes", later]
+  expect meeting.team.second.prepared_topics == [earlier]
+
+  _ = terminal.press("{down}{down}2")
+  expect terminal.app.plan.meeting.team == Meeting {}.team
+}
+
+test "other accents make another topic" {
+  var terminal = prepared_for_first_of("resume", "résumé")
+  screen = terminal.press("")
+  expect shows(screen, "10:00 15 resume talk 2 Second ▸ 2 Second")
+  expect shows(screen, "10:25 15 résumé talk ▸ 1 First")
+}
+
 test "deleting goes on up from the last segment, and undo brings them all back" {
   expect titles_after("{down.repeat(5)}dddd") == ["Welcome", "The new cache"]
   expect titles_after("ddddddd").is_empty()
