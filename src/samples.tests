@@ -101,12 +101,14 @@ pub type FewSlides = Int where 0 <= it <= 3
 // Looking time then falls on both sides of a rest.
 pub type FewSeconds = Int where 1 <= it <= 130
 
-// There are three topics, and two of them have two spellings.
+// There are four topics, and three of them have two spellings.
 pub table Topic       | spelling: Str {
   caching             | "Caching"
   caching_in_capitals | "CACHING"
   cafe                | "The café"
   cafe_in_capitals    | "THE CAFÉ"
+  light               | "İlk ışık"
+  light_in_capitals   | "ILK IŞIK"
   rollout             | "Rollout"
 }
 
@@ -154,8 +156,10 @@ fn SmallInterpreter.interpreter(self, name: Str) -> Interpreter {
 
 // A plain version of `Interpreter.has_prepared`, for the models.
 pub fn knows(interpreter: Interpreter, topic: Str) -> Bool {
-  interpreter.prepared_topics.any(prepared => unicode.lower(prepared) == unicode.lower(topic))
+  interpreter.prepared_topics.any(prepared => plain_topic(prepared) == plain_topic(topic))
 }
+
+fn plain_topic(topic: Str) -> Text { unicode.lower(topic.replace("İ", "i").replace("ı", "i")) }
 
 // A plain version of `wording.time`, for the models.
 pub fn clock_time(meeting: Meeting, elapsed: Int) -> Text {
