@@ -15,7 +15,7 @@
 8. Marking or removing a pause never changes a segment's spoken minutes or its slides.
 9. No turn is shorter than my shortest turn, not even the first or the last, unless rule 3 can't be kept without one.
 10. Looking time and silent reading never help a turn to reach the shortest length.
-11. With a shortest turn of 1, every meeting gets the same turns and sheets as before there was a shortest turn.
+11. With a shortest turn of 1, every meeting gets the same turns and sheets as before there was a shortest turn, unless two of its topics are one only because i, I, İ and ı are the same letter.
 12. A planner never saves or prints over a meeting other than the one that it opened.
 13. Two planners never edit one meeting at once, whatever names they reach it by.
 
@@ -39,7 +39,7 @@
 - All of a demonstration counts as interpreting time, since someone may speak at any point of it.
 - Silent reading gets no looking time, since nothing is being discussed.
 - Only the first failure is shown. The turns up to it are shown and printed too, and both sheets then carry a warning.
-- A segment's topic starts as its title. Preparation belongs to the topic, whatever its capitals, so it covers every segment with that topic. It's remembered if the topic goes out of use, or the interpreter is renamed.
+- A segment's topic starts as its title. Preparation belongs to the topic, whatever its capitals, so it covers every segment with that topic. It's remembered if the topic goes out of use, or the interpreter is renamed. Topics are shown and saved as they were typed.
 - The turn sheet marks an unprepared stretch only if the other interpreter has prepared for it.
 - A new meeting starts at 10:00, with 30 seconds for each slide, turns of up to 20 minutes and rests of at least 10. Its shortest turn is 1, as it is in a file that doesn't give one.
 - A segment, a longest or shortest turn and a rest are each 1 to 1,440 whole minutes. A segment has up to 999 slides in all its parts, and a slide gets 1 to 3,600 seconds. A time on the next day is written as 00:15+1.

@@ -56,9 +56,10 @@ Each meeting has a folder, and every change is saved at once in its meeting.json
 | p | Print both sheets into the folder, as agenda.txt and turns.txt |
 | q | Quit |
 
-Two things to watch for:
+Three things to watch for:
 - `p` replaces any agenda.txt and turns.txt in the folder without asking, so notes that were added to them by hand are lost.
 - The two interpreters may have the same name. The outline tells them apart as 1 and 2, but the sheets can't.
+- Capitals don't matter in a topic, and i, I, İ and ı all count as one letter, since a topic doesn't say what language it's in. So "sır" and "sir" are one topic. Other accents count, so "resume" and "résumé" are two.
 
 A handover inside a part or an undivided segment is *in mid-flow*. Of all the turns that fit the limits, it picks those with no turn under the meeting's *shortest turn*, in minutes of interpreting. Ties go to the fewest handovers in mid-flow, then the fewest minutes signed unprepared, then the fewest turns, then the fewest turns begun at a pause, then taking turns alternately, and then the most even lengths.
 
@@ -132,6 +133,7 @@ The generated meetings here have up to five short segments and three pauses, wit
 - That the turns are the best by the preferences above, apart from how many are short. They're compared with a search of every possibility, on generated meetings.
 - The text of the outline and the sheets: each row, heading, range of slides, note on preparation or on short turns, and interpreter's total. On generated meetings, each is compared with a model that goes a minute at a time (src/story.tests), and the three are compared with each other.
 - The names, parts, limits and times in the explanation of a failure, and that its advice to shorten the segment, make two of it or add silent reading gets the turns further. Moving the segment, or allowing a handover inside it, may not be enough.
+- Which spellings are the same topic.
 - That the arrows reach every row of the outline on a short screen.
 - The keys, the forms and undo, and that a meeting comes back unchanged from a form or from its file, and that a file from before there were parts, or a shortest turn, still opens.
 - Saving and printing, including a full or failing disk, a kill, a power cut, an unreadable file and a second planner on the same meeting. Generated runs move folders and repoint links under two open planners, and check each meeting's files after every step.

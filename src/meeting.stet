@@ -140,18 +140,36 @@ pub data Interpreter {
 }
 
 pub fn Interpreter.has_prepared(self, topic: Str) -> Bool {
-  @prepared_topics.any(prepared => is_same_topic(prepared, topic))
+  key = topic_key(topic)
+  @prepared_topics.any(prepared => topic_key(prepared) == key)
 }
 
 pub fn Interpreter.toggle_prepared(edit self, topic: Name) {
   if @has_prepared(topic) {
-    @prepared_topics.retain(prepared => not is_same_topic(prepared, topic))
+    @prepared_topics.retain(prepared => topic_key(prepared) != topic_key(topic))
   } else {
     @prepared_topics.push(topic)
   }
 }
 
-fn is_same_topic(a: Str, b: Str) -> Bool { unicode.name_key(a) == unicode.name_key(b) }
+const dot_above = '\u{307}'
+
+// Topics are the same if their keys are. Turkish pairs i with İ and ı with I, and a topic doesn't
+// say what language it's in, so all four count as one letter: an i, with no regard to its dot.
+fn topic_key(topic: Str) -> Text {
+  folded = unicode.name_key(topic)
+  if folded.is_ascii() { return folded }
+
+  // This puts each accent after its letter, so the dot of an İ may come after another accent.
+  var key = "", letter = ' '
+  for char in unicode.nfd(folded).chars {
+    plain = if char == 'ı' { 'i' } else { char }
+    if unicode.category(plain) is not :nonspacing_mark { letter = plain }
+    if not (letter == 'i' and plain == dot_above) { key.push_char(plain) }
+  }
+
+  key
+}
 
 // One of the two interpreters.
 pub type Who = first | second
