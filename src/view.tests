@@ -462,6 +462,34 @@ test "a narrow screen keeps the titles and who signs" {
   expect shows(terminal.press(""), "10:00 4 Welcome ▸ 1 Ana")
 }
 
+test "a small window shows each segment as it's selected" {
+  var terminal = open(review(), each((60, 12), (80, 10), (40, 10)))
+  expect shows(terminal.press(""), "10:00 4 Welcome")
+  for row in [
+    "10:07 15 The new cache",
+    "10:23 22 [unbroken] Fa",
+    "10:45 6 Rollout prop",
+    "10:51 9 Rollout ques",
+    "11:21 5 Next steps",
+  ] {
+    expect shows(terminal.press(down), row)
+  }
+}
+
+const disk_is_full = `Not saved: "review/meeting.json": there's no space left on the disk`
+
+test "a small window shows the selected row, the start of a failure and of a warning" {
+  welcome = Segment { ..segment(:discussion, 4), title: "Welcome" }
+  meeting = Meeting { segments: [welcome, segment(:talk, 45, is_unbroken: true)] }
+  var terminal = open(meeting, each((80, 12), (40, 10)))
+  for warning in [none, some(disk_is_full)] {
+    terminal.app.save_warning = warning
+    screen = terminal.press("")
+    expect shows(screen, "10:00 4 Welcome") and shows(screen, "The turns fail at 10:24")
+    expect shows(screen, "Not saved") == (warning is not none)
+  }
+}
+
 test "a screen of any size can be drawn" (columns: u8, rows: u8, page: Page, has_form: Bool) {
   var terminal = open(review(), (Int(columns), Int(rows)))
   terminal.app.page = page
