@@ -23,9 +23,12 @@ fn open(meeting: Meeting, size: (Int, Int) = (80, 24)) -> Terminal {
 // Types the keys, and returns the text on the screen.
 fn Terminal.press(edit self, keys: Str) -> Text {
   @session.send_keys(keys)
+  @render().text()
+}
+
+fn Terminal.render(edit self) -> tui.Frame {
   edit app = @app
-  frame = @session.render((edit provider) => with ui.View = edit provider { _ = show(edit app) })
-  frame.text()
+  @session.render((edit provider) => with ui.View = edit provider { _ = show(edit app) })
 }
 
 // Whether the screen has these words in this order, however they're spaced.
@@ -656,6 +659,75 @@ test "the arrows reach every row of the outline, with the selected part in view"
     }
 
     expect seen == Set.of(story.flat_map(entry => rows_for(entry, story, meeting)))
+  }
+}
+
+type Columns = Int where 40 <= it <= 90
+type Rows = Int where 10 <= it <= 26
+type Words = Int where 0 <= it <= 150
+
+type Action = up | down | delete | shorten | turn_page | resize(Columns, Rows) | warn(Words)
+
+fn Terminal.act(edit self, action: Action) {
+  match action {
+    :up => @session.send_keys(up)
+    :down => @session.send_keys(down)
+    :delete => @session.send_keys("d")
+    :shorten => @session.send_keys("-")
+    :turn_page => @session.send_keys(if @app.page is :outline { right } else { left })
+    :resize(columns, rows) => @session.resize((columns, rows))
+    :warn(words) => @app.save_warning = "Not saved: {"a/folder ".repeat(words)}is full"
+  }
+}
+
+// Whether this row of the outline is about the selected part, or is the title above it.
+fn is_row_of_selected(row: Str, app: App) -> Bool {
+  meeting = app.plan.meeting
+  part = app.plan.slots[app.selected].part + 1
+  story_of(meeting, app.plan.turns).any(entry => {
+    app.selected_segment() == entry.segment
+      and entry.part == part
+      and (row.starts_with("{clock_time(meeting, entry.at)} {entry.minutes} ")
+        or (entry.is_in_parts()
+          and part == 1
+          and title_for(entry.segment, meeting).starts_with(row.first_bytes(6))))
+  })
+}
+
+fn without_spaces(text: Str) -> Text { text.words().list().join("") }
+
+fn Terminal.expect_essentials(edit self) {
+  frame = @render()
+  screen = frame.text()
+  plan = @app.plan.value
+  if @app.page is :outline and not plan.slots.is_empty() {
+    expect ui.highlighted_text(frame).lines().any(row => is_row_of_selected(squeezed(row), @app))
+  }
+
+  failure = plan.failure().map(found => "✗ {wording.failure(plan, found)}")
+  has_extras = ["a\u{a0}add", "q\u{a0}quit", "1 Ana signs"].any(words => screen.contains(words))
+  for message in [failure, @app.save_warning, some(@app.notice)].filter_map(found => found) {
+    start = message.words().list().first_items(if message.starts_with("✗") { 6 } else { 2 })
+    expect shows(screen, start.join(" "))
+    if has_extras {
+      expect without_spaces(screen).contains(without_spaces(message))
+    }
+  }
+}
+
+test "from 40 by 10 up, the selected row and each message's start outlast the hints and totals" (
+  small: SmallMeeting,
+  title_words: Words,
+  size: (Columns, Rows),
+  actions: List<Action>,
+) {
+  var meeting = small.meeting()
+  for edit whole in meeting.segments { whole.title += " long 会議".repeat(title_words) }
+  var terminal = open(meeting, (size.0, size.1))
+  terminal.expect_essentials()
+  for action in actions.first_items(10) {
+    terminal.act(action)
+    terminal.expect_essentials()
   }
 }
 
