@@ -18,6 +18,7 @@
 11. With a shortest turn of 1, every meeting gets the same turns and sheets as before there was a shortest turn, unless two of its topics are one only because i, I, İ and ı are the same letter.
 12. A planner never saves or prints over a meeting other than the one that it opened.
 13. Two planners never edit one meeting at once, whatever names they reach it by.
+14. In a window of 40 columns by 10 rows or more, the outline always shows a row of what's selected.
 
 ## Other rules
 - Each interpreter states two limits: their longest turn, and the shortest rest between two of their own turns.
@@ -45,6 +46,8 @@
 - A segment, a longest or shortest turn and a rest are each 1 to 1,440 whole minutes. A segment has up to 999 slides in all its parts, and a slide gets 1 to 3,600 seconds. A time on the next day is written as 00:15+1.
 - agenda.txt and turns.txt change only when p is pressed, so they don't follow later edits. If printing stops halfway, turns.txt says so in place of the turns, so that it never disagrees with agenda.txt.
 - In the outline, ↑ and ↓ go through a segment or part that's taller than the screen a screenful at a time, and it stays selected meanwhile.
+- Nothing gives way while the whole screen fits with one row of the page. Otherwise the page gets three rows, or all of an empty outline's first steps, before any hints or totals. The rows that are left go to the last line of hints, the outline's hints and the totals, in that order, each whole or not at all.
+- If the messages alone are too long for the window, the verdict on the turns is cut first and "Not saved" last.
 - Undo goes back to when the planner was opened.
 - A second planner on a meeting is refused and exits with 1, though `--print` works meanwhile.
 - `p` names the folder that it printed in, or says that the meeting is no longer there. It prints nothing through a sheet that's a symbolic link.

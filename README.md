@@ -56,6 +56,8 @@ Each meeting has a folder, and every change is saved at once in its meeting.json
 | p | Print both sheets into the folder, as agenda.txt and turns.txt |
 | q | Quit |
 
+In a window of 40 columns by 10 rows or more, the outline always shows a row of what's selected, unless a form covers it. The totals and the key hints give way first. After that the messages under the outline are cut short, but each keeps its first line.
+
 Three things to watch for:
 - `p` replaces any agenda.txt and turns.txt in the folder without asking, so notes that were added to them by hand are lost.
 - The two interpreters may have the same name. The outline tells them apart as 1 and 2, but the sheets can't.
@@ -134,7 +136,7 @@ The generated meetings here have up to five short segments and three pauses, wit
 - The text of the outline and the sheets: each row, heading, range of slides, note on preparation or on short turns, and interpreter's total. On generated meetings, each is compared with a model that goes a minute at a time (src/story.tests), and the three are compared with each other.
 - The names, parts, limits and times in the explanation of a failure, and that its advice to shorten the segment, make two of it or add silent reading gets the turns further. Moving the segment, or allowing a handover inside it, may not be enough.
 - Which spellings are the same topic.
-- That the arrows reach every row of the outline on a short screen.
+- That the arrows reach every row of the outline on a short screen, and that from 40 by 10 up the selected row and the start of each message stay in sight.
 - The keys, the forms and undo, and that a meeting comes back unchanged from a form or from its file, and that a file from before there were parts, or a shortest turn, still opens.
 - Saving and printing, including a full or failing disk, a kill, a power cut, an unreadable file and a second planner on the same meeting. Generated runs move folders and repoint links under two open planners, and check each meeting's files after every step.
 - That it doesn't crash. Arithmetic and indexes that aren't proved safe are checked as it runs, and the proofs about results cover the calls that return.

@@ -493,6 +493,29 @@ test "a small window shows the selected row, the start of a failure and of a war
   }
 }
 
+fn expect_hints_and_totals(screen: Str) {
+  for words in ["1 Ana signs", "2 Ben signs", "a add", "m meeting", "q quit"] {
+    expect shows(screen.replace("\u{a0}", " "), words)
+  }
+}
+
+test "nothing gives way while there's room for a row of the outline" {
+  var just_fits = open(review(), (80, 12))
+  expect_hints_and_totals(just_fits.press(""))
+
+  var crowded = open(nobody_for_the_third_talk())
+  crowded.app.save_warning = disk_is_full
+  screen = crowded.press("j")
+  expect_hints_and_totals(screen)
+  expect shows(screen, "before that time. There's no pause before this to remove. {disk_is_full}")
+}
+
+test "a small window says how to begin, and how to quit" {
+  var terminal = open(Meeting {}, (60, 12))
+  screen = terminal.press("")
+  expect shows(screen, "a demonstration or silent reading.") and screen.contains("quit")
+}
+
 test "a screen of any size can be drawn" (columns: u8, rows: u8, page: Page, has_form: Bool) {
   var terminal = open(review(), (Int(columns), Int(rows)))
   terminal.app.page = page
