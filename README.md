@@ -138,7 +138,7 @@ The generated meetings here have up to five short segments and three pauses, wit
 - Which spellings are the same topic.
 - That the arrows reach every row of the outline on a short screen, and that from 40 by 10 up the selected row and the start of each message stay in sight.
 - The keys, the forms and undo, and that a meeting comes back unchanged from a form or from its file, and that a file from before there were parts, or a shortest turn, still opens.
-- Saving and printing, including a full or failing disk, a kill, a power cut, an unreadable file and a second planner on the same meeting. Generated runs move folders and repoint links under two open planners, and check each meeting's files after every step.
+- Saving and printing, including a full or failing disk, a kill, a power cut, an unreadable file and a second planner on the same meeting. Generated runs move folders and repoint links while planners are open, and check each meeting's files after every step.
 - That it doesn't crash. Arithmetic and indexes that aren't proved safe are checked as it runs, and the proofs about results cover the calls that return.
 
 The ranges of numbers are checked when they're typed or read from the file.

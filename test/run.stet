@@ -32,7 +32,11 @@ fn main() {
   wait_for(terminal, edit screen, "The outline is empty.")
   terminal.add("aBudget\t\t40\t\t2\r".bytes)
   wait_for(terminal, edit screen, "Looking time, 2 slides")
-  terminal.add("p".bytes)
+
+  // Only the built program runs under the limits in package.stet, which name the folder.
+  io.rename("review", "last-week")
+  io.make_folders("review")
+  terminal.add("e plans\rp".bytes)
   wait_for(terminal, edit screen, "Printed")
   terminal.add("q".bytes)
 
@@ -40,8 +44,13 @@ fn main() {
   while tasks.limit_waits(10s, () => terminal.next()) is not none {}
   if not exec.wait_for_end(child) is :exited(0) { panic("it didn't end cleanly") }
 
-  if not io.read_text("review/meeting.json").contains("Budget") { panic("it wasn't saved") }
-  if not io.read_text("review/agenda.txt").contains("10:21           Handover") {
+  if not io.read_text("last-week/meeting.json").contains("Budget plans") {
+    panic("it wasn't saved")
+  }
+
+  if not io.read_text("last-week/agenda.txt").contains("10:21           Handover") {
     panic("the agenda has no handover")
   }
+
+  if not io.list_names("review").is_empty() { panic("it wrote in the folder that took the name") }
 }
