@@ -123,7 +123,7 @@ Turning the running order and a failure's reason into words and times of day is 
 
 For the meeting's file (src/main.stet, src/folder.stet and src/app.stet):
 - Before it saves a meeting, the planner locks the folder, and then reads meeting.json. It saves only if that file held a valid meeting or was missing.
-- It opens just one folder for changes. Every save and print goes through that open folder, and never looks the folder up by its name again.
+- It opens just one folder for changes. Every save and print writes through that open folder, and never through its name.
 - A change counts as saved only once the write has succeeded.
 - Autosave notices each change to the meeting, including an undo, and either saves it or sets the "Not saved" warning. It never clears that warning while a change is unsaved.
 - `--print` changes no file.
