@@ -72,7 +72,8 @@ A planner stays with the folder that it opened, and you can open that through a 
 - If you rename or move the folder, or repoint the link, your changes are still saved in the meeting that you opened, and `p` prints beside it. Whatever has the name by then is left alone.
 - If you delete the folder, or move it to another disk, the screen says "Not saved" or "Not printed". A meeting that isn't saved is printed when you quit.
 - A folder whose meeting.json is a symbolic link can't be edited, so open the folder that the link leads to. `--print` works on both. If meeting.json becomes such a link while it's open, the screen says "Not saved".
-- A change made by hand to an open meeting.json is replaced at the next save. So is a file that you copy or move over it.
+- A change made by hand to an open meeting.json is replaced at the next save. A file that you copy or move over it counts as a change by hand, so that is replaced too.
+- Two hard links to a meeting.json are two copies of the meeting. Both can be open at once, and each gets just its own changes.
 
 ## The shortest turn in the meeting's file
 It's `shortest_turn`, at the top level of meeting.json, and is a whole number of minutes from 1 to 1,440. A file with any other value is refused and left alone.
