@@ -6,8 +6,8 @@ import extra/tui
 import server/scenarios {
   CommandResult, HostProcess, becomes_true, read_file, run_command, start_command, write_file,
 }
-import ./samples { case_of, divided, review, review_json, segment, talk_in_three_parts }
-import ./story { squeezed }
+import ./samples { divided, review, review_json, segment, talk_in_three_parts, with_example_limits }
+import ./spacing { shows }
 
 const meeting_file = "review/meeting.json"
 
@@ -154,7 +154,7 @@ test "every kind of change is saved, so that the planner opens as it was left" w
 
 test "pauses are saved as they're marked and removed" with scenarios {
   with_review(() => {
-    write_file(meeting_file, folder.to_json(case_of([segment(:talk, 40, slides: 18)])))
+    write_file(meeting_file, folder.to_json(with_example_limits([segment(:talk, 40, slides: 18)])))
     process = start_command("review", has_terminal: true)
     press(process, "s14\t5\tEviction\rs10\t7\r", "Part 3")
     left = screen(process)
@@ -166,7 +166,7 @@ test "pauses are saved as they're marked and removed" with scenarios {
     expect screen(reopened) == left
     press(reopened, "\x1b[Bj", "slides 1 to 12")
     scenarios.power_loss()
-    expect saved_meeting() == case_of([divided(:talk, [(24, 12), (16, 6)])])
+    expect saved_meeting() == with_example_limits([divided(:talk, [(24, 12), (16, 6)])])
   })
 }
 
@@ -186,14 +186,14 @@ test "a shortest turn is set in an older file, undone, and saved" with scenarios
     expect not run_command("review --print turns").stdout.contains("Shortest turn")
     process = start_command("review", has_terminal: true)
     press(process, "m", "Shortest turn")
-    expect squeezed(screen(process)).contains("Shortest turn 1 ")
+    expect shows(screen(process), "Shortest turn 1 ")
     press(process, "\t\t\t\x15{each("0", "1441", "five")}\r", "a whole number from 1 to 1440.")
     expect read_file(meeting_file) == talk_and_wrap_up_json
 
     press(process, "\x155\r", "Ana signs 5 min")
-    expect squeezed(screen(process)).contains("10:22 3 continues ▸ 1 Ana")
+    expect shows(screen(process), "10:22 3 continues ▸ 1 Ana")
     press(process, "u", "Ana signs 2 min")
-    expect squeezed(screen(process)).contains("10:25 2 Wrap-up discussion 1 Ana ▸ 1 Ana")
+    expect shows(screen(process), "10:25 2 Wrap-up discussion 1 Ana ▸ 1 Ana")
     expect saved_meeting()?.shortest_turn == 1
 
     process.type_text("m\t\t\t\x155\rq")
@@ -315,7 +315,8 @@ test "--print exits with 3 if the turns fail, and with 1 if there's no meeting" 
 test "--print exits with 3 unless the looking time in an unbroken segment is a rest"
     with scenarios {
   with_review(() => {
-    var meeting = case_of([divided(:demonstration, [(18, 0), (18, 20)], is_unbroken: true)])
+    var meeting =
+      with_example_limits([divided(:demonstration, [(18, 0), (18, 20)], is_unbroken: true)])
     write_file(meeting_file, folder.to_json(meeting))
     turns = run_command("review --print turns")
     expect turns.exit_code == 0
@@ -327,7 +328,7 @@ test "--print exits with 3 unless the looking time in an unbroken segment is a r
     write_file(meeting_file, folder.to_json(meeting))
     failed = run_command("review --print agenda")
     expect failed.exit_code == 3
-    expect squeezed(failed.stdout).contains("The turns fail at 10:34, in “demonstration, part 2”.")
+    expect shows(failed.stdout, "The turns fail at 10:34, in “demonstration, part 2”.")
   })
 }
 
@@ -459,8 +460,10 @@ test "a meeting that's opened through a link stays open if the link is repointed
     if is_repointed { link("budget", "current") }
     press(process, "+p", "Printed")
     expect files_in("budget") == budget
-    expect squeezed(screen(process))
-      .contains(if is_repointed { "no longer in current." } else { "txt in current." })
+    expect shows(
+      screen(process),
+      if is_repointed { "no longer in current." } else { "txt in current." },
+    )
     quit(process)
     expect has_longer_welcome("review") and has_its_sheets("review")
   })
@@ -646,7 +649,7 @@ fn Kept.files(self) -> List<Text?> {
 test "however names change, each meeting has one planner, and just its own changes and sheets" (
   steps: [Step; 12],
 ) with scenarios {
-  meeting = case_of([segment(:talk, 1)])
+  meeting = with_example_limits([segment(:talk, 1)])
   var office = Office {
     kept: [
       Kept { meeting: Meeting { ..meeting, title: "Hiring" }, shelf: :a },

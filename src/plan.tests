@@ -1,7 +1,8 @@
 import ./meeting { Interpreter, Team }
+import ./plain { clock_time }
 import ./samples {
-  FewMinutes, FewSlides, SmallMeeting, case_of, clock_time, divided, meeting_of,
-  nobody_for_the_third_talk, review, segment,
+  FewMinutes, FewSlides, SmallMeeting, divided, nobody_for_the_third_talk, review, segment,
+  with_equal_limits, with_example_limits,
 }
 import ./story { story_of }
 import ./wording
@@ -13,8 +14,8 @@ fn explanation(meeting: Meeting) -> Text? {
 
 test "a meeting that can be interpreted has no failure" {
   expect explanation(review()) is none
-  expect explanation(meeting_of([])) is none
-  expect explanation(meeting_of([segment(:talk, 20, is_unbroken: true)])) is none
+  expect explanation(with_equal_limits([])) is none
+  expect explanation(with_equal_limits([segment(:talk, 20, is_unbroken: true)])) is none
 }
 
 test "an unbroken segment that's too long for both" {
@@ -27,14 +28,14 @@ test "an unbroken segment that's too long for both" {
 
 test "an unbroken segment that's too long for only one of them isn't called too long" {
   long = segment(:demonstration, 30, is_unbroken: true)
-  var meeting = meeting_of([long, long])
+  var meeting = with_equal_limits([long, long])
   meeting.team.member(each(Who.all)).longest_turn = 30
   expect Plan.new(meeting).failure()?.cause == :nobody_fresh
 }
 
 test "two long unbroken segments that need the same interpreter" {
   long = segment(:demonstration, 30, is_unbroken: true)
-  var meeting = meeting_of([long, long])
+  var meeting = with_equal_limits([long, long])
   meeting.team.first.longest_turn = 30
   expect explanation(meeting)
     == "The turns fail at 10:50, in “demonstration”. It's unbroken, and "
@@ -45,7 +46,7 @@ test "two long unbroken segments that need the same interpreter" {
 }
 
 test "a rest that's longer than the other's turn" {
-  var meeting = meeting_of([segment(:discussion, 90)])
+  var meeting = with_equal_limits([segment(:discussion, 90)])
   meeting.team.first.shortest_rest = 25
   expect explanation(meeting)
     == "The turns fail at 11:00, in “discussion”. Ben has signed for 20 min, "
@@ -69,7 +70,7 @@ test "an unbroken segment that's too long, and that nobody is rested for" {
 }
 
 test "an unbroken segment whose looking time is just too short for a rest" {
-  meeting = case_of([divided(:demonstration, [(18, 0), (18, 18)], is_unbroken: true)])
+  meeting = with_example_limits([divided(:demonstration, [(18, 0), (18, 18)], is_unbroken: true)])
   expect explanation(meeting)
     == "The turns fail at 10:34, in “demonstration, part 2”. The segment is unbroken, so Ben would "
       + "have to sign 36 min without a rest, or Ana 36. But Ben can sign for 25 min and Ana for 20. "
@@ -77,14 +78,14 @@ test "an unbroken segment whose looking time is just too short for a rest" {
 }
 
 test "a pause can be a rest for one interpreter and not for the other" {
-  meeting = case_of([divided(:demonstration, [(21, 0), (18, 20)], is_unbroken: true)])
+  meeting = with_example_limits([divided(:demonstration, [(21, 0), (18, 20)], is_unbroken: true)])
   words = explanation(meeting) else ""
   expect words.contains("Ben would have to sign 39 min without a rest, or Ana 21.")
 }
 
 test "an unbroken segment isn't called too long if rests at its pauses would do" {
   long = divided(:demonstration, [(18, 0), (18, 20)], is_unbroken: true)
-  var meeting = case_of([segment(:talk, 20, is_unbroken: true), long])
+  var meeting = with_example_limits([segment(:talk, 20, is_unbroken: true), long])
   meeting.team.second.longest_turn = 10
   expect explanation(meeting)
     == "The turns fail at 10:30, in “demonstration, part 1”. The segment is unbroken, and nobody "

@@ -1,6 +1,5 @@
 // Meetings for the other tests to use.
 import json
-import unicode
 import ./meeting {
   Interpreter, Kind, Meeting, Minutes, Part, Segment, SlideCount, StartTime, Team, Who,
 }
@@ -28,14 +27,14 @@ pub fn divided(kind: Kind, sizes: [(Int, Int)], is_unbroken: Bool = false) -> Se
 }
 
 // Ana and Ben can each sign for 20 minutes, and then need 10 minutes' rest.
-pub fn meeting_of(segments: [Segment]) -> Meeting {
+pub fn with_equal_limits(segments: [Segment]) -> Meeting {
   team = Team { first: Interpreter { name: "Ana" }, second: Interpreter { name: "Ben" } }
   Meeting { team, segments }
 }
 
-// The ticket's cases have Ana and Ben with the example's limits, and nothing prepared.
-pub fn case_of(segments: [Segment]) -> Meeting {
-  var meeting = meeting_of(segments)
+// As in the example, Ben can sign for 25 minutes, and then needs 15. Nothing is prepared.
+pub fn with_example_limits(segments: [Segment]) -> Meeting {
+  var meeting = with_equal_limits(segments)
   meeting.team.second = Interpreter { name: "Ben", longest_turn: 25, shortest_rest: 15 }
   meeting
 }
@@ -44,25 +43,25 @@ pub fn case_of(segments: [Segment]) -> Meeting {
 pub fn talk_in_three_parts() -> Meeting {
   var talk = divided(:talk, [(14, 5), (10, 7), (16, 6)])
   talk.parts[1].heading = "Eviction"
-  case_of([talk])
+  with_example_limits([talk])
 }
 
-// Only Ben has prepared for the talk, and only Ana for the discussion.
-pub fn prepared_case_of(segments: [Segment], shortest_turn: Minutes) -> Meeting {
-  var meeting = Meeting { ..case_of(segments), shortest_turn }
+// The limits are the example's. Only Ben has prepared for a talk, and only Ana for a discussion.
+pub fn with_prepared_topics(segments: [Segment], shortest_turn: Minutes) -> Meeting {
+  var meeting = Meeting { ..with_example_limits(segments), shortest_turn }
   meeting.team.first.prepared_topics = ["discussion"]
   meeting.team.second.prepared_topics = ["talk"]
   meeting
 }
 
 pub fn talk_and_wrap_up(shortest_turn: Minutes) -> Meeting {
-  prepared_case_of([segment(:talk, 25), segment(:discussion, 2)], shortest_turn)
+  with_prepared_topics([segment(:talk, 25), segment(:discussion, 2)], shortest_turn)
 }
 
 // The turns fail between two segments, which generated meetings seldom do.
 pub fn nobody_for_the_third_talk() -> Meeting {
   talk = segment(:talk, 20)
-  var meeting = meeting_of([talk, talk, segment(:talk, 20, slides: 2)])
+  var meeting = with_equal_limits([talk, talk, segment(:talk, 20, slides: 2)])
   for who in Who.all { meeting.team.member(who).shortest_rest = 60 }
   meeting
 }
@@ -152,19 +151,4 @@ fn SmallInterpreter.interpreter(self, name: Str) -> Interpreter {
     shortest_rest: @shortest_rest,
     prepared_topics: @prepared.first_items(2).map(topic => topic.spelling),
   }
-}
-
-// A plain version of `Interpreter.has_prepared`, for the models.
-pub fn knows(interpreter: Interpreter, topic: Str) -> Bool {
-  interpreter.prepared_topics.any(prepared => plain_topic(prepared) == plain_topic(topic))
-}
-
-fn plain_topic(topic: Str) -> Text { unicode.lower(topic.replace("İ", "i").replace("ı", "i")) }
-
-// A plain version of `wording.time`, for the models.
-pub fn clock_time(meeting: Meeting, elapsed: Int) -> Text {
-  var days = 0, hour: Int = meeting.start.hour, minute = meeting.start.minute + elapsed
-  while minute >= 60 { (hour, minute) = (hour + 1, minute - 60) }
-  while hour >= 24 { (days, hour) = (days + 1, hour - 24) }
-  "{hour.zero_pad(2)}:{minute.zero_pad(2)}{if days > 0 { "+{days}" } else { "" }}"
 }

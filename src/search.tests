@@ -1,7 +1,8 @@
 import ./meeting { Meeting }
+import ./plain { knows }
 import ./samples {
-  SmallMeeting, case_of, divided, knows, meeting_of, segment, prepared_case_of, talk_and_wrap_up,
-  talk_in_three_parts,
+  SmallMeeting, divided, segment, talk_and_wrap_up, talk_in_three_parts, with_equal_limits,
+  with_example_limits, with_prepared_topics,
 }
 import ./timeline
 
@@ -13,34 +14,35 @@ fn turns_for(meeting: Meeting) -> List<Turn> {
 fn lengths(meeting: Meeting) -> List<Int> { turns_for(meeting).map(turn => turn.length()) }
 
 test "a meeting in which nobody speaks has no turns" {
-  expect lengths(meeting_of([])) == []
-  expect lengths(meeting_of([segment(:reading, 30)])) == []
+  expect lengths(with_equal_limits([])) == []
+  expect lengths(with_equal_limits([segment(:reading, 30)])) == []
 }
 
 test "a handover comes early, so that it falls between segments" {
-  expect lengths(meeting_of([segment(:talk, 5), segment(:talk, 20)])) == [5, 20]
+  expect lengths(with_equal_limits([segment(:talk, 5), segment(:talk, 20)])) == [5, 20]
 }
 
 test "a segment is split only if it has to be, and isn't unbroken" {
-  expect lengths(meeting_of([segment(:talk, 40)])) == [20, 20]
-  expect lengths(meeting_of([segment(:talk, 40, is_unbroken: true)])) == [20]
+  expect lengths(with_equal_limits([segment(:talk, 40)])) == [20, 20]
+  expect lengths(with_equal_limits([segment(:talk, 40, is_unbroken: true)])) == [20]
 }
 
 test "looking time doesn't count toward a turn" {
-  var meeting = meeting_of([segment(:talk, 10), segment(:talk, 10)])
+  var meeting = with_equal_limits([segment(:talk, 10), segment(:talk, 10)])
   meeting.segments[1].parts[0].slides = 8
   expect lengths(meeting) == [20]
 }
 
 test "the first turn goes to whoever leaves the other fresh for a long demonstration" {
-  var meeting = meeting_of([segment(:talk, 10), segment(:demonstration, 30, is_unbroken: true)])
+  var meeting =
+    with_equal_limits([segment(:talk, 10), segment(:demonstration, 30, is_unbroken: true)])
   meeting.team.first.longest_turn = 30
   expect turns_for(meeting).map(turn => turn.who) == [:second, :first]
 }
 
 test "after a long enough silence, the same interpreter can take another turn" {
   talk = segment(:talk, 20, is_unbroken: true)
-  var meeting = meeting_of([talk, segment(:reading, 10), talk])
+  var meeting = with_equal_limits([talk, segment(:reading, 10), talk])
   meeting.team.second.longest_turn = 5
   expect turns_for(meeting).map(turn => turn.who) == [:first, :first]
 
@@ -51,28 +53,28 @@ test "after a long enough silence, the same interpreter can take another turn" {
 test "one interpreter's rest can span two turns of the other" {
   long = segment(:talk, 20, is_unbroken: true)
   short = segment(:talk, 10, is_unbroken: true)
-  var meeting = meeting_of([long, short, segment(:reading, 10), short, long])
+  var meeting = with_equal_limits([long, short, segment(:reading, 10), short, long])
   meeting.team.first.shortest_rest = 30
   meeting.team.second.longest_turn = 10
   expect turns_for(meeting).map(turn => turn.who) == [:first, :second, :second, :first]
 }
 
 test "a topic goes to the interpreter who has prepared for it, however it's capitalized" {
-  var meeting = meeting_of([segment(:talk, 5), segment(:discussion, 5)])
+  var meeting = with_equal_limits([segment(:talk, 5), segment(:discussion, 5)])
   meeting.team.first.prepared_topics = ["Discussion"]
   meeting.team.second.prepared_topics = ["TALK"]
   expect turns_for(meeting).map(turn => turn.who) == [:second, :first]
 }
 
 test "preparation doesn't cause a handover inside a segment" {
-  var meeting = meeting_of([segment(:talk, 25)])
+  var meeting = with_equal_limits([segment(:talk, 25)])
   meeting.team.first.prepared_topics = ["talk"]
   meeting.team.second.longest_turn = 25
   expect turns_for(meeting) == [Turn { who: :second, start: 0, end: 25 }]
 }
 
 test "a long talk is shared evenly" {
-  expect lengths(meeting_of([segment(:talk, 45)])) == [15, 15, 15]
+  expect lengths(with_equal_limits([segment(:talk, 45)])) == [15, 15, 15]
 }
 
 // Each turn as who signs it, and for how long.
@@ -85,36 +87,39 @@ test "a handover goes to a pause rather than into mid-flow" {
 }
 
 test "a handover goes between segments rather than to a pause" {
-  meeting = case_of([divided(:talk, [(15, 0), (5, 0)]), segment(:discussion, 10)])
+  meeting = with_example_limits([divided(:talk, [(15, 0), (5, 0)]), segment(:discussion, 10)])
   expect lengths(meeting) == [20, 10]
 }
 
 test "preparation can move a handover to a pause" {
-  var meeting = case_of([divided(:talk, [(5, 0), (15, 0)]), segment(:discussion, 10)])
+  var meeting = with_example_limits([divided(:talk, [(5, 0), (15, 0)]), segment(:discussion, 10)])
   meeting.team.second.prepared_topics = ["talk", "discussion"]
   expect shares(meeting) == [(:first, 5), (:second, 25)]
 }
 
 test "a part that's too long for both has a handover in mid-flow" {
-  var meeting = case_of([divided(:discussion, [(30, 0), (15, 0)])])
+  var meeting = with_example_limits([divided(:discussion, [(30, 0), (15, 0)])])
   meeting.team.first.prepared_topics = ["discussion"]
   expect shares(meeting) == [(:first, 20), (:second, 10), (:first, 15)]
 }
 
 test "the interpreters don't swap at a pause in an unbroken segment, whoever has prepared" {
-  var meeting = case_of([divided(:demonstration, [(12, 0), (12, 8)], is_unbroken: true)])
+  var meeting =
+    with_example_limits([divided(:demonstration, [(12, 0), (12, 8)], is_unbroken: true)])
   meeting.team.first.prepared_topics = ["demonstration"]
   expect shares(meeting) == [(:second, 24)]
 }
 
 test "a rest at a pause lets one interpreter sign a long unbroken segment" {
-  meeting = case_of([divided(:demonstration, [(18, 0), (18, 20)], is_unbroken: true)])
+  meeting = with_example_limits([divided(:demonstration, [(18, 0), (18, 20)], is_unbroken: true)])
   expect shares(meeting) == [(:first, 18), (:first, 18)]
 }
 
 test "of two ways with as many turns, a new turn begins between segments, not at an unbroken pause" {
-  var meeting =
-    case_of([divided(:talk, [(10, 0), (5, 20)], is_unbroken: true), segment(:talk, 10, slides: 20)])
+  var meeting = with_example_limits([
+    divided(:talk, [(10, 0), (5, 20)], is_unbroken: true),
+    segment(:talk, 10, slides: 20),
+  ])
   meeting.team.first.prepared_topics = ["talk"]
   expect shares(meeting) == [(:first, 15), (:first, 10)]
 }
@@ -126,31 +131,31 @@ test "a handover goes into mid-flow rather than leave a short last turn" {
 }
 
 test "a short turn is avoided at a pause rather than in mid-flow" {
-  meeting = prepared_case_of([divided(:talk, [(18, 0), (7, 0)]), segment(:discussion, 2)], 5)
+  meeting = with_prepared_topics([divided(:talk, [(18, 0), (7, 0)]), segment(:discussion, 2)], 5)
   expect shares(meeting) == [(:second, 18), (:first, 9)]
 }
 
 test "minutes are signed unprepared rather than in a short first turn" {
   segments = [segment(:discussion, 2), segment(:talk, 15)]
-  expect shares(prepared_case_of(segments, 1)) == [(:first, 2), (:second, 15)]
-  expect shares(prepared_case_of(segments, 5)) == [(:second, 17)]
+  expect shares(with_prepared_topics(segments, 1)) == [(:first, 2), (:second, 15)]
+  expect shares(with_prepared_topics(segments, 5)) == [(:second, 17)]
 }
 
 test "looking time doesn't help a turn to reach the shortest length" {
   segments = [divided(:discussion, [(2, 0), (2, 8)]), segment(:talk, 15)]
-  expect shares(prepared_case_of(segments, 4)) == [(:first, 4), (:second, 15)]
-  expect shares(prepared_case_of(segments, 5)) == [(:second, 19)]
+  expect shares(with_prepared_topics(segments, 4)) == [(:first, 4), (:second, 15)]
+  expect shares(with_prepared_topics(segments, 5)) == [(:second, 19)]
 }
 
 test "silent reading doesn't help a turn to reach the shortest length" {
   welcome = segment(:discussion, 2)
   segments = [welcome, segment(:reading, 4), welcome, segment(:talk, 15)]
-  expect shares(prepared_case_of(segments, 4)) == [(:first, 4), (:second, 15)]
-  expect shares(prepared_case_of(segments, 5)) == [(:second, 19)]
+  expect shares(with_prepared_topics(segments, 4)) == [(:first, 4), (:second, 15)]
+  expect shares(with_prepared_topics(segments, 5)) == [(:second, 19)]
 }
 
 test "a meeting that can't do without a short turn still gets turns" {
-  expect shares(prepared_case_of([segment(:talk, 3)], each(5, 1440))) == [(:second, 3)]
+  expect shares(with_prepared_topics([segment(:talk, 3)], each(5, 1440))) == [(:second, 3)]
 
   var meeting = talk_and_wrap_up(5)
   meeting.segments[0].is_unbroken = true
@@ -162,7 +167,7 @@ test "short turns that can't be avoided are as few as possible, and then as long
 }
 
 test "a shortest turn that's over one interpreter's longest leaves the signing to the other" {
-  expect shares(prepared_case_of([segment(:discussion, 22)], 21)) == [(:second, 22)]
+  expect shares(with_prepared_topics([segment(:discussion, 22)], 21)) == [(:second, 22)]
 }
 
 // The rest of this file is a slow model, which tries every set of turns. It shares no code with the
@@ -280,7 +285,7 @@ test "the turns keep the limits, and no others get further or are better" (small
 }
 
 test "the turns are the best when there are many, and all of them are short" {
-  var meeting = meeting_of([
+  var meeting = with_equal_limits([
     divided(:demonstration, [(4, 3), (4, 2)]),
     segment(:talk, 4, slides: 2),
     segment(:demonstration, 4, slides: 2),

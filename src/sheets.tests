@@ -1,9 +1,11 @@
 import ./meeting { Meeting }
+import ./plain { clock_time, knows }
 import ./samples {
-  SmallMeeting, case_of, clock_time, divided, knows, meeting_of, nobody_for_the_third_talk,
-  prepared_case_of, review, segment, talk_and_wrap_up, talk_in_three_parts,
+  SmallMeeting, divided, nobody_for_the_third_talk, review, segment, talk_and_wrap_up,
+  talk_in_three_parts, with_equal_limits, with_example_limits, with_prepared_topics,
 }
-import ./story { Entry, short_turns_in, squeezed, story_of, totals_for }
+import ./spacing { shows, squeezed }
+import ./story { Entry, short_turns_in, story_of, totals_for }
 
 test "the example's agenda" {
   expected = """
@@ -110,7 +112,8 @@ test "the turn sheet of a talk in parts" {
 }
 
 test "looking time inside a turn isn't counted as interpreting" {
-  var meeting = case_of([divided(:demonstration, [(12, 0), (12, 8)], is_unbroken: true)])
+  var meeting =
+    with_example_limits([divided(:demonstration, [(12, 0), (12, 8)], is_unbroken: true)])
   meeting.team.first.prepared_topics = ["demonstration"]
   expect text(:turns, Plan.new(meeting))
     .contains("Turn 1: Ben, 10:00 to 10:28, 24 min of interpreting")
@@ -137,16 +140,17 @@ test "the turn sheet gives the shortest turn under the limits, if it's over 1" {
 
 test "a turn is measured against the shortest without the looking time inside it" {
   segments = [divided(:discussion, [(2, 0), (2, 8)]), segment(:talk, 15)]
-  expect text(:turns, Plan.new(prepared_case_of(segments, 4)))
+  expect text(:turns, Plan.new(with_prepared_topics(segments, 4)))
     .contains("Turn 1: Ana, 10:00 to 10:08, 4 min of interpreting")
-  expect text(:turns, Plan.new(prepared_case_of(segments, 5)))
+  expect text(:turns, Plan.new(with_prepared_topics(segments, 5)))
     .contains("Turn 1: Ben, 10:00 to 10:23, 19 min of interpreting")
 }
 
 test "the turn sheet says so if short turns can't be avoided" {
-  expect squeezed(text(:turns, Plan.new(talk_and_wrap_up(26)))).contains(
+  expect shows(
+    text(:turns, Plan.new(talk_and_wrap_up(26))),
     "Shortest turn: 26 min 2 turns are under 26 min, the first at 10:00. "
-      + "No choice of turns has fewer. Turn 1:"
+      + "No choice of turns has fewer. Turn 1:",
   )
 }
 
@@ -167,7 +171,7 @@ test "looking time just before a failure is still a rest" {
 }
 
 test "an empty meeting has just its heading" {
-  expect text(:agenda, Plan.new(meeting_of([])))
+  expect text(:agenda, Plan.new(with_equal_limits([])))
     == "Meeting: agenda\n10:00 to 10:00, interpreted by Ana and Ben\n\n"
 }
 
@@ -203,7 +207,7 @@ test "the two sheets agree on each handover, and on whether the order works" (sm
 
 // Returns a sheet's paragraphs, each as its lines, without the padding that lines them up.
 fn paragraphs(sheet: Sheet, plan: Plan) -> List<List<Text>> {
-  text(sheet, plan).trim_end().split_text("\n\n").map(part => part.lines().map(squeezed))
+  text(sheet, plan).trim_end().split_text("\n\n").map(block => block.lines().map(squeezed))
 }
 
 // Returns the paragraphs after a sheet's heading and its warning, which it has to have just when a

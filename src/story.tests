@@ -1,7 +1,7 @@
 // A slow model of the running order, which goes through a meeting a minute at a time. It takes the
 // plan's turns as given, and shares no code with the timeline or the stretches.
 import ./meeting { Meeting, Segment, Who }
-import ./samples { clock_time }
+import ./plain { clock_time }
 import ./turns { Turn }
 
 // A run of minutes in one part, in which the same thing goes on.
@@ -113,6 +113,3 @@ pub fn short_turns_in(story: [Entry], meeting: Meeting) -> Text? {
     else => "{short.size} turns are {under}, the first at {at}. No choice of turns has fewer."
   }
 }
-
-// Returns the text with a single space between its words.
-pub fn squeezed(text: Str) -> Text { text.words().list().join(" ") }

@@ -1,11 +1,13 @@
 // A Session runs the view with no terminal.
 import ./meeting { Meeting, Part, Segment }
+import ./plain { clock_time, knows }
 import ./samples {
-  FewMinutes, FewSlides, SmallMeeting, case_of, clock_time, divided, knows, meeting_of,
-  nobody_for_the_third_talk, prepared_case_of, review, segment, talk_and_wrap_up,
-  talk_in_three_parts,
+  FewMinutes, FewSlides, SmallMeeting, divided, nobody_for_the_third_talk, review, segment,
+  talk_and_wrap_up, talk_in_three_parts, with_equal_limits, with_example_limits,
+  with_prepared_topics,
 }
-import ./story { Entry, short_turns_in, squeezed, story_of, totals_for }
+import ./spacing { shows, squeezed, without_spaces }
+import ./story { Entry, short_turns_in, story_of, totals_for }
 
 const up = "\x1b[A"
 const down = "\x1b[B"
@@ -31,9 +33,6 @@ fn Terminal.render(edit self) -> tui.Frame {
   @session.render((edit provider) => with ui.View = edit provider { _ = show(edit app) })
 }
 
-// Whether the screen has these words in this order, however they're spaced.
-fn shows(screen: Str, words: Str) -> Bool { screen.words().list().join(" ").contains(words) }
-
 test "the outline shows the looking time, and who signs what" {
   var terminal = open(review())
   screen = terminal.press("")
@@ -49,7 +48,7 @@ test "the outline shows each part under its segment's title, with the slides to 
 }
 
 test "handovers in mid-flow and at pauses are counted separately" {
-  var meeting = case_of([divided(:discussion, [(30, 0), (15, 0)])])
+  var meeting = with_example_limits([divided(:discussion, [(30, 0), (15, 0)])])
   meeting.team.first.prepared_topics = ["discussion"]
   var terminal = open(meeting, (each(50, 80), 24))
   expect shows(terminal.press(""), "with 1 handover in mid-flow and 1 at a pause.")
@@ -57,9 +56,9 @@ test "handovers in mid-flow and at pauses are counted separately" {
 
 test "a handover that avoids a short turn is counted where it falls" {
   wrap_up = segment(:discussion, 2)
-  var whole = open(prepared_case_of([segment(:talk, 25), wrap_up], 5))
+  var whole = open(with_prepared_topics([segment(:talk, 25), wrap_up], 5))
   expect shows(whole.press(""), "with 1 handover in mid-flow and none at a pause.")
-  var in_parts = open(prepared_case_of([divided(:talk, [(18, 0), (7, 0)]), wrap_up], 5))
+  var in_parts = open(with_prepared_topics([divided(:talk, [(18, 0), (7, 0)]), wrap_up], 5))
   expect shows(in_parts.press(""), "with no handover in mid-flow and 1 at a pause.")
 }
 
@@ -72,7 +71,7 @@ test "the screen says so while a short turn can't be avoided" {
 }
 
 test "a new turn at a pause isn't counted as a handover if the interpreter is the same" {
-  var meeting = case_of([divided(:talk, [(18, 0), (18, 20)], each(false, true))])
+  var meeting = with_example_limits([divided(:talk, [(18, 0), (18, 20)], each(false, true))])
   meeting.team.first.prepared_topics = ["talk"]
   var terminal = open(meeting)
   screen = terminal.press("")
@@ -97,7 +96,7 @@ test "the outline shows a failure at a segment's first minute, after its looking
 
 test "a new turn is marked even when it follows the same interpreter's last" {
   talk = segment(:talk, 20, is_unbroken: true)
-  var meeting = meeting_of([talk, segment(:reading, 10), talk])
+  var meeting = with_equal_limits([talk, segment(:reading, 10), talk])
   meeting.team.second.longest_turn = 5
   var terminal = open(meeting)
   expect shows(terminal.press(""), "10:30 20 [unbroken] talk talk ▸ 1 Ana")
@@ -109,7 +108,7 @@ fn meeting_after(keys: Str) -> Meeting {
   terminal.app.plan.meeting
 }
 
-fn titles_after(keys: Str) -> List<Text> { meeting_after(keys).segments.map(part => part.title) }
+fn titles_after(keys: Str) -> List<Text> { meeting_after(keys).segments.map(whole => whole.title) }
 
 test "a segment stays selected as it's moved, and stops at each end" {
   expect titles_after("]]")[..3] == ["The new cache", "Failover, live", "Welcome"]
@@ -173,7 +172,7 @@ test "deleting goes on up from the last segment, and undo brings them all back" 
 }
 
 test "no key does anything to an empty outline" {
-  var terminal = open(meeting_of([]))
+  var terminal = open(with_equal_limits([]))
   expect shows(terminal.press("[]+-b12esjdu"), "There's nothing to undo.")
   expect terminal.app.revision == 0
 }
@@ -190,7 +189,7 @@ test "a new segment goes after the selected one, with all that was typed" {
 }
 
 test "a segment's topic starts as its title, and survives a new title" {
-  var terminal = open(meeting_of([]))
+  var terminal = open(with_equal_limits([]))
   _ = terminal.press("aBudget\t\t5\r1")
   expect shows(terminal.press("e plans\r"), "10:00 5 Budget plans talk 1 Ana ▸ 1 Ana")
 }
@@ -250,7 +249,7 @@ fn Terminal.minutes(self) -> List<List<Int>> {
 }
 
 fn talk_and_discussion() -> Meeting {
-  case_of([divided(:talk, [(5, 0), (6, 0), (7, 0)]), segment(:discussion, 10)])
+  with_example_limits([divided(:talk, [(5, 0), (6, 0), (7, 0)]), segment(:discussion, 10)])
 }
 
 test "a segment moves with all its parts, d deletes one, and a adds after them all" {
@@ -309,7 +308,7 @@ fn expect_refused(meeting: Meeting, keys: Str, reason: Str) {
 }
 
 test "a change that would take a part or its segment out of range is refused" {
-  full = case_of([divided(:talk, [(1000, 998), (440, 1)])])
+  full = with_example_limits([divided(:talk, [(1000, 998), (440, 1)])])
   expect_refused(full, each("+", "\x1b[F+"), "A segment lasts from 1 to 1440 minutes.")
   expect_refused(
     full,
@@ -322,7 +321,7 @@ test "a change that would take a part or its segment out of range is refused" {
     "That makes 1000 slides, and a segment can have 999.",
   )
   expect_refused(
-    case_of([divided(:talk, [(1, 0), (5, 0)])]),
+    with_example_limits([divided(:talk, [(1, 0), (5, 0)])]),
     "-",
     "A part lasts at least a minute.",
   )
@@ -334,7 +333,7 @@ test "a divided segment can't become reading" {
 
 const mark_two_pauses = "s14\t5\tEviction\rs10\t7\r"
 
-fn undivided_talk() -> Meeting { case_of([segment(:talk, 40, slides: 18)]) }
+fn undivided_talk() -> Meeting { with_example_limits([segment(:talk, 40, slides: 18)]) }
 
 test "s marks a pause, and selects what follows it" {
   var terminal = open(undivided_talk())
@@ -347,7 +346,8 @@ test "s marks a pause, and selects what follows it" {
 test "either side of a pause may have no slides" {
   var terminal = open(undivided_talk())
   _ = terminal.press("s1\rs38\t18\r")
-  expect terminal.app.plan.meeting == case_of([divided(:talk, [(1, 0), (38, 18), (1, 0)])])
+  expect terminal.app.plan.meeting
+    == with_example_limits([divided(:talk, [(1, 0), (38, 18), (1, 0)])])
 }
 
 test "j joins a part to the one before, whose heading stays, and u brings the pauses back" {
@@ -375,8 +375,8 @@ test "j joins a part to the one before, whose heading stays, and u brings the pa
 }
 
 test "a pause that can't be marked or removed is refused" {
-  expect_refused(case_of([segment(:reading, 10)]), "s", "Silent reading has no parts.")
-  meeting = case_of([divided(:talk, [(10, 3), (1, 0)]), segment(:talk, 5)])
+  expect_refused(with_example_limits([segment(:reading, 10)]), "s", "Silent reading has no parts.")
+  meeting = with_example_limits([divided(:talk, [(10, 3), (1, 0)]), segment(:talk, 5)])
   expect_refused(meeting, "{down}s", "each side of a pause needs one.")
   expect_refused(
     meeting,
@@ -442,21 +442,21 @@ test "the sheets can be read on the screen, where the outline's keys do nothing"
 }
 
 test "the end of a segment that's taller than the screen can be reached" {
-  var terminal = open(meeting_of([segment(:discussion, 360)]))
+  var terminal = open(with_equal_limits([segment(:discussion, 360)]))
   expect not shows(terminal.press(""), "15:40")
   expect shows(terminal.press(down), "15:40 20 continues ▸ 2 Ben")
 }
 
 test "the keys act on a tall segment from any part of it, even as it shrinks" {
-  var terminal = open(meeting_of([segment(:discussion, 261), segment(:reading, 5)]))
+  var terminal = open(with_equal_limits([segment(:discussion, 261), segment(:reading, 5)]))
   expect shows(terminal.press(down), "continues ▸ 2 Ben")
   expect shows(terminal.press("-"), "10:00 20 discussion")
-  expect terminal.app.plan.meeting.segments.map(part => part.minutes()) == [260, 5]
+  expect terminal.app.plan.meeting.segments.map(whole => whole.minutes()) == [260, 5]
   expect shows(terminal.press("{down}d"), "Deleted “reading”")
 }
 
 test "after a tall segment is deleted, the next is shown from its title" {
-  var terminal = open(meeting_of([segment(:discussion, 360), segment(:talk, 360)]))
+  var terminal = open(with_equal_limits([segment(:discussion, 360), segment(:talk, 360)]))
   expect shows(terminal.press("{down}d"), "10:00 20 talk talk")
 }
 
@@ -717,8 +717,6 @@ fn is_row_of_selected(row: Str, app: App) -> Bool {
   })
 }
 
-fn without_spaces(text: Str) -> Text { text.words().list().join("") }
-
 fn Terminal.expect_essentials(edit self) {
   frame = @render()
   screen = frame.text()
@@ -756,7 +754,7 @@ test "from 40 by 10 up, the selected row and each message's start outlast the hi
 
 test "the outline shows the longest looking time in full" {
   talk = segment(:talk, 5, slides: 999)
-  expect_outline_of(Meeting { ..meeting_of([talk, talk]), seconds_per_slide: 3600 })
+  expect_outline_of(Meeting { ..with_equal_limits([talk, talk]), seconds_per_slide: 3600 })
 }
 
 // What a reader learns from a line of the outline or the turn sheet.
@@ -847,7 +845,7 @@ test "the outline, the agenda and the turn sheet tell the same story" (small: Sm
 
 test "they tell the same story when every minute is a new turn" {
   talk = segment(:talk, 4, slides: 1)
-  var meeting = meeting_of(List.filled(5, talk))
+  var meeting = with_equal_limits(List.filled(5, talk))
   for who in Who.all {
     meeting.team.member(who).longest_turn = 1
     meeting.team.member(who).shortest_rest = 1
