@@ -6,7 +6,10 @@ import extra/tui
 import server/scenarios {
   CommandResult, HostProcess, becomes_true, read_file, run_command, start_command, write_file,
 }
-import ./samples { divided, review, review_json, segment, talk_in_three_parts, with_example_limits }
+import ./samples {
+  divided, review, review_json, review_with_longer_welcome, segment, talk_in_three_parts,
+  with_example_limits,
+}
 import ./spacing { shows }
 
 const meeting_file = "review/meeting.json"
@@ -31,6 +34,23 @@ fn open_review() -> HostProcess {
   process = start_command("review", has_terminal: true)
   expect becomes_true(1s, () => screen(process).contains("Storage design review"))
   process
+}
+
+fn quit(process: HostProcess) {
+  process.type_text("q")
+  expect process.wait_for_exit(1s) == 0
+}
+
+fn sheets_in(name: Str) -> List<Text?> {
+  Sheet.all.map(sheet => read_file("{name}/{sheet.file_name}"))
+}
+
+// The meeting's file, and then its sheets.
+fn files_in(name: Str) -> List<Text?> { [read_file("{name}/meeting.json")] + sheets_in(name) }
+
+// What `sheets_in` should find once this meeting has been printed.
+fn sheets_of(meeting: Meeting) -> List<Text?> {
+  Sheet.all.map(sheet => some(sheets.text(sheet, Plan.new(meeting))))
 }
 
 test "q quits, and Ctrl-C isn't a success" with scenarios {
@@ -158,8 +178,8 @@ test "pauses are saved as they're marked and removed" with scenarios {
     process = start_command("review", has_terminal: true)
     press(process, "s14\t5\tEviction\rs10\t7\r", "Part 3")
     left = screen(process)
-    process.type_text("q")
-    expect process.wait_for_exit(1s) == 0 and saved_meeting() == talk_in_three_parts()
+    quit(process)
+    expect saved_meeting() == talk_in_three_parts()
 
     reopened = start_command("review", has_terminal: true)
     press(reopened, "", "Part 3")
@@ -196,8 +216,8 @@ test "a shortest turn is set in an older file, undone, and saved" with scenarios
     expect shows(screen(process), "10:25 2 Wrap-up discussion 1 Ana ▸ 1 Ana")
     expect saved_meeting()?.shortest_turn == 1
 
-    process.type_text("m\t\t\t\x155\rq")
-    expect process.wait_for_exit(1s) == 0
+    process.type_text("m\t\t\t\x155\r")
+    quit(process)
     turns = run_command("review --print turns")
     expect turns.exit_code == 0 and turns.stdout.contains("Turn 2: Ana, 10:22 to 10:27")
   })
@@ -228,11 +248,10 @@ test "a kill or a power cut during a save leaves the old meeting or the new" wit
       scenarios.wait(1s)
     })
 
-    var changed = review()
-    changed.segments[0].parts[0].minutes = 5
     last = screen(process)
     looks_saved = last.contains("10:00 to 11:27") and not last.contains("Not saved")
-    expect saved_meeting() == changed or (saved_meeting() == review() and not looks_saved)
+    expect saved_meeting() == review_with_longer_welcome()
+      or (saved_meeting() == review() and not looks_saved)
   })
 }
 
@@ -251,8 +270,9 @@ test "an undo is saved too" with scenarios {
   with_review(() => {
     process = open_review()
     press(process, "d", "Deleted")
-    process.type_text("uq")
-    expect process.wait_for_exit(1s) == 0 and saved_meeting() == review()
+    process.type_text("u")
+    quit(process)
+    expect saved_meeting() == review()
   })
 }
 
@@ -348,26 +368,20 @@ test "it says so if the sheets can't be printed" with scenarios {
   })
 }
 
-fn printed() -> List<Text?> {
-  Sheet.all.map(sheet => read_file("review/{sheet.file_name}"))
-}
-
 test "a print that's cut off never leaves the sheets of two different plans" with scenarios {
   with_review(() => {
     process = open_review()
     press(process, "p", "Printed")
-    before = printed()
+    before = sheets_in("review")
     press(process, "+", "10:00 to 11:27")
     simulate(only: [:error, :cut_short, :crash, :power_loss], () => {
       process.type_text("p")
       scenarios.wait(1s)
     })
 
-    var changed = review()
-    changed.segments[0].parts[0].minutes = 5
-    after: List<Text?> = Sheet.all.map(sheet => some(sheets.text(sheet, Plan.new(changed))))
-    if screen(process).contains("Printed") { expect printed() == after }
-    expect printed() == before or printed() == after or printed()[1] == folder.unfinished_sheet
+    (found, after) = (sheets_in("review"), sheets_of(review_with_longer_welcome()))
+    if screen(process).contains("Printed") { expect found == after }
+    expect found == before or found == after or found[1] == folder.unfinished_sheet
   })
 }
 
@@ -385,10 +399,6 @@ fn link(target: Path, at: Path) {
   })
 }
 
-fn files_in(name: Str) -> List<Text?> {
-  ["meeting.json", "agenda.txt", "turns.txt"].map(file => read_file("{name}/{file}"))
-}
-
 // Puts another meeting and its sheets in a folder, and returns the three files.
 fn write_budget(name: Str) -> List<Text?> {
   write_file("{name}/meeting.json", `{"title": "Budget"}`)
@@ -399,22 +409,12 @@ fn write_budget(name: Str) -> List<Text?> {
   files_in(name)
 }
 
-// Whether the folder holds the example, with a minute more of "Welcome".
 fn has_longer_welcome(name: Str) -> Bool {
-  var longer = review()
-  longer.segments[0].parts[0].minutes = 5
-  read_file("{name}/meeting.json") == folder.to_json(longer)
+  read_file("{name}/meeting.json") == folder.to_json(review_with_longer_welcome())
 }
 
 fn has_its_sheets(name: Str) -> Bool {
-  Sheet.all.all(sheet => {
-    read_file("{name}/{sheet.file_name}") == run_command("{name} --print {sheet.name}").stdout
-  })
-}
-
-fn quit(process: HostProcess) {
-  process.type_text("q")
-  expect process.wait_for_exit(1s) == 0
+  sheets_in(name) == Sheet.all.map(sheet => some(run_command("{name} --print {sheet.name}").stdout))
 }
 
 test "a change follows a renamed folder, and spares a new meeting with its name" with scenarios {
@@ -639,11 +639,8 @@ fn Kept.change_and_print(edit self) {
 }
 
 fn Kept.files(self) -> List<Text?> {
-  [some(folder.to_json(@meeting))] + Sheet.all.map(sheet => if @is_printed {
-    some(sheets.text(sheet, Plan.new(@meeting)))
-  } else {
-    none
-  })
+  printed: List<Text?> = if @is_printed { sheets_of(@meeting) } else { [none, none] }
+  [some(folder.to_json(@meeting))] + printed
 }
 
 test "however names change, each meeting has one planner, and just its own changes and sheets" (

@@ -10,6 +10,13 @@ pub fn review() -> Meeting {
   json.try_decode<Meeting>(review_json) else panic("it's valid")
 }
 
+// The example after a press of +, which gives "Welcome" a fifth minute.
+pub fn review_with_longer_welcome() -> Meeting {
+  var meeting = review()
+  meeting.segments[0].parts[0].minutes = 5
+  meeting
+}
+
 // The segment's title and topic are the name of its kind.
 pub fn segment(
   kind: Kind,

@@ -1,6 +1,7 @@
 // Types into the built program, PROGRAM, on a terminal of its own, and checks what it draws.
 //
-// Keep this to starting, a key or two and quitting. Test whole screens with a ui.Session.
+// This is for what only the built program shows: that it works on a real terminal, and that its
+// limits in package.stet let it save and print in a renamed folder. The tests in src/ do the rest.
 import exec
 import io
 import net
