@@ -175,34 +175,6 @@ test "an empty meeting has just its heading" {
     == "Meeting: agenda\n10:00 to 10:00, interpreted by Ana and Ben\n\n"
 }
 
-// Returns the words of each line that has `marker` in it.
-fn lines_with(marker: Str, sheet: Str) -> List<List<Text>> {
-  sheet.lines()
-    .filter(line => line.contains(marker))
-    .map(line => line.words().map(word => "{word}"))
-}
-
-test "the two sheets agree on each handover, and on whether the order works" (small: SmallMeeting) {
-  plan = Plan.new(small.meeting())
-  (for_team, for_interpreters) = (text(:agenda, plan), text(:turns, plan))
-
-  // A heading reads "Turn 2: Ben, 10:23 to 10:45, 22 min of interpreting".
-  headings = lines_with("Turn ", for_interpreters)
-  expect headings.map(words => words[6]) == plan.turns.map(turn => "{turn.length()}")
-
-  var swaps = List<(Text, Text)>()
-  for index in 1..headings.size {
-    name = headings[index][2]
-    if name != headings[index - 1][2] { swaps.push((headings[index][3], name.trim_suffix(","))) }
-  }
-
-  // A handover reads "10:23 Handover: pause while Ben takes over".
-  expect lines_with("Handover", for_team).map(words => (words[0], words[4])) == swaps
-  for sheet in [for_team, for_interpreters] {
-    expect sheet.contains("DOESN'T WORK") == (plan.failure() is not none)
-  }
-}
-
 // The tests below set every line of a sheet beside the model in story.tests.
 
 // Returns a sheet's paragraphs, each as its lines, without the padding that lines them up.
@@ -245,6 +217,22 @@ fn line_for(entry: Entry, meeting: Meeting) -> Text {
   "{clock_time(meeting, entry.at)} {entry.minutes} min {what}"
 }
 
+fn reminders_for(story: [Entry]) -> List<Text> {
+  var expected = List<Text>()
+  if story.any(entry => entry.doing is :looking) {
+    expected.push(
+      "In looking time, show the slides and say nothing. Nobody can study a slide while watching "
+        + "an interpreter."
+    )
+  }
+
+  if story.any(entry => entry.segment.kind is :demonstration) {
+    expected.push("In a demonstration, explain each step first, and then show it without talking.")
+  }
+
+  expected
+}
+
 test "the agenda has each looking time, reading, talk and handover" (small: SmallMeeting) {
   meeting = small.meeting()
   plan = Plan.new(meeting)
@@ -266,13 +254,10 @@ test "the agenda has each looking time, reading, talk and handover" (small: Smal
     expected.push(line_for(entry, meeting))
   }
 
-  found = body(:agenda, plan, story)
-  expect (found.first() else []) == expected
-
-  // The team is asked to keep quiet whenever there's looking time.
-  expect found.any(
-    lines => lines[0].starts_with("In looking time, show the slides and say nothing")
-  ) == story.any(entry => entry.doing is :looking)
+  // An empty meeting has no running order, and nothing after it.
+  var found = body(:agenda, plan, story)
+  if not story.is_empty() { expect found.remove(0) == expected }
+  expect found.map(lines => lines.join(" ")) == reminders_for(story)
 }
 
 test "the turn sheet counts only the minutes that are signed" (small: SmallMeeting) {
