@@ -1,37 +1,12 @@
-// A Session runs the view with no terminal.
 import ./meeting { Meeting, Part, Segment }
 import ./plain { clock_time, knows }
 import ./samples {
-  FewMinutes, FewSlides, SmallMeeting, divided, nobody_for_the_third_talk, review, segment,
-  talk_and_wrap_up, talk_in_three_parts, with_equal_limits, with_example_limits,
-  with_prepared_topics,
+  SmallMeeting, divided, nobody_for_the_third_talk, review, segment, talk_and_wrap_up,
+  talk_in_three_parts, with_equal_limits, with_example_limits, with_prepared_topics,
 }
+import ./session { Terminal, down, large_screen, left, open, panes, right, up }
 import ./spacing { shows, squeezed, without_spaces }
 import ./story { Entry, short_turns_in, story_of, totals_for }
-
-const up = "\x1b[A"
-const down = "\x1b[B"
-const left = "\x1b[D"
-const right = "\x1b[C"
-const escape = "\x1b"
-const erase_line = "\x15"
-
-type Terminal { app: App, session: ui.Session }
-
-fn open(meeting: Meeting, size: (Int, Int) = (80, 24)) -> Terminal {
-  Terminal { app: App.new(meeting), session: ui.Session.new(size) }
-}
-
-// Types the keys, and returns the text on the screen.
-fn Terminal.press(edit self, keys: Str) -> Text {
-  @session.send_keys(keys)
-  @render().text()
-}
-
-fn Terminal.render(edit self) -> tui.Frame {
-  edit app = @app
-  @session.render((edit provider) => with ui.View = edit provider { _ = show(edit app) })
-}
 
 test "the outline shows the looking time, and who signs what" {
   var terminal = open(review())
@@ -100,323 +75,6 @@ test "a new turn is marked even when it follows the same interpreter's last" {
   meeting.team.second.longest_turn = 5
   var terminal = open(meeting)
   expect shows(terminal.press(""), "10:30 20 [unbroken] talk talk ▸ 1 Ana")
-}
-
-fn meeting_after(keys: Str) -> Meeting {
-  var terminal = open(review())
-  _ = terminal.press(keys)
-  terminal.app.plan.meeting
-}
-
-fn titles_after(keys: Str) -> List<Text> { meeting_after(keys).segments.map(whole => whole.title) }
-
-test "a segment stays selected as it's moved, and stops at each end" {
-  expect titles_after("]]")[..3] == ["The new cache", "Failover, live", "Welcome"]
-  expect titles_after("]]]]]]]]")[5] == "Welcome"
-  expect meeting_after("]][[[") == review()
-}
-
-test "the plan follows each change" {
-  var terminal = open(review())
-  expect shows(terminal.press("{down}{down}+++"), "The turns fit")
-  expect shows(terminal.press("+"), "The turns fail at 10:48")
-  expect shows(terminal.press("b"), "The turns fit")
-}
-
-test "a segment can't be shortened to nothing, and the notice goes at the next key" {
-  var terminal = open(review())
-  expect shows(terminal.press("----"), "A segment lasts from 1 to 1440 minutes.")
-  expect terminal.app.plan.meeting.segments[0].parts[0].minutes == 1
-  expect not shows(terminal.press(down), "A segment lasts")
-}
-
-test "preparation is noted for the topic, and so for each segment that has it" {
-  var terminal = open(review())
-  expect shows(terminal.press("{down.repeat(3)}1"), "Rollout questions discussion both")
-  expect shows(terminal.press("2"), "Rollout questions discussion 1 Ana")
-}
-
-// A talk, some reading and another talk, with Second prepared for the first talk's topic.
-fn prepared_for_first_of(earlier: Str, later: Str) -> Terminal {
-  var terminal = open(Meeting {})
-  _ = terminal.press("a{earlier}\t\t15\raNotes\t{right.repeat(3)}\t10\ra{later}\t\t15\r{up}{up}2")
-  terminal
-}
-
-test "preparation covers a Turkish topic in other capitals, which is kept as it was typed" {
-  (earlier, later) = each(("İzin", "izin"), ("Işık", "IŞIK"), ("sır", "sir"))
-  var terminal = prepared_for_first_of(earlier, later)
-  screen = terminal.press("")
-  expect shows(screen, "10:00 15 {earlier} talk 2 Second ▸ 2 Second")
-  expect shows(screen, "10:25 15 {later} talk 2 Second")
-  expect terminal.app.plan.turns.all(turn => turn.who is :second)
-  meeting = terminal.app.plan.meeting
-  expect meeting.segments.map(whole => whole.topic) == [earlier, "Notes", later]
-  expect meeting.team.second.prepared_topics == [earlier]
-
-  _ = terminal.press("{down}{down}2")
-  expect terminal.app.plan.meeting.team == Meeting {}.team
-}
-
-test "other accents make another topic" {
-  var terminal = prepared_for_first_of("resume", "résumé")
-  screen = terminal.press("")
-  expect shows(screen, "10:00 15 resume talk 2 Second ▸ 2 Second")
-  expect shows(screen, "10:25 15 résumé talk ▸ 1 First")
-}
-
-test "deleting goes on up from the last segment, and undo brings them all back" {
-  expect titles_after("{down.repeat(5)}dddd") == ["Welcome", "The new cache"]
-  expect titles_after("ddddddd").is_empty()
-  expect meeting_after("ddddddduuuuuu") == review()
-}
-
-test "no key does anything to an empty outline" {
-  var terminal = open(with_equal_limits([]))
-  expect shows(terminal.press("[]+-b12esjdu"), "There's nothing to undo.")
-  expect terminal.app.revision == 0
-}
-
-test "a new segment goes after the selected one, with all that was typed" {
-  meeting = meeting_after("{down}a Café q12 \t{right}{right}\t12\tCaching\t3\t \r")
-  expect meeting.segments[2] == Segment {
-    title: "Café q12",
-    kind: :demonstration,
-    topic: "Caching",
-    is_unbroken: true,
-    parts: [Part { minutes: 12, slides: 3 }],
-  }
-}
-
-test "a segment's topic starts as its title, and survives a new title" {
-  var terminal = open(with_equal_limits([]))
-  _ = terminal.press("aBudget\t\t5\r1")
-  expect shows(terminal.press("e plans\r"), "10:00 5 Budget plans talk 1 Ana ▸ 1 Ana")
-}
-
-test "a mistake keeps the form open, at the field to correct" {
-  var terminal = open(review())
-  expect shows(terminal.press("a\r"), "This can't be blank.")
-  _ = terminal.press("Plans\r")
-  minutes = each("", "0", "-1", "1441", "1.5", "99999999999999999999")
-  expect shows(terminal.press("{minutes}\r"), "Type a whole number from 1 to 1440.")
-  expect terminal.app.revision == 0
-  expect shows(terminal.press("{erase_line}7\r"), "10:04 7 Plans")
-}
-
-test "a form that's canceled or left as it was changes nothing" {
-  expect meeting_after("eabc{escape}") == review()
-  expect meeting_after("{down.repeat(each(0..6))}e\r") == review()
-}
-
-test "the meeting's start and time for each slide move the outline" {
-  var terminal = open(review())
-  expect shows(terminal.press("m\t{erase_line}25:00\r"), "Type a time such as 9:30")
-  screen = terminal.press("{erase_line}23:55\t{erase_line}60\r")
-  expect shows(screen, "23:59 5 Looking time, 5 slides 00:04+1 15 The new cache")
-}
-
-test "the shortest turn starts at 1, and can be set and undone" {
-  var terminal = open(Meeting {})
-  expect shows(terminal.press("m"), "Shortest turn 1 ")
-  minutes = each(2, 1440)
-  _ = terminal.press("\t\t\t{erase_line}{minutes}\r")
-  expect terminal.app.plan.meeting == Meeting { shortest_turn: minutes }
-  expect shows(terminal.press("um"), "Shortest turn 1 ")
-  expect terminal.app.plan.meeting == Meeting {}
-}
-
-test "a shortest turn that's out of range is refused, at its field" {
-  var terminal = open(review())
-  typed = each("", "0", "1441", "five", "2.5")
-  screen = terminal.press("m\t\t\t{erase_line}{typed}{up}\r")
-  expect shows(screen, "Type a whole number from 1 to 1440.") and terminal.app.revision == 0
-  _ = terminal.press("{erase_line}5\r")
-  expect terminal.app.plan.meeting == Meeting { ..review(), shortest_turn: 5 }
-}
-
-test "new limits are planned for, and what's been prepared is kept" {
-  var terminal = open(review())
-  _ = terminal.press("i\t\t\tji\t{erase_line}0\t\r")
-  screen = terminal.press("{erase_line}21\r")
-  expect shows(screen, "Benji can sign for 21 min and Ana for 20")
-  expect terminal.app.plan.meeting.team.second.prepared_topics == ["Failover", "Rollout"]
-}
-
-// The minutes of each part of each segment.
-fn Terminal.minutes(self) -> List<List<Int>> {
-  @app.plan.meeting.segments.map(whole => whole.parts.map(part => Int(part.minutes)))
-}
-
-fn talk_and_discussion() -> Meeting {
-  with_example_limits([divided(:talk, [(5, 0), (6, 0), (7, 0)]), segment(:discussion, 10)])
-}
-
-test "a segment moves with all its parts, d deletes one, and a adds after them all" {
-  var terminal = open(talk_and_discussion())
-  _ = terminal.press("{down}]")
-  expect terminal.minutes() == [[10], [5, 6, 7]]
-  expect shows(terminal.press("d"), "Deleted “talk, part 2”")
-  expect terminal.minutes() == [[10], [5, 7]]
-  _ = terminal.press("{up}aPlans\t\t3\r+")
-  expect terminal.minutes() == [[10], [5, 7], [4]]
-  _ = terminal.press("[[+")
-  expect terminal.minutes() == [[5], [10], [5, 7]]
-}
-
-test "+ and - change one part, and b, 1 and 2 the whole segment" {
-  var terminal = open(talk_and_discussion())
-  screen = terminal.press("{down}++{down}-b12")
-  expect terminal.minutes() == [[5, 8, 6], [10]]
-  expect shows(screen, "[unbroken] talk talk both 10:00 5 Part 1")
-}
-
-test "deleting stays in a segment, which shows only its title once it has one part" {
-  var meeting = talk_and_discussion()
-  meeting.segments[0].parts[0].heading = "Aims"
-  var terminal = open(meeting)
-  screen = terminal.press("{down}{down}dd")
-  expect terminal.minutes() == [[5], [10]]
-  expect shows(screen, "Signed by 10:00 5 talk talk ▸") and not shows(screen, "Aims")
-  _ = terminal.press("uu")
-  expect terminal.app.plan.meeting == meeting and terminal.app.selected == 2
-}
-
-test "e edits the selected part, along with its segment's other fields" {
-  var terminal = open(talk_in_three_parts())
-  expect shows(terminal.press("{down}e"), "Heading of part 2 Eviction")
-  _ = terminal.press("s\t{right}\t rules\t{erase_line}9\t{erase_line}Caching\t{erase_line}\t \r")
-  expect terminal.app.plan.meeting.segments == [
-    Segment {
-      title: "talks",
-      kind: :discussion,
-      topic: "Caching",
-      is_unbroken: true,
-      parts: [
-        Part { minutes: 14, slides: 5 },
-        Part { heading: "Eviction rules", minutes: 9 },
-        Part { minutes: 16, slides: 6 },
-      ],
-    },
-  ]
-}
-
-fn expect_refused(meeting: Meeting, keys: Str, reason: Str) {
-  var terminal = open(meeting)
-  expect shows(terminal.press(keys), reason)
-  expect terminal.app.revision == 0 and terminal.app.plan.meeting == meeting
-}
-
-test "a change that would take a part or its segment out of range is refused" {
-  full = with_example_limits([divided(:talk, [(1000, 998), (440, 1)])])
-  expect_refused(full, each("+", "\x1b[F+"), "A segment lasts from 1 to 1440 minutes.")
-  expect_refused(
-    full,
-    "e\t\t\t{erase_line}1001\r",
-    "That makes 1441 minutes, and a segment can have 1440.",
-  )
-  expect_refused(
-    full,
-    "e\t\t\t\t\t{erase_line}999\r",
-    "That makes 1000 slides, and a segment can have 999.",
-  )
-  expect_refused(
-    with_example_limits([divided(:talk, [(1, 0), (5, 0)])]),
-    "-",
-    "A part lasts at least a minute.",
-  )
-}
-
-test "a divided segment can't become reading" {
-  expect_refused(talk_in_three_parts(), "e\t{right.repeat(3)}\r", "Silent reading has no parts.")
-}
-
-const mark_two_pauses = "s14\t5\tEviction\rs10\t7\r"
-
-fn undivided_talk() -> Meeting { with_example_limits([segment(:talk, 40, slides: 18)]) }
-
-test "s marks a pause, and selects what follows it" {
-  var terminal = open(undivided_talk())
-  screen = terminal.press(mark_two_pauses)
-  expect terminal.app.plan.meeting == talk_in_three_parts() and terminal.app.selected == 2
-  expect shows(screen, "10:31 3 Looking time, slides 13 to 18 10:34 16 Part 3 ▸ 1 Ana")
-  expect shows(screen, "with no handover in mid-flow and 1 at a pause.")
-}
-
-test "either side of a pause may have no slides" {
-  var terminal = open(undivided_talk())
-  _ = terminal.press("s1\rs38\t18\r")
-  expect terminal.app.plan.meeting
-    == with_example_limits([divided(:talk, [(1, 0), (38, 18), (1, 0)])])
-}
-
-test "j joins a part to the one before, whose heading stays, and u brings the pauses back" {
-  var meeting = talk_in_three_parts()
-  meeting.segments[0].parts[0].heading = "Aims"
-  meeting.segments[0].parts[2].heading = "Costs"
-  var terminal = open(meeting)
-  _ = terminal.press("{down}{down}j")
-  expect terminal.app.plan.meeting.segments[0].parts == [
-    Part { heading: "Aims", minutes: 14, slides: 5 },
-    Part { heading: "Eviction", minutes: 26, slides: 13 },
-  ]
-
-  screen = terminal.press("j")
-  expect terminal.app.plan.meeting == undivided_talk()
-  expect shows(screen, "10:00 to 10:49")
-  expect shows(
-    screen,
-    "10:00 9 Looking time, 18 slides 10:09 20 talk talk ▸ 1 Ana 10:29 20 continues ▸ 2 Ben",
-  )
-  expect shows(screen, "with 1 handover in mid-flow and none at a pause.")
-
-  _ = terminal.press("uu")
-  expect terminal.app.plan.meeting == meeting
-}
-
-test "a pause that can't be marked or removed is refused" {
-  expect_refused(with_example_limits([segment(:reading, 10)]), "s", "Silent reading has no parts.")
-  meeting = with_example_limits([divided(:talk, [(10, 3), (1, 0)]), segment(:talk, 5)])
-  expect_refused(meeting, "{down}s", "each side of a pause needs one.")
-  expect_refused(
-    meeting,
-    "s{each("", "0", "10")}\r",
-    "Each side needs a minute. Type a whole number from 1 to 9.",
-  )
-  expect_refused(meeting, "s5\t4\r", "It has 3 slides. Type a whole number from 0 to 3.")
-  expect_refused(meeting, "{down.repeat(each(0, 2))}j", "There's no pause before this")
-}
-
-type PauseKey = up | down | join | mark(FewMinutes, FewSlides)
-
-test "marking and removing pauses never changes a segment's minutes or slides" (
-  small: SmallMeeting,
-  keys: List<PauseKey>,
-) {
-  meeting = small.meeting()
-  var terminal = open(meeting)
-  for key in keys.first_items(12) {
-    _ = terminal.press(match key {
-      :up => up
-      :down => down
-      :join => "j"
-      :mark(_, _) => "s"
-    })
-
-    if key is :mark(minutes, slides) and terminal.app.form is not none {
-      _ = terminal.press("{minutes}\t{slides}\tNext\r")
-      _ = terminal.press(escape)
-    }
-
-    expect undivided(terminal.app.plan.meeting) == undivided(meeting)
-  }
-}
-
-fn undivided(meeting: Meeting) -> List<Segment> {
-  meeting.segments.map(whole => Segment {
-    ..whole,
-    parts: [Part { minutes: whole.minutes(), slides: whole.slides() }],
-  })
 }
 
 test "the hints show every key in 80 columns, on two lines" {
@@ -520,40 +178,6 @@ test "a screen of any size can be drawn" (columns: u8, rows: u8, page: Page, has
   var terminal = open(review(), (Int(columns), Int(rows)))
   terminal.app.page = page
   _ = terminal.press(if has_form { each("a", "s") } else { "" })
-}
-
-test "whatever is pressed or clicked, a segment stays selected and undo leads back" (
-  choices: List<u8>,
-) {
-  meeting = each(review(), talk_in_three_parts())
-  var terminal = open(meeting)
-  _ = terminal.press("")
-  for choice in choices.first_items(60) {
-    events = terminal.session.active_events()
-    terminal.session.send_event(events[choice % events.size])
-    _ = terminal.press("")
-    expect terminal.app.selected < max(terminal.app.plan.slots.size, 1)
-  }
-
-  for _ in 0..terminal.app.revision { terminal.app.undo() }
-  expect terminal.app.plan.meeting == meeting
-}
-
-// This has room for all of a SmallMeeting, with no line wrapped. Its turn sheet can have 128 lines.
-const large_screen = (200, 140)
-
-// Returns the parts of a screen that are between its rules, each as its lines that aren't blank.
-fn panes(screen: Str) -> List<List<Text>> {
-  var found: List<List<Text>> = [[]]
-  for line in screen.lines() {
-    if line.contains("───") {
-      found.push([])
-    } else if not line.is_blank() {
-      found[found.size - 1].push(squeezed(line))
-    }
-  }
-
-  found
 }
 
 fn title_for(whole: Segment, meeting: Meeting) -> Text {
