@@ -1,8 +1,8 @@
 // What the keys do to the meeting and the selection. What is typed in a form is in forms.tests.
 import ./meeting { Part }
 import ./samples {
-  FewMinutes, FewSlides, SmallMeeting, divided, review, segment, talk_in_three_parts,
-  with_equal_limits, with_example_limits,
+  FewMinutes, FewSlides, SmallMeeting, divided, review, review_with_longer_welcome, segment,
+  talk_in_three_parts, with_equal_limits, with_example_limits,
 }
 import ./session {
   Terminal, down, erase_line, escape, expect_refused, meeting_after, open, right, up,
@@ -56,6 +56,22 @@ test "a segment stays selected as it's moved, and stops at each end" {
   expect titles_after("]]")[..3] == ["The new cache", "Failover, live", "Welcome"]
   expect titles_after("]]]]]]]]")[5] == "Welcome"
   expect meeting_after("]][[[") == review()
+}
+
+test "undoing a move selects the segment that was moved" {
+  var terminal = open(review())
+  screen = terminal.press("{down}]]{down}u+")
+  expect terminal.minutes() == [[4], [22], [16], [6], [30], [5]]
+  expect shows(screen, "10:30 16 The new cache")
+}
+
+test "= does what + does, and Enter what e does" {
+  var terminal = open(review())
+  expect shows(terminal.press("="), "10:00 to 11:27")
+  expect terminal.app.plan.meeting == review_with_longer_welcome()
+
+  var other = open(review())
+  expect terminal.press("\r") == other.press("+e") and terminal.app.form is some(:segment(_))
 }
 
 test "a segment can't be shortened to nothing, and the notice goes at the next key" {

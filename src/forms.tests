@@ -1,7 +1,7 @@
 // The forms for a segment, the meeting and the interpreters.
 import ./meeting { Meeting, Part, Segment }
 import ./samples { review, talk_in_three_parts, with_equal_limits }
-import ./session { down, erase_line, escape, expect_refused, meeting_after, open, right, up }
+import ./session { down, erase_line, escape, expect_refused, left, meeting_after, open, right, up }
 import ./spacing { shows }
 
 test "a mistake keeps the form open, at the field to correct" {
@@ -53,6 +53,14 @@ test "e edits the selected part, along with its segment's other fields" {
       ],
     },
   ]
+}
+
+test "a talk that becomes reading keeps its slides, for when it's a talk again" {
+  var terminal = open(review())
+  as_reading = terminal.press("{down}e\t{right.repeat(3)}\r")
+  expect shows(as_reading, "10:00 to 11:23") and not shows(as_reading, "Looking time, 5 slides")
+  as_talk = terminal.press("e\t{left.repeat(3)}\r")
+  expect shows(as_talk, "10:00 to 11:26") and shows(as_talk, "10:04 3 Looking time, 5 slides")
 }
 
 test "a divided segment can't become reading" {

@@ -64,3 +64,22 @@ test "it says so if there's no terminal" with scenarios {
     expect result.exit_code == 1 and result.stderr.contains("can't use the terminal")
   })
 }
+
+test "a wrong command line exits with 2, and says why" with scenarios {
+  with_review(() => {
+    (arguments, reason) = each(
+      ("", "too few arguments for FOLDER"),
+      ("review --print both", "--print has to be one of agenda, turns"),
+    )
+    result = run_command(arguments)
+    expect result.exit_code == 2 and result.stderr.contains(reason)
+  })
+}
+
+test "a plain file can't be a meeting's folder, and is left alone" with scenarios {
+  with_machine([("list", "eggs")], () => {
+    result = run_command("list", has_terminal: true)
+    expect result.exit_code == 1 and result.stderr.contains("can't make the folder")
+    expect read_file("list") == "eggs"
+  })
+}

@@ -5,7 +5,7 @@ import ./meeting { Meeting, Segment }
 import ./outline_model { title_for }
 import ./plain { clock_time }
 import ./samples { SmallMeeting, nobody_for_the_third_talk, review, segment }
-import ./session { Terminal, down, left, open, right, up }
+import ./session { Terminal, down, left, open, panes, right, up }
 import ./spacing { shows, squeezed, without_spaces }
 import ./story { story_of }
 import ./wording
@@ -26,16 +26,38 @@ test "a small window shows each segment as it's selected" {
 
 const disk_is_full = `Not saved: "review/meeting.json": there's no space left on the disk`
 
-test "a small window shows the selected row, the start of a failure and of a warning" {
+// The turns fail at 10:24.
+fn welcome_and_long_talk() -> Meeting {
   welcome = Segment { ..segment(:discussion, 4), title: "Welcome" }
-  meeting = Meeting { segments: [welcome, segment(:talk, 45, is_unbroken: true)] }
-  var terminal = open(meeting, each((80, 12), (40, 10)))
+  Meeting { segments: [welcome, segment(:talk, 45, is_unbroken: true)] }
+}
+
+test "a small window shows the selected row, the start of a failure and of a warning" {
+  var terminal = open(welcome_and_long_talk(), each((80, 12), (40, 10)))
   for warning in [none, some(disk_is_full)] {
     terminal.app.save_warning = warning
     screen = terminal.press("")
     expect shows(screen, "10:00 4 Welcome") and shows(screen, "The turns fail at 10:24")
     expect shows(screen, "Not saved") == (warning is not none)
   }
+}
+
+test "a failure is cut before a notice or a warning is" {
+  warning = `Not saved: "n/meeting.json": no such file or folder`
+  var terminal = open(welcome_and_long_talk(), (40, 10))
+  terminal.app.save_warning = warning
+  [_, rows, messages] = panes(terminal.press("j")) else panic("it has three panes")
+  expect rows[1].starts_with("10:00 4 Welcome")
+  expect messages[0].starts_with("✗ The turns fail at 10:24")
+  expect messages[1..].join(" ") == "There's no pause before this to remove. {warning}"
+}
+
+test "a notice is cut before a warning is" {
+  var terminal = open(welcome_and_long_talk(), (40, 10))
+  terminal.app.save_warning = "{disk_is_full}, or on any other"
+  screen = terminal.press("j")
+  expect shows(screen, "on any other") and shows(screen, "There's no pause")
+  expect not shows(screen, "to remove.")
 }
 
 fn expect_hints_and_totals(screen: Str) {

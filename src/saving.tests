@@ -1,4 +1,5 @@
 // Each change reaches meeting.json, or the user is told that it didn't.
+import io
 import json
 import sim
 import server/scenarios { becomes_true, read_file, run_command, start_command, write_file }
@@ -6,7 +7,8 @@ import ./folder
 import ./main { meeting_file, open_review, press, quit, screen, with_review }
 import ./meeting { Meeting }
 import ./samples {
-  divided, review, review_with_longer_welcome, segment, talk_in_three_parts, with_example_limits,
+  divided, review, review_json, review_with_longer_welcome, segment, talk_in_three_parts,
+  with_example_limits,
 }
 import ./spacing { shows }
 
@@ -57,6 +59,36 @@ test "an undo is saved too" with scenarios {
     process.type_text("u")
     quit(process)
     expect saved_meeting() == review()
+  })
+}
+
+test "nothing is saved if nothing has changed" with scenarios {
+  with_review(() => {
+    process = open_review()
+    for (key, label) in [("e", "Unbroken"), ("m", "Starts at"), ("i", "Longest turn")] {
+      press(process, key, label)
+      process.type_text("\r")
+    }
+
+    quit(process)
+    expect read_file(meeting_file) == review_json
+
+    quit(start_command("standup", has_terminal: true))
+    scenarios.main_host().run_function(() => expect io.list_names("standup").is_empty())
+  })
+}
+
+test "preparation is saved even when no segment has its topic" with scenarios {
+  with_review(() => {
+    first = open_review()
+    press(first, "\x1b[Bd", "Deleted “The new cache”")
+    quit(first)
+
+    second = open_review()
+    press(second, "aCache sizes\t\t10\tCACHING\r", "Cache sizes   ")
+    expect shows(screen(second), "10:04 10 Cache sizes talk 1 Ana")
+    expect run_command("review --print turns").stdout
+      .contains("10:04   10 min  Cache sizes (talk) [prepared: CACHING]")
   })
 }
 
