@@ -31,6 +31,9 @@ const headings = Row {
   signer_style: muted,
 }
 
+// The headings stay above the list as it scrolls.
+pub const heading_rows = 1
+
 data Layout { time_width: Size, minutes_width: Size, is_wide: Bool }
 
 // A narrower table leaves out the kind and who has prepared, so that the titles can be read.
@@ -53,7 +56,7 @@ pub fn show(plan: Plan, selected: Size, edit scrolled_to: Place) -> Size {
       ui.label("", width: :fixed(1))
     })
 
-    pieces = pieces_of(plan, max(rows - 1, 1))
+    pieces = pieces_of(plan, max(rows - heading_rows, 1))
     current = position_of(selected, scrolled_to, pieces)
     chosen = ui.list("outline", pieces.size, current, position => {
       for line in pieces[position].lines { draw(row_for(line, plan), layout) }

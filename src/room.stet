@@ -1,51 +1,44 @@
-// Shares the window's rows between the page, the messages below it, the hints and the totals.
+// Shares the window's rows between the bands of the screen.
 
-// How many rows each part of the screen takes if it's shown in full.
-pub data Needs {
-  // What's always there, with the first row of the page.
-  fixed: Int,
-  // More rows for the page, which come before any hints or totals.
-  page: Int = 0,
-  messages: List<Size>,
-  page_hints: Int,
-  outline_hints: Int = 0,
-  totals: Int = 0,
+// What a band is for. In a crowded window, the spare rows go to these roles from the top down. So
+// the totals are the first to give way, and "Not saved" is the last message to be cut. An extra is
+// shown whole or not at all, and anything else is cut short.
+pub table Role  | is_extra: Bool {
+  frame         | false
+  save_warning  | false
+  notice        | false
+  short_turns   | false
+  verdict       | false
+  body          | false
+  common_hints  | true
+  outline_hints | true
+  totals        | true
 }
 
-// What there's room for. The page gets the rows that are left.
-pub data Room {
-  message_rows: List<Size>,
-  has_page_hints: Bool,
-  has_outline_hints: Bool,
-  has_totals: Bool,
-}
+// A band takes `full` rows if there's room. Unless it's an extra, it never has under `least`.
+pub data Need { role: Role, least: Size, full: Size }
 
 // A part may have its segment's title and its looking time above it.
 const rows_above_a_part = 2
 
-pub fn share(rows: Size, needs: Needs) -> Room {
-  // Each message gets its first row. The later ones are usually short, so they're finished first.
-  var message_rows: List<Size> = List.filled(needs.messages.size, 1)
-  var spare = rows - needs.fixed - needs.messages.size
-  for index, needed in reverse needs.messages {
-    while message_rows[index] < needed and spare > 0 {
-      message_rows[index] += 1
-      spare -= 1
+// Returns how many rows each band gets. The body also fills any that are left over.
+pub fn share(rows: Size, needs: [Need]) -> List<Size> {
+  if needs.sum(need => Int(need.full)) <= rows { return needs.map(need => need.full) }
+
+  var shares: List<Size> = needs.map(need => if need.role.is_extra { 0 } else { need.least })
+  for role in Role.all {
+    for index, need in needs {
+      if need.role != role { continue }
+      available = shares[index] + max(rows - shares.sum(share => Int(share)), 0)
+      wanted = need.wanted_when_crowded()
+      if wanted <= available or not role.is_extra { shares[index] = min(wanted, available) }
     }
   }
 
-  // If anything has to go, enough goes to show which segment is selected.
-  fits_all = spare >= needs.page + needs.page_hints + needs.outline_hints + needs.totals
-  spare -= if fits_all { needs.page } else { max(needs.page, rows_above_a_part) }
-
-  has_page_hints = take_rows(edit spare, needs.page_hints)
-  has_outline_hints = take_rows(edit spare, needs.outline_hints)
-  has_totals = take_rows(edit spare, needs.totals)
-  Room { message_rows, has_page_hints, has_outline_hints, has_totals }
+  shares
 }
 
-fn take_rows(edit spare: Int, needed: Int) -> Bool {
-  if needed > spare { return false }
-  spare -= needed
-  true
+// If anything has to go, enough goes for the body to show which segment is selected.
+fn Need.wanted_when_crowded(self) -> Int {
+  if @role is :body { max(@full, @least + rows_above_a_part) } else { @full }
 }
