@@ -57,7 +57,11 @@ fn body_of(app: App) -> Item {
 }
 
 fn messages_for(app: App) -> List<Band> {
-  var messages = verdict(app.plan.value)
+  var messages: List<Band> = [verdict(app.plan.value)]
+  if wording.short_turns(app.plan.value) is some(words) {
+    messages.push(message(:short_turns, "! {words}", styles.alarm))
+  }
+
   if not app.notice.is_empty() {
     messages.push(message(:notice, app.notice, Style { bold: true }))
   }
@@ -69,14 +73,12 @@ fn messages_for(app: App) -> List<Band> {
   messages
 }
 
-fn verdict(plan: Plan) -> List<Band> {
+fn verdict(plan: Plan) -> Band {
   if plan.failure() is some(failure) {
-    return [message(:verdict, "✗ {wording.failure(plan, failure)}", styles.alarm)]
+    message(:verdict, "✗ {wording.failure(plan, failure)}", styles.alarm)
+  } else {
+    message(:verdict, "✓ {wording.success(plan)}", Style { color: :green })
   }
-
-  success = message(:verdict, "✓ {wording.success(plan)}", Style { color: :green })
-  words = wording.short_turns(plan) else return [success]
-  [success, message(:short_turns, "! {words}", styles.alarm)]
 }
 
 fn message(role: Role, text: Str, style: Style) -> Band {

@@ -137,7 +137,12 @@ fn title_row(segment: Segment, plan: Plan) -> Row {
 fn stretch_row(stretch: Stretch, plan: Plan) -> Row {
   segment = plan.segment_in(stretch.slot)
   indent = if segment.is_divided() { "  " } else { "" }
-  var row = if stretch.at != plan.slots[stretch.slot].starts {
+  var row = if stretch.activity is :looking {
+    Row {
+      title: "{indent}Looking time, {wording.slides(plan, stretch.slot)}",
+      style: Style { italic: true },
+    }
+  } else if stretch.is_continuation(plan) {
     Row { title: "{indent}  continues" }
   } else if segment.is_divided() {
     Row { title: "{indent}Part {wording.numbered_heading(plan, stretch.slot)}" }
@@ -148,11 +153,7 @@ fn stretch_row(stretch: Stretch, plan: Plan) -> Row {
   row.time = wording.time(plan, stretch.at)
   row.minutes = "{stretch.minutes}"
   match stretch.activity {
-    :looking => {
-      row.title = "{indent}Looking time, {wording.slides(plan, stretch.slot)}"
-      row.style = Style { italic: true }
-    }
-    :reading => {}
+    :looking | :reading => {}
     :signed(signing) => {
       mark = if signing.begins_turn { "▸" } else { " " }
       row.signer = "{mark} {wording.numbered_name(plan, signing.who)}"

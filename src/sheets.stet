@@ -70,9 +70,7 @@ fn turn_sheet(plan: Plan) -> List<Text> {
   shortest_turn = plan.meeting.shortest_turn
   if shortest_turn > 1 { lines.push("Shortest turn: {shortest_turn} min") }
   lines.append(warning(plan))
-  if plan.failure() is none and wording.short_turns(plan) is some(words) {
-    lines.append(paragraph(words))
-  }
+  if wording.short_turns(plan) is some(words) { lines.append(paragraph(words)) }
 
   // A new section is headed at the first stretch after the last section has ended.
   var section_ends = 0

@@ -75,7 +75,7 @@ pub fn of_slot(plan: Plan, position: Size) -> List<Stretch> {
     proof follows_on(plan, index, position)
     turn = plan.turns[index]
     begins_turn = plan.starts(turn) == now
-    is_handover = begins_turn and index > 0 and plan.turns[index - 1].who != turn.who
+    is_handover = begins_turn and begins_with_handover(plan, index)
     signing = Signing { who: turn.who, turn: index, begins_turn, is_handover }
     until = min(plan.ends(turn), slot.ends)
     stretches.push(between(now, until, position, :signed(signing)))
@@ -96,6 +96,11 @@ pub fn of_plan(plan: Plan) -> List<Stretch> {
   var stretches = List<Stretch>()
   for slot in 0..plan.slots.size { stretches.append(of_slot(plan, slot)) }
   stretches
+}
+
+// A new turn isn't a handover if the same interpreter had the one before.
+pub fn begins_with_handover(plan: Plan, turn_index: Size) -> Bool {
+  turn_index > 0 and plan.turns[turn_index - 1].who != plan.turns[turn_index].who
 }
 
 fn between(from: Int, until: Int, slot: Size, activity: Activity) -> Stretch {

@@ -2,6 +2,7 @@
 import ./clock
 import ./meeting { Who }
 import ./plan { Cause, Failure, Plan, turn_needed }
+import ./stretches
 import ./timeline { Boundary }
 
 pub fn time(plan: Plan, elapsed: Int) -> Text { clock.time_of_day(plan.meeting.start, elapsed) }
@@ -63,21 +64,19 @@ pub fn success(plan: Plan) -> Text {
     }
 }
 
-// A new turn isn't a handover if the same interpreter had the one before.
 fn handovers_at(boundary: Boundary, plan: Plan) -> Int {
   var count = 0
-  for index in 1..plan.turns.size {
-    turn = plan.turns[index]
-    count += Int(
-      plan.spoken[turn.start].boundary == boundary and turn.who != plan.turns[index - 1].who
-    )
+  for index, turn in plan.turns {
+    is_there = plan.spoken[turn.start].boundary == boundary
+    if is_there and stretches.begins_with_handover(plan, index) { count += 1 }
   }
 
   count
 }
 
-// Returns none if every turn is long enough.
+// Returns none if every turn is long enough, or if there's a failure to show instead.
 pub fn short_turns(plan: Plan) -> Text? {
+  if plan.failure() is not none { return none }
   shortest = plan.meeting.shortest_turn
   short = plan.turns.filter(turn => turn.length() < shortest)
   at = time(plan, plan.starts(try short.first()))
