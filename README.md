@@ -103,7 +103,7 @@ Each part has at least a minute, and may leave out `heading` and `slides`. Toget
 A segment with `parts` needs `"stet_version": 2`. Without that it's read the older way, with its own `minutes` and `slides`, as in example/meeting.json. The next save writes every segment the new way, which a planner from before there were parts can't open.
 
 ## What's proved
-These hold for every plan that the program makes (src/plan.stet, with the limits defined in src/turns.stet):
+These hold for every plan that the program makes (src/plan.stet, src/theorems.stet and src/failures.stet, with the limits defined in src/turns.stet):
 - The interpreters never swap inside an unbroken segment. A turn begins inside one only at a pause, with the interpreter who was already signing.
 - The turns run from the first spoken minute with no gap or overlap. None is longer than its interpreter's longest turn, and nobody begins one before they've had their rest.
 - If any turns on whole minutes can cover the meeting within those limits, the plan's do. If none can, the failure is placed at the first minute that none can reach.

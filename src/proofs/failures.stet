@@ -1,5 +1,5 @@
 // Why the reason for a failure is true: if it weren't, some other turns would get further than the
-// plan's, and none do. The last lemma is for the claim that every slide is looked at.
+// plan's, and none do.
 part of plan
 
 // No turn that can begin at all could be kept up through the minute at which the plan fails.
@@ -201,24 +201,4 @@ proof fn comes_next(plan: Plan, position: Int, later: Int) {
   timeline.parts_are_together(plan.slots, plan.meeting, before.slot, minute.slot)
   timeline.parts_are_together(plan.slots, plan.meeting, minute.slot, plan.spoken[later].slot)
   prove is_silent(before.at + 1, minute.at, plan.meeting.segments, plan.slots)
-}
-
-// The first `count` slots show every slide up to the end of the last one's part.
-proof fn is_shown_before(plan: Plan, count: Int, segment: Size, slide: Int) {
-  require 0 < count <= plan.slots.size, segment < plan.meeting.segments.size
-
-  spec whole = plan.meeting.segments[segment]
-  spec last = plan.slots[count - 1]
-
-  require whole.kind is not :reading, 1 <= slide <= whole.parts.sum(part => Int(part.slides))
-  require segment < last.segment
-    or (segment == last.segment and slide <= last.slides_before + whole.parts[last.part].slides)
-
-  claim any slot in plan.slots { shows_slide(slot, segment, slide, plan.meeting) }
-
-  decreases count
-
-  if not shows_slide(last, segment, slide, plan.meeting) {
-    is_shown_before(plan, count - 1, segment, slide)
-  }
 }

@@ -1,3 +1,4 @@
+// Where the turns fail, the words that explain it, and whether their advice helps.
 import ./meeting { Interpreter, Team }
 import ./plain { clock_time }
 import ./samples {
