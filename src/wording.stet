@@ -89,40 +89,58 @@ pub fn short_turns(plan: Plan) -> Text? {
 
 // Says where the turns fail, why, and what would help.
 pub fn failure(plan: Plan, failure: Failure) -> Text {
+  terms = terms_for(plan.segment_in(failure.slot).is_divided())
+  is_partway = failure.at > plan.segment_starts(failure.slot)
+  "The turns fail at {time(plan, failure.at)}, in “{title(plan, failure.slot)}”. "
+    + "{reason(plan, failure, terms)} {advice(failure.cause, is_partway, terms)}"
+}
+
+// How a failure's sentences speak of its segment.
+data Terms { it: Str, it_is: Str, split_it: Str }
+
+// Once a part has been named, "it" would be taken for that part, and "split" for marking a pause.
+table terms_for(is_divided: Bool) -> Terms {
+  false => Terms { it: "it", it_is: "It's", split_it: "split it" }
+  true  => Terms { it: "the segment", it_is: "The segment is", split_it: "make two segments of it" }
+}
+
+fn reason(plan: Plan, failure: Failure, terms: Terms) -> Text {
   segment = plan.segment_in(failure.slot)
-  starts = plan.segment_starts(failure.slot)
   tired = plan.meeting.team.member(failure.tired)
   other = plan.meeting.team.member(failure.tired.other())
-  it_is = if segment.is_divided() { "The segment is" } else { "It's" }
-  reason = match failure.cause {
-    :too_long if segment.is_divided() => "The segment is unbroken, so {tired.name} would have to "
-      + "sign {turn_needed(failure.tired, segment, plan.meeting)} min without a rest, or {other.name} "
-      + "{turn_needed(failure.tired.other(), segment, plan.meeting)}. But {tired.name} can sign for "
-      + "{tired.longest_turn} min and {other.name} for {other.longest_turn}."
-    :too_long => "It's {segment.minutes()} min and unbroken, but {tired.name} can sign for "
-      + "{tired.longest_turn} min and {other.name} for {other.longest_turn}."
-    :nobody_fresh =>
-      "{it_is} unbroken, and nobody who could sign all {segment.minutes()} min can be "
-        + "rested by {time(plan, starts)}."
+  match failure.cause {
+    :too_long => {
+      limits = "{tired.name} can sign for {tired.longest_turn} min and "
+        + "{other.name} for {other.longest_turn}."
+      if not segment.is_divided() {
+        return "{terms.it_is} {segment.minutes()} min and unbroken, but {limits}"
+      }
+
+      // Its pauses may be rests, so its length doesn't say how long a turn it needs.
+      tired_needs = turn_needed(failure.tired, segment, plan.meeting)
+      other_needs = turn_needed(failure.tired.other(), segment, plan.meeting)
+      "{terms.it_is} unbroken, so {tired.name} would have to sign {tired_needs} min without a "
+        + "rest, or {other.name} {other_needs}. But {limits}"
+    }
+    :nobody_fresh => "{terms.it_is} unbroken, and nobody who could sign all {segment.minutes()} "
+      + "min can be rested by {time(plan, plan.segment_starts(failure.slot))}."
     :still_resting => "{tired.name} has signed for {tired.longest_turn} min, and {other.name} "
       + "hasn't had {other.shortest_rest} min of rest."
   }
-
-  "The turns fail at {time(plan, failure.at)}, in “{title(plan, failure.slot)}”. {reason} "
-    + advice(failure.cause, failure.at > starts, segment.is_divided())
 }
 
 // Reading can only go between segments, and a shorter segment still needs someone to begin it. So
 // what helps depends on whether the turns get partway through the segment, even if only to a pause.
-// Once a part has been named, "it" would be taken for that part, and "split" for marking a pause.
-table advice(cause: Cause, is_partway: Bool, is_divided: Bool) -> Str {
-  :too_long      | true  | false => "Shorten it, or allow a handover inside it."
-  :too_long      | true  | true  => "Shorten the segment, or allow a handover inside it."
-  :too_long      | false | false => "Shorten it, or allow a handover inside it. It also needs silent reading before it, since neither is rested by then."
-  :too_long      | false | true  => "Shorten the segment, or allow a handover inside it. It also needs silent reading before it, since neither is rested by then."
-  :nobody_fresh  | _     | false => "Move it, or put silent reading before it."
-  :nobody_fresh  | _     | true  => "Move the segment, or put silent reading before it."
-  :still_resting | true  | false => "Shorten it, or split it at that time with silent reading in between."
-  :still_resting | true  | true  => "Shorten the segment, or make two segments of it at that time with silent reading in between."
-  :still_resting | false | _     => "Put silent reading before that time."
+fn advice(cause: Cause, is_partway: Bool, terms: Terms) -> Text {
+  match cause {
+    :too_long => {
+      shorten = "Shorten {terms.it}, or allow a handover inside it."
+      if is_partway { return shorten }
+      "{shorten} It also needs silent reading before it, since neither is rested by then."
+    }
+    :nobody_fresh => "Move {terms.it}, or put silent reading before it."
+    :still_resting if is_partway =>
+      "Shorten {terms.it}, or {terms.split_it} at that time with silent reading in between."
+    :still_resting => "Put silent reading before that time."
+  }
 }
