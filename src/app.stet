@@ -28,7 +28,7 @@ pub type App {
   }
 
 // A place in the outline. `piece` counts screenfuls, in a slot that's taller than the screen.
-pub data Place { slot: Size = 0, piece: Size = 0 }
+pub data Place { slot_index: Size = 0, piece: Size = 0 }
 
 pub table Page | title: Str {
   outline      | "Outline"
@@ -55,7 +55,7 @@ pub fn App.selected_segment(self) -> Segment? {
 
 // Selects a part, and shows it from the top.
 fn App.select(edit self, segment: Size, part: Size) {
-  @selected = @plan.first_slot(segment) + part
+  @selected = @plan.first_slot_index(segment) + part
   @scrolled_to = Place {}
 }
 

@@ -2,7 +2,7 @@
 part of plan
 
 // The first minute that no choice of turns can cover. `tired` has just signed their longest turn.
-pub data Failure { at: Int, slot: Size, tired: Who, cause: Cause }
+pub data Failure { at: Int, slot_index: Size, tired: Who, cause: Cause }
 
 pub type Cause =
   // The segment is unbroken, and neither could sign all of it, even with rests at its pauses.
@@ -51,9 +51,9 @@ pub fn turn_needed(who: Who, segment: Segment, meeting: Meeting) -> Int {
 // What's said about the interpreters and the segment is so.
 pub spec fn is_explained(failure: Failure, plan: Plan) -> Bool {
   team = plan.meeting.team
-  slot = plan.slots.get(failure.slot) else return false
+  slot = plan.slots.get(failure.slot_index) else return false
   segment = plan.meeting.segments.get(slot.segment) else return false
-  first = plan.slots.get(failure.slot - slot.part) else return false
+  first = plan.slots.get(failure.slot_index - slot.part) else return false
   last = plan.turns.last() else return false
   fits_someone = could_sign_alone(:first, segment, plan.meeting)
     or could_sign_alone(:second, segment, plan.meeting)
@@ -90,7 +90,7 @@ pub fn Plan.failure(self) -> Failure? {
   claim (result is none) == (covered(@turns) == @spoken.size)
   claim if result is some(failure) {
     minute = @spoken[covered(@turns)]
-    failure.at == minute.at and failure.slot == minute.slot
+    failure.at == minute.at and failure.slot_index == minute.slot_index
   }
 
   claim if result is some(failure) { is_explained(failure, self) }
@@ -107,7 +107,7 @@ pub fn Plan.failure(self) -> Failure? {
   last = @turns.last() else panic("anyone can sign the first minute")
   minute = @spoken.get(last.end) else return none
 
-  proof timeline.has_first_slot(@slots, @meeting, minute.slot)
+  proof timeline.has_first_slot(@slots, @meeting, minute.slot_index)
   proof falls_short(self, @turns, @turns.size - 1)
   proof other_is_resting(self)
   proof nobody_can_begin_the_failing_segment(self)
@@ -123,5 +123,5 @@ pub fn Plan.failure(self) -> Failure? {
     :still_resting
   }
 
-  Failure { at: minute.at, slot: minute.slot, tired: last.who, cause }
+  Failure { at: minute.at, slot_index: minute.slot_index, tired: last.who, cause }
 }

@@ -139,10 +139,10 @@ fn least_turn_for(one: Interpreter, whole: Segment, meeting: Meeting) -> Int {
 fn expect_right_words(meeting: Meeting) {
   plan = Plan.new(meeting)
   failure = plan.failure() else return
-  whole = plan.segment_in(failure.slot)
+  whole = plan.segment_in(failure.slot_index)
   Team { first, second } = meeting.team
   (tired, other) = if failure.tired is :first { (first, second) } else { (second, first) }
-  starts = plan.segment_starts(failure.slot)
+  starts = plan.segment_starts(failure.slot_index)
 
   gap = story_of(meeting, plan.turns).first_where(entry => entry.doing is :uncovered)
     else panic("it fails")
@@ -181,8 +181,8 @@ fn long_reading() -> Segment { segment(:reading, 4) }
 
 // The segment up to the failure and the rest of it. The failure has to be partway through it.
 fn halves(failure: Failure, plan: Plan) -> (Segment, Segment) {
-  whole = plan.segment_in(failure.slot)
-  slot = plan.slots[failure.slot]
+  whole = plan.segment_in(failure.slot_index)
+  slot = plan.slots[failure.slot_index]
   var before = copy whole.parts[..slot.part], after = copy whole.parts[slot.part..]
   done = failure.at - slot.starts
   if done > 0 {
@@ -201,7 +201,7 @@ fn with_parts(whole: Segment, parts: [Part]) -> Segment {
 fn ending_with(segments: [Segment], failure: Failure, plan: Plan) -> Meeting {
   Meeting {
     ..plan.meeting,
-    segments: plan.meeting.segments[..plan.slots[failure.slot].segment] + segments,
+    segments: plan.meeting.segments[..plan.slots[failure.slot_index].segment] + segments,
   }
 }
 
@@ -209,7 +209,7 @@ fn ending_with(segments: [Segment], failure: Failure, plan: Plan) -> Meeting {
 // allowing a handover are left out, since they're only worth trying.
 fn remedies(failure: Failure, plan: Plan) -> List<List<Segment>> {
   words = wording.failure(plan, failure).lower_ascii()
-  failing = plan.segment_in(failure.slot)
+  failing = plan.segment_in(failure.slot_index)
   var found = List<List<Segment>>()
   if words.contains("shorten it") or words.contains("shorten the segment") {
     first = if words.contains("also needs silent reading before it") {
@@ -218,7 +218,7 @@ fn remedies(failure: Failure, plan: Plan) -> List<List<Segment>> {
       []
     }
 
-    shortened = if failure.at > plan.segment_starts(failure.slot) {
+    shortened = if failure.at > plan.segment_starts(failure.slot_index) {
       halves(failure, plan).0
     } else {
       with_parts(failing, [Part { ..failing.parts[0], minutes: 1 }])
@@ -256,7 +256,7 @@ test "doing what a failure advises gets the turns past it" (small: SmallMeeting)
 test "the advice also helps at a segment's first minute" (small: SmallMeeting, is_unbroken: Bool) {
   plan = Plan.new(small.meeting())
   failure = plan.failure() else return
-  if failure.at == plan.segment_starts(failure.slot) { return }
+  if failure.at == plan.segment_starts(failure.slot_index) { return }
   (before, _) = halves(failure, plan)
   for minutes in 1..=5 {
     expect_advice_helps(ending_with([before, segment(:talk, minutes, is_unbroken)], failure, plan))
@@ -273,7 +273,7 @@ test "the words and the advice are right for a divided segment, wherever it fail
   plan = Plan.new(meeting)
   if plan.failure() is some(failure) {
     // It then comes just when neither interpreter can go on.
-    is_partway = failure.at > plan.segment_starts(failure.slot)
+    is_partway = failure.at > plan.segment_starts(failure.slot_index)
     meeting =
       ending_with(if is_partway { [halves(failure, plan).0][..] } else { [] }, failure, plan)
   }

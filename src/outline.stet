@@ -39,7 +39,7 @@ data Layout { time_width: Size, minutes_width: Size, is_wide: Bool }
 // A narrower table leaves out the kind and who has prepared, so that the titles can be read.
 const wide_columns = 68
 
-// Returns the slot that's selected now.
+// Returns the index of the slot that's selected now.
 pub fn show(plan: Plan, selected: Size, edit scrolled_to: Place) -> Size {
   var now_selected = selected
   ui.with_size((columns, rows) => {
@@ -57,39 +57,39 @@ pub fn show(plan: Plan, selected: Size, edit scrolled_to: Place) -> Size {
     })
 
     pieces = pieces_of(plan, max(rows - heading_rows, 1))
-    current = position_of(selected, scrolled_to, pieces)
-    chosen = ui.list("outline", pieces.size, current, position => {
-      for line in pieces[position].lines { draw(row_for(line, plan), layout) }
+    current = piece_index(selected, scrolled_to, pieces)
+    chosen = ui.list("outline", pieces.size, current, index => {
+      for line in pieces[index].lines { draw(row_for(line, plan), layout) }
     })
 
     if chosen != current { scrolled_to = pieces[chosen].place }
-    now_selected = pieces[chosen].place.slot
+    now_selected = pieces[chosen].place.slot_index
   })
 
   now_selected
 }
 
 // A divided segment has a line for its title, above its first part.
-type Line = title(slot: Size) | stretch(Stretch)
+type Line = title(slot_index: Size) | stretch(Stretch)
 
 // A list can't scroll inside an item, so a part that's taller than the list is cut into several.
 data Piece { place: Place, lines: List<Line> }
 
 fn pieces_of(plan: Plan, max_rows: Int) -> List<Piece> {
   var pieces = List<Piece>()
-  for slot in 0..plan.slots.size {
-    for piece, chunk in lines_of(plan, slot).chunks(max_rows) {
-      pieces.push(Piece { place: Place { slot, piece }, lines: chunk })
+  for slot_index in 0..plan.slots.size {
+    for piece, chunk in lines_of(plan, slot_index).chunks(max_rows) {
+      pieces.push(Piece { place: Place { slot_index, piece }, lines: chunk })
     }
   }
 
   pieces
 }
 
-fn lines_of(plan: Plan, slot: Size) -> List<Line> {
-  var lines = stretches.of_slot(plan, slot).map(stretch => Line.stretch(stretch))
-  if plan.slots[slot].part == 0 and plan.segment_in(slot).is_divided() {
-    lines.insert(0, :title(slot))
+fn lines_of(plan: Plan, slot_index: Size) -> List<Line> {
+  var lines = stretches.of_slot(plan, slot_index).map(stretch => Line.stretch(stretch))
+  if plan.slots[slot_index].part == 0 and plan.segment_in(slot_index).is_divided() {
+    lines.insert(0, :title(slot_index))
   }
 
   lines
@@ -97,10 +97,11 @@ fn lines_of(plan: Plan, slot: Size) -> List<Line> {
 
 // Finds the piece of the selected slot that was last scrolled to, or else its first. It may have
 // fewer pieces by now.
-fn position_of(selected: Size, last: Place, pieces: [Piece]) -> Size {
-  wanted = if last.slot == selected { last.piece } else { 0 }
-  pieces.find_last_where(found => found.place.slot == selected and found.place.piece <= wanted)
-    else panic("every slot has a first piece")
+fn piece_index(selected: Size, last: Place, pieces: [Piece]) -> Size {
+  wanted = if last.slot_index == selected { last.piece } else { 0 }
+  pieces.find_last_where(
+    found => found.place.slot_index == selected and found.place.piece <= wanted
+  ) else panic("every slot has a first piece")
 }
 
 fn draw(row: Row, layout: Layout) {
@@ -121,7 +122,7 @@ fn draw(row: Row, layout: Layout) {
 
 fn row_for(line: Line, plan: Plan) -> Row {
   match line {
-    :title(slot) => title_row(plan.segment_in(slot), plan)
+    :title(slot_index) => title_row(plan.segment_in(slot_index), plan)
     :stretch(stretch) => stretch_row(stretch, plan)
   }
 }
@@ -135,17 +136,17 @@ fn title_row(segment: Segment, plan: Plan) -> Row {
 }
 
 fn stretch_row(stretch: Stretch, plan: Plan) -> Row {
-  segment = plan.segment_in(stretch.slot)
+  segment = plan.segment_in(stretch.slot_index)
   indent = if segment.is_divided() { "  " } else { "" }
   var row = if stretch.activity is :looking {
     Row {
-      title: "{indent}Looking time, {wording.slides(plan, stretch.slot)}",
+      title: "{indent}Looking time, {wording.slides(plan, stretch.slot_index)}",
       style: Style { italic: true },
     }
   } else if stretch.is_continuation(plan) {
     Row { title: "{indent}  continues" }
   } else if segment.is_divided() {
-    Row { title: "{indent}Part {wording.numbered_heading(plan, stretch.slot)}" }
+    Row { title: "{indent}Part {wording.numbered_heading(plan, stretch.slot_index)}" }
   } else {
     title_row(segment, plan)
   }

@@ -38,17 +38,23 @@ pub fn Plan.new(take meeting: Meeting) -> Plan {
 // The whole meeting's length, in minutes.
 pub fn Plan.length(self) -> Int { @slots.last()?.ends else 0 }
 
-pub fn Plan.segment_in(self, slot: Size) -> read Segment { @meeting.segments[@slots[slot].segment] }
+pub fn Plan.segment_in(self, slot_index: Size) -> read Segment {
+  @meeting.segments[@slots[slot_index].segment]
+}
 
-pub fn Plan.part_in(self, slot: Size) -> read Part { @segment_in(slot).parts[@slots[slot].part] }
+pub fn Plan.part_in(self, slot_index: Size) -> read Part {
+  @segment_in(slot_index).parts[@slots[slot_index].part]
+}
 
-// The slot of a segment's first part.
-pub fn Plan.first_slot(self, segment: Size) -> Size {
+// The index of the slot of a segment's first part.
+pub fn Plan.first_slot_index(self, segment: Size) -> Size {
   @slots.partition_point(slot => slot.segment < segment)
 }
 
 // When the first part of this slot's segment begins, after its looking time.
-pub fn Plan.segment_starts(self, slot: Size) -> Int { @slots[slot - @slots[slot].part].starts }
+pub fn Plan.segment_starts(self, slot_index: Size) -> Int {
+  @slots[slot_index - @slots[slot_index].part].starts
+}
 
 pub fn Plan.starts(self, turn: Turn) -> Int { @spoken[turn.start].at }
 

@@ -106,17 +106,17 @@ fn section_at(stretch: Stretch, plan: Plan) -> (Text, Int) {
 // This is empty if neither interpreter has prepared, since there's then nothing to choose.
 fn preparation(stretch: Stretch, plan: Plan) -> Text {
   :signed(signing) = stretch.activity else return ""
-  topic = plan.segment_in(stretch.slot).topic
+  topic = plan.segment_in(stretch.slot_index).topic
   other = plan.meeting.team.member(signing.who.other())
   if plan.meeting.team.member(signing.who).has_prepared(topic) { return " [prepared: {topic}]" }
   if other.has_prepared(topic) { " [only {other.name} prepared: {topic}]" } else { "" }
 }
 
 fn describe(stretch: Stretch, plan: Plan) -> Text {
-  segment = plan.segment_in(stretch.slot)
-  title = wording.title(plan, stretch.slot)
+  segment = plan.segment_in(stretch.slot_index)
+  title = wording.title(plan, stretch.slot_index)
   if stretch.activity is :looking {
-    return "Looking time: {wording.slides(plan, stretch.slot)} for “{title}”"
+    return "Looking time: {wording.slides(plan, stretch.slot_index)} for “{title}”"
   }
 
   if stretch.is_continuation(plan) { return "{title}, continued" }

@@ -26,9 +26,17 @@ pub fn story_of(meeting: Meeting, turns: [Turn]) -> List<Entry> {
   for segment in meeting.segments {
     var unseen = List.filled_by(segment.parts.sum(part => Int(part.slides)), index => index + 1)
     is_reading = segment.kind is :reading
-    for position, part in segment.parts {
+    for part_index, part in segment.parts {
       slides = List.filled_by(part.slides, _ => unseen.remove(0))
-      looking = Entry { at: now, minutes: 0, segment, part: position + 1, slides, doing: :looking }
+      looking = Entry {
+        at: now,
+        minutes: 0,
+        segment,
+        part: part_index + 1,
+        slides,
+        doing: :looking,
+      }
+
       var seconds_to_look = if is_reading { 0 } else { part.slides * meeting.seconds_per_slide }
       if seconds_to_look > 0 { story.push(looking) }
       while seconds_to_look > 0 {

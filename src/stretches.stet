@@ -8,7 +8,7 @@ import ./turns { covered, time_at }
 part proofs/stretches
 
 // Some or all of a slot, in which one thing happens.
-pub data Stretch { at: Int, minutes: Int, slot: Size, activity: Activity }
+pub data Stretch { at: Int, minutes: Int, slot_index: Size, activity: Activity }
 
 pub type Activity = looking | reading | signed(Signing) | uncovered
 
@@ -17,7 +17,7 @@ pub data Signing { who: Who, turn: Size, begins_turn: Bool, is_handover: Bool }
 
 // What the stretch says is what the plan has for those minutes.
 pub spec fn is_true_to(stretch: Stretch, plan: Plan) -> Bool {
-  slot = plan.slots.get(stretch.slot) else return false
+  slot = plan.slots.get(stretch.slot_index) else return false
   segment = plan.meeting.segments.get(slot.segment) else return false
   (from, until) = (stretch.at, stretch.at + stretch.minutes)
   from < until and match stretch.activity {
@@ -53,17 +53,21 @@ pub spec fn fill(stretches: [Stretch], from: Int, until: Int) -> Bool {
 }
 
 // Returns one slot's stretches in order, beginning with its looking time.
-pub fn of_slot(plan: Plan, position: Size) -> List<Stretch> {
-  claim fill(result, plan.slots[position].opens, plan.slots[position].ends)
-  claim every stretch in result { stretch.slot == position and is_true_to(stretch, plan) }
+pub fn of_slot(plan: Plan, slot_index: Size) -> List<Stretch> {
+  claim fill(result, plan.slots[slot_index].opens, plan.slots[slot_index].ends)
+  claim every stretch in result {
+    stretch.slot_index == slot_index and is_true_to(stretch, plan)
+  }
 
-  slot = plan.slots[position]
-  if not plan.segment_in(position).kind.is_spoken {
-    return [between(slot.starts, slot.ends, position, :reading)]
+  slot = plan.slots[slot_index]
+  if not plan.segment_in(slot_index).kind.is_spoken {
+    return [between(slot.starts, slot.ends, slot_index, :reading)]
   }
 
   var stretches = List<Stretch>(), now = slot.starts
-  if slot.opens < now { stretches.push(between(slot.opens, now, position, :looking)) }
+  if slot.opens < now {
+    stretches.push(between(slot.opens, now, slot_index, :looking))
+  }
 
   first_turn = plan.turns.partition_point(turn => plan.ends(turn) <= slot.starts)
   for index in first_turn..plan.turns.size {
@@ -72,18 +76,18 @@ pub fn of_slot(plan: Plan, position: Size) -> List<Stretch> {
     invariant index == first_turn or slot.starts < signed_until(plan, index)
 
     if now == slot.ends { break }
-    proof follows_on(plan, index, position)
+    proof follows_on(plan, index, slot_index)
     turn = plan.turns[index]
     begins_turn = plan.starts(turn) == now
     is_handover = begins_turn and begins_with_handover(plan, index)
     signing = Signing { who: turn.who, turn: index, begins_turn, is_handover }
     until = min(plan.ends(turn), slot.ends)
-    stretches.push(between(now, until, position, :signed(signing)))
+    stretches.push(between(now, until, slot_index, :signed(signing)))
     now = until
   }
 
   if now < slot.ends {
-    stretches.push(between(now, slot.ends, position, :uncovered))
+    stretches.push(between(now, slot.ends, slot_index, :uncovered))
   }
 
   stretches
@@ -94,7 +98,7 @@ pub fn of_plan(plan: Plan) -> List<Stretch> {
   claim every stretch in result { is_true_to(stretch, plan) }
 
   var stretches = List<Stretch>()
-  for slot in 0..plan.slots.size { stretches.append(of_slot(plan, slot)) }
+  for slot_index in 0..plan.slots.size { stretches.append(of_slot(plan, slot_index)) }
   stretches
 }
 
@@ -103,12 +107,12 @@ pub fn begins_with_handover(plan: Plan, turn_index: Size) -> Bool {
   turn_index > 0 and plan.turns[turn_index - 1].who != plan.turns[turn_index].who
 }
 
-fn between(from: Int, until: Int, slot: Size, activity: Activity) -> Stretch {
-  Stretch { at: from, minutes: until - from, slot, activity }
+fn between(from: Int, until: Int, slot_index: Size, activity: Activity) -> Stretch {
+  Stretch { at: from, minutes: until - from, slot_index, activity }
 }
 
 // Whether this goes on with a part that's already under way.
-pub fn Stretch.is_continuation(self, plan: Plan) -> Bool { @at > plan.slots[@slot].starts }
+pub fn Stretch.is_continuation(self, plan: Plan) -> Bool { @at > plan.slots[@slot_index].starts }
 
 // These say what a running order must never show.
 
@@ -123,10 +127,10 @@ pub proof fn no_silence_is_shown_as_signed(plan: Plan, stretch: Stretch, index: 
 
 pub proof fn nobody_is_shown_joining_an_unbroken_segment(plan: Plan, stretch: Stretch) {
   require is_true_to(stretch, plan), stretch.activity is :signed(_)
-  require plan.segment_in(stretch.slot).is_unbroken
+  require plan.segment_in(stretch.slot_index).is_unbroken
   claim not stretch.is_continuation(plan)
   claim if stretch.activity is :signed(signing) and signing.is_handover {
-    plan.slots[stretch.slot].part == 0
+    plan.slots[stretch.slot_index].part == 0
   }
 }
 

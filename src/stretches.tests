@@ -7,7 +7,7 @@ test "the stretches fill the meeting, and give each minute to the turn that has 
   var now = 0, last_signer: Who? = none
   for stretch in of_plan(plan) {
     expect stretch.at == now and stretch.minutes > 0
-    slot = plan.slots[stretch.slot]
+    slot = plan.slots[stretch.slot_index]
     for at in now..now + stretch.minutes {
       position = plan.spoken.find_where(minute => minute.at == at)
       turn =

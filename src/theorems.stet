@@ -19,9 +19,9 @@ pub proof fn nobody_swaps_inside_an_unbroken_segment(
   require plan.slots[first].starts < plan.starts(plan.turns[index]) < plan.slots[last].ends
   claim plan.turns[index].who == plan.turns[index - 1].who
 
-  spec slot = plan.spoken[plan.turns[index].start].slot
-  timeline.parts_are_together(plan.slots, plan.meeting, first, slot)
-  timeline.parts_are_together(plan.slots, plan.meeting, slot, last)
+  spec slot_index = plan.spoken[plan.turns[index].start].slot_index
+  timeline.parts_are_together(plan.slots, plan.meeting, first, slot_index)
+  timeline.parts_are_together(plan.slots, plan.meeting, slot_index, last)
 }
 
 pub proof fn looking_time_is_never_interpreted(plan: Plan, minute: SpokenMinute, slot: Slot) {

@@ -18,7 +18,7 @@ pub data Slot {
 pub type Boundary = between_segments | pause | mid_flow | unbroken_pause | inside_unbroken
 
 // A minute that someone has to interpret.
-pub data SpokenMinute { at: Int, segment: Size, slot: Size, boundary: Boundary }
+pub data SpokenMinute { at: Int, segment: Size, slot_index: Size, boundary: Boundary }
 
 // The whole minutes of silence in which to study a part's slides.
 pub fn looking_minutes(kind: Kind, part: Part, seconds_per_slide: SecondsPerSlide) -> Int {
@@ -79,23 +79,31 @@ pub fn slots_of(meeting: Meeting) -> List<Slot> {
   claim never_overlap(result)
 
   var slots = List<Slot>()
-  for index, segment in meeting.segments {
+  for segment_index, segment in meeting.segments {
     invariant begin_meeting(slots, meeting) and never_overlap(slots)
 
     var slides_before = 0
-    for position, part in segment.parts {
+    for part_index, part in segment.parts {
       invariant begin_meeting(slots, meeting) and never_overlap(slots)
-      invariant slides_before == segment.parts[..position].sum(earlier => Int(earlier.slides))
-      invariant if position < segment.parts.size {
-        is_next(index, position, slots.size, slots, meeting.segments)
+      invariant slides_before == segment.parts[..part_index].sum(earlier => Int(earlier.slides))
+      invariant if part_index < segment.parts.size {
+        is_next(segment_index, part_index, slots.size, slots, meeting.segments)
       } else {
-        is_next(index + 1, 0, slots.size, slots, meeting.segments)
+        is_next(segment_index + 1, 0, slots.size, slots, meeting.segments)
       }
 
       opens = slots.last()?.ends else 0
       starts = opens + looking_minutes(segment.kind, part, meeting.seconds_per_slide)
       ends = starts + part.minutes
-      slots.push(Slot { segment: index, part: position, slides_before, opens, starts, ends })
+      slots.push(Slot {
+        segment: segment_index,
+        part: part_index,
+        slides_before,
+        opens,
+        starts,
+        ends,
+      })
+
       slides_before += part.slides
     }
   }
@@ -112,7 +120,7 @@ pub spec fn is_in_order(spoken: [SpokenMinute]) -> Bool {
 // The minute is in a part in which people speak, and is marked as its place in the segment is.
 pub spec fn is_spoken_in(minute: SpokenMinute, segments: [Segment], slots: [Slot]) -> Bool {
   segment = segments.get(minute.segment) else return false
-  slot = slots.get(minute.slot) else return false
+  slot = slots.get(minute.slot_index) else return false
   slot.segment == minute.segment
     and segment.kind is not :reading
     and slot.starts <= minute.at < slot.ends
@@ -170,7 +178,7 @@ pub fn spoken_minutes(meeting: Meeting, slots: [Slot]) -> List<SpokenMinute> {
     invariant spoken.size == spoken_before(index, slots, meeting.segments)
     invariant is_in_order(spoken) and skip_only_silence(spoken, meeting.segments, slots)
     invariant every minute in spoken {
-      minute.slot < index and is_spoken_in(minute, meeting.segments, slots)
+      minute.slot_index < index and is_spoken_in(minute, meeting.segments, slots)
     }
 
     segment = meeting.segments[slot.segment]
@@ -178,7 +186,7 @@ pub fn spoken_minutes(meeting: Meeting, slots: [Slot]) -> List<SpokenMinute> {
     starts = slot.starts
     for offset in 0..segment.parts[slot.part].minutes {
       invariant every minute in spoken {
-        minute.slot <= index
+        minute.slot_index <= index
           and minute.at < starts + offset
           and is_spoken_in(minute, meeting.segments, slots)
       }
@@ -194,7 +202,7 @@ pub fn spoken_minutes(meeting: Meeting, slots: [Slot]) -> List<SpokenMinute> {
       spoken.push(SpokenMinute {
         at: starts + offset,
         segment: slot.segment,
-        slot: index,
+        slot_index: index,
         boundary,
       })
     }

@@ -16,23 +16,23 @@ pub fn numbered_name(plan: Plan, who: Who) -> Text {
 }
 
 // Such as "2: Eviction". Parts are numbered from 1.
-pub fn numbered_heading(plan: Plan, slot: Size) -> Text {
-  number = plan.slots[slot].part + 1
-  if plan.part_in(slot).heading is some(heading) { "{number}: {heading}" } else { "{number}" }
+pub fn numbered_heading(plan: Plan, slot_index: Size) -> Text {
+  number = plan.slots[slot_index].part + 1
+  if plan.part_in(slot_index).heading is some(heading) { "{number}: {heading}" } else { "{number}" }
 }
 
 // The segment's title, and which part this is if it's divided.
-pub fn title(plan: Plan, slot: Size) -> Text {
-  segment = plan.segment_in(slot)
+pub fn title(plan: Plan, slot_index: Size) -> Text {
+  segment = plan.segment_in(slot_index)
   if not segment.is_divided() { return segment.title }
-  "{segment.title}, part {numbered_heading(plan, slot)}"
+  "{segment.title}, part {numbered_heading(plan, slot_index)}"
 }
 
 // What to show in a slot's looking time. An undivided segment's slides are only counted.
-pub fn slides(plan: Plan, slot: Size) -> Text {
-  count = plan.part_in(slot).slides
-  if not plan.segment_in(slot).is_divided() { return count.with_noun("slide", "slides") }
-  before = plan.slots[slot].slides_before
+pub fn slides(plan: Plan, slot_index: Size) -> Text {
+  count = plan.part_in(slot_index).slides
+  if not plan.segment_in(slot_index).is_divided() { return count.with_noun("slide", "slides") }
+  before = plan.slots[slot_index].slides_before
   if count == 1 { "slide {before + 1}" } else { "slides {before + 1} to {before + count}" }
 }
 
@@ -89,9 +89,9 @@ pub fn short_turns(plan: Plan) -> Text? {
 
 // Says where the turns fail, why, and what would help.
 pub fn failure(plan: Plan, failure: Failure) -> Text {
-  terms = terms_for(plan.segment_in(failure.slot).is_divided())
-  is_partway = failure.at > plan.segment_starts(failure.slot)
-  "The turns fail at {time(plan, failure.at)}, in “{title(plan, failure.slot)}”. "
+  terms = terms_for(plan.segment_in(failure.slot_index).is_divided())
+  is_partway = failure.at > plan.segment_starts(failure.slot_index)
+  "The turns fail at {time(plan, failure.at)}, in “{title(plan, failure.slot_index)}”. "
     + "{reason(plan, failure, terms)} {advice(failure.cause, is_partway, terms)}"
 }
 
@@ -105,7 +105,7 @@ table terms_for(is_divided: Bool) -> Terms {
 }
 
 fn reason(plan: Plan, failure: Failure, terms: Terms) -> Text {
-  segment = plan.segment_in(failure.slot)
+  segment = plan.segment_in(failure.slot_index)
   tired = plan.meeting.team.member(failure.tired)
   other = plan.meeting.team.member(failure.tired.other())
   match failure.cause {
@@ -123,7 +123,7 @@ fn reason(plan: Plan, failure: Failure, terms: Terms) -> Text {
         + "rest, or {other.name} {other_needs}. But {limits}"
     }
     :nobody_fresh => "{terms.it_is} unbroken, and nobody who could sign all {segment.minutes()} "
-      + "min can be rested by {time(plan, plan.segment_starts(failure.slot))}."
+      + "min can be rested by {time(plan, plan.segment_starts(failure.slot_index))}."
     :still_resting => "{tired.name} has signed for {tired.longest_turn} min, and {other.name} "
       + "hasn't had {other.shortest_rest} min of rest."
   }

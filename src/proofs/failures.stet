@@ -51,7 +51,7 @@ proof fn turns_take_time(plan: Plan, turns: [Turn], index: Int) {
 proof fn nobody_can_begin_the_failing_segment(plan: Plan) {
   require covered(plan.turns) < plan.spoken.size
 
-  spec failing = plan.spoken[covered(plan.turns)].slot
+  spec failing = plan.spoken[covered(plan.turns)].slot_index
 
   require plan.slots[failing].part <= failing
 
@@ -87,7 +87,7 @@ proof fn cannot_begin(plan: Plan, rival: [Turn], index: Int) {
   require covered(plan.turns) < plan.spoken.size
   require keep_limits(rival, plan.spoken, plan.meeting.team), 0 <= index < rival.size
 
-  spec failing = plan.spoken[covered(plan.turns)].slot
+  spec failing = plan.spoken[covered(plan.turns)].slot_index
 
   require plan.slots[failing].part <= failing
   require time_at(rival[index].start, plan.spoken)
@@ -101,7 +101,7 @@ proof fn cannot_begin(plan: Plan, rival: [Turn], index: Int) {
 
   timeline.has_first_slot(plan.slots, plan.meeting, failing)
   turn = rival[index]
-  prove plan.spoken[turn.start].slot == failing - plan.slots[failing].part
+  prove plan.spoken[turn.start].slot_index == failing - plan.slots[failing].part
   begun = rival[..index] + [Turn { ..turn, end: turn.start + 1 }]
   cannot_go_on(plan, begun)
 }
@@ -109,7 +109,7 @@ proof fn cannot_begin(plan: Plan, rival: [Turn], index: Int) {
 // The turn ends in this segment, and is no longer than what's been spoken of it since a rest.
 spec fn is_signing_alone(turn: Turn, segment: Size, plan: Plan) -> Bool {
   minute = plan.spoken.get(turn.end - 1) else return false
-  slot = plan.slots.get(minute.slot) else return false
+  slot = plan.slots.get(minute.slot_index) else return false
   whole = plan.meeting.segments.get(segment) else return false
   rest = shortest_rest(turn.who, plan.meeting.team)
   minute.segment == segment
@@ -169,7 +169,7 @@ proof fn stays_alone(plan: Plan, turn: Turn, later: Int) {
   }
 
   comes_next(plan, turn.end, later)
-  spec part = plan.slots[plan.spoken[turn.end].slot].part
+  spec part = plan.slots[plan.spoken[turn.end].slot_index].part
   spec rest = shortest_rest(turn.who, plan.meeting.team)
   prove spoken_since_rest(
     plan.meeting.segments[segment],
@@ -189,16 +189,21 @@ proof fn comes_next(plan: Plan, position: Int, later: Int) {
   require before.segment == plan.spoken[later].segment
 
   claim minute.segment == before.segment
-  claim if minute.slot == before.slot {
+  claim if minute.slot_index == before.slot_index {
     minute.at == before.at + 1
   } else {
-    plan.slots[minute.slot].part == plan.slots[before.slot].part + 1
-      and plan.slots[before.slot].ends == before.at + 1
-      and plan.slots[minute.slot].opens == before.at + 1
-      and plan.slots[minute.slot].starts == minute.at
+    plan.slots[minute.slot_index].part == plan.slots[before.slot_index].part + 1
+      and plan.slots[before.slot_index].ends == before.at + 1
+      and plan.slots[minute.slot_index].opens == before.at + 1
+      and plan.slots[minute.slot_index].starts == minute.at
   }
 
-  timeline.parts_are_together(plan.slots, plan.meeting, before.slot, minute.slot)
-  timeline.parts_are_together(plan.slots, plan.meeting, minute.slot, plan.spoken[later].slot)
+  timeline.parts_are_together(plan.slots, plan.meeting, before.slot_index, minute.slot_index)
+  timeline.parts_are_together(
+    plan.slots,
+    plan.meeting,
+    minute.slot_index,
+    plan.spoken[later].slot_index,
+  )
   prove is_silent(before.at + 1, minute.at, plan.meeting.segments, plan.slots)
 }
