@@ -1,8 +1,7 @@
 // The state of the interface, and what the user can do to it.
 import ./drafts { MeetingDraft, PauseDraft, SegmentDraft, TeamDraft }
-import ./meeting { Meeting, Minutes, Pause, Segment, Who, minutes_per_day }
+import ./meeting { Meeting, Minutes, Part, Pause, Segment, Who, minutes_per_day }
 import ./plan { Plan }
-import ./timeline { Slot }
 import ./wording
 
 // The whole App is copied at each key, so what's large in it is frozen.
@@ -11,7 +10,7 @@ pub type App {
   // This goes up at each change to the meeting, including an undo.
   pub readonly revision: Int = 0,
   past: List<Version> = [],
-  // One of the plan's slots, and so a part or an undivided segment.
+  // The index of one of the plan's slots. To act on it, use `selection`.
   pub selected: Size = 0,
   pub scrolled_to: Place = Place {},
   pub page: Page = :outline,
@@ -47,15 +46,30 @@ data Version { meeting: Frozen<Meeting>, selected: Size }
 
 pub fn App.new(take meeting: Meeting) -> App { App { plan: Frozen.of(Plan.new(meeting)) } }
 
-fn App.selected_slot(self) -> Slot? { @plan.slots.get(@selected) }
-
-pub fn App.selected_segment(self) -> Segment? {
-  @plan.meeting.segments[(try @selected_slot()).segment]
+// The selected part or undivided segment, and where it is.
+pub data Selection {
+  slot_index: Size,
+  segment_index: Size,
+  segment: Segment,
+  part_index: Size,
+  part: Part,
 }
 
-// Selects a part, and shows it from the top.
-fn App.select(edit self, segment: Size, part: Size) {
-  @selected = @plan.first_slot_index(segment) + part
+// Returns none if the outline is empty.
+pub fn App.selection(self) -> Selection? {
+  slot = try @plan.slots.get(@selected)
+  Selection {
+    slot_index: @selected,
+    segment_index: slot.segment,
+    segment: @plan.segment_in(@selected),
+    part_index: slot.part,
+    part: @plan.part_in(@selected),
+  }
+}
+
+// Selects a slot, and shows it from the top.
+fn App.select(edit self, slot_index: Size) {
+  @selected = slot_index
   @scrolled_to = Place {}
 }
 
@@ -76,61 +90,67 @@ fn App.replan(edit self, take meeting: Meeting) {
 pub fn App.undo(edit self) {
   version = @past.pop() else return @notify("There's nothing to undo.")
   @replan(version.meeting.value)
+
+  // Unlike `select`, this leaves a tall segment scrolled to where it was.
   @selected = version.selected
 }
 
 pub fn App.notify(edit self, message: Str) { @notice = message }
 
-// Changes the selected segment, if there is one.
-fn App.change_segment(edit self, apply: fn(edit Segment)) {
-  slot = @selected_slot() else return
-  @change((edit meeting) => apply(edit meeting.segments[slot.segment]))
+fn App.replace_segment(edit self, selection: Selection, segment: Segment) {
+  @change((edit meeting) => meeting.segments[selection.segment_index] = segment)
 }
 
 pub fn App.toggle_unbroken(edit self) {
-  @change_segment((edit segment) => segment.is_unbroken = not segment.is_unbroken)
+  selection = @selection() else return
+  is_unbroken = not selection.segment.is_unbroken
+  @replace_segment(selection, Segment { ..selection.segment, is_unbroken })
 }
 
 pub fn App.lengthen(edit self, by: Int) {
-  segment = @selected_segment() else return
-  if not 1 <= segment.minutes() + by <= minutes_per_day {
+  selection = @selection() else return
+  if not 1 <= selection.segment.minutes() + by <= minutes_per_day {
     return @notify("A segment lasts from 1 to {minutes_per_day} minutes.")
   }
 
-  index = @plan.slots[@selected].part
-  minutes = Minutes.of(segment.parts[index].minutes + by)
-    else return @notify("A part lasts at least a minute.")
+  minutes =
+    Minutes.of(selection.part.minutes + by) else return @notify("A part lasts at least a minute.")
+
+  var segment = copy selection.segment
 
   // allow(slow-guard): it adds up one segment's parts, once for each key.
-  @change_segment((edit changed) => changed.parts[index].minutes = minutes)
+  segment.parts[selection.part_index].minutes = minutes
+  @replace_segment(selection, segment)
 }
 
 pub fn App.toggle_prepared(edit self, who: Who) {
-  segment = @selected_segment() else return
-  @change((edit meeting) => meeting.team.member(who).toggle_prepared(segment.topic))
+  selection = @selection() else return
+  @change((edit meeting) => meeting.team.member(who).toggle_prepared(selection.segment.topic))
 }
 
 // Swaps the selected segment with the one that's `step` places on, and keeps its part selected.
 pub fn App.move(edit self, step: Int) {
-  from = @selected_slot() else return
-  to = from.segment + step
+  selection = @selection() else return
+  to = selection.segment_index + step
   if not 0 <= to < @plan.meeting.segments.size { return }
-  @change((edit meeting) => meeting.segments.swap(from.segment, to))
-  @select(to, from.part)
+  @change((edit meeting) => meeting.segments.swap(selection.segment_index, to))
+  @select(@plan.slot_index_of(to, selection.part_index))
 }
 
 // Deletes the selected part, or the segment if it's undivided.
 pub fn App.delete(edit self) {
-  slot = @selected_slot() else return
-  segment = @selected_segment() else return
-  title = wording.title(@plan.value, @selected)
-  if segment.is_divided() {
-    @change_segment((edit changed) => changed = changed.without_part(slot.part))
-    @select(slot.segment, min(slot.part, segment.parts.size - 2))
+  selection = @selection() else return
+  title = wording.title(@plan.value, selection.slot_index)
+  if selection.segment.is_divided() {
+    rest = selection.segment.without_part(selection.part_index)
+    @replace_segment(selection, rest)
+    part_index = min(selection.part_index, rest.parts.size - 1)
+    @select(@plan.slot_index_of(selection.segment_index, part_index))
   } else {
-    @change((edit meeting) => _ = meeting.segments.remove(slot.segment))
-    @scrolled_to = Place {}  // The segment that takes its place is shown from the top.
-    if @selected > 0 and @selected_slot() is none { @selected -= 1 }
+    @change((edit meeting) => _ = meeting.segments.remove(selection.segment_index))
+    @select(
+      if @plan.slots.is_empty() { 0 } else { min(selection.slot_index, @plan.slots.size - 1) }
+    )
   }
 
   @notify("Deleted “{title}”. Press u to undo.")
@@ -138,28 +158,27 @@ pub fn App.delete(edit self) {
 
 // Removes the pause before the selected part.
 pub fn App.join(edit self) {
-  slot = @selected_slot() else return
-  if slot.part == 0 { return @notify("There's no pause before this to remove.") }
-  @change_segment((edit segment) => segment = segment.without_pause_before(slot.part))
-  @select(slot.segment, slot.part - 1)
+  selection = @selection() else return
+  if selection.part_index == 0 { return @notify("There's no pause before this to remove.") }
+  @replace_segment(selection, selection.segment.without_pause_before(selection.part_index))
+  @select(selection.slot_index - 1)
 }
 
 pub fn App.begin_pause(edit self) {
-  segment = @selected_segment() else return
-  part = segment.parts[@plan.slots[@selected].part]
-  if segment.kind is :reading { return @notify("Silent reading has no parts.") }
-  if part.minutes == 1 {
+  selection = @selection() else return
+  if selection.segment.kind is :reading { return @notify("Silent reading has no parts.") }
+  if selection.part.minutes == 1 {
     return @notify("This is only a minute long, and each side of a pause needs one.")
   }
 
-  @form = :pause(PauseDraft { part })
+  @form = :pause(PauseDraft { part: selection.part })
 }
 
 pub fn App.begin_new_segment(edit self) { @form = :new_segment(SegmentDraft {}) }
 
 pub fn App.begin_editing_segment(edit self) {
-  slot = @selected_slot() else return
-  @form = :segment(SegmentDraft.of(@plan.segment_in(@selected), slot.part))
+  selection = @selection() else return
+  @form = :segment(SegmentDraft.of(selection.segment, selection.part_index))
 }
 
 pub fn App.begin_editing_meeting(edit self) { @form = :meeting(MeetingDraft.of(@plan.meeting)) }
@@ -186,10 +205,7 @@ pub fn App.submit_form(edit self) -> Text? {
 fn App.apply(edit self, form: Form) {
   match form {
     :new_segment(draft) => @insert_after_selected(draft.finish())
-    :segment(draft) => {
-      finished = draft.finish()
-      @change_segment((edit segment) => segment = finished)
-    }
+    :segment(draft) => @replace_segment(@selection_for_form(), draft.finish())
     :pause(draft) => @mark_pause(draft.finish())
     :meeting(draft) => {
       finished = draft.finish(@plan.meeting)
@@ -202,14 +218,18 @@ fn App.apply(edit self, form: Form) {
   }
 }
 
+fn App.selection_for_form(self) -> Selection {
+  @selection() else panic("a part's form only opens on a selected part, which stays selected")
+}
+
 fn App.insert_after_selected(edit self, segment: Segment) {
-  index = if @selected_slot() is some(slot) { slot.segment + 1 } else { 0 }
-  @change((edit meeting) => meeting.segments.insert(index, copy segment))
-  @select(index, 0)
+  segment_index = if @selection() is some(selection) { selection.segment_index + 1 } else { 0 }
+  @change((edit meeting) => meeting.segments.insert(segment_index, copy segment))
+  @select(@plan.slot_index_of(segment_index, 0))
 }
 
 fn App.mark_pause(edit self, pause: Pause) {
-  slot = @plan.slots[@selected]
-  @change_segment((edit segment) => segment = segment.with_pause(slot.part, pause))
-  @select(slot.segment, slot.part + 1)
+  selection = @selection_for_form()
+  @replace_segment(selection, selection.segment.with_pause(selection.part_index, pause))
+  @select(selection.slot_index + 1)
 }

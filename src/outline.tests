@@ -118,9 +118,10 @@ test "the arrows reach every row of the outline, with the selected part in view"
     for step in 0..2 * story.size {
       rows = panes(terminal.press(if step == 0 { "" } else { arrow }).replace("┃", ""))[2][1..]
       seen.extend(rows)
+      selection = terminal.app.selection() else panic("the outline isn't empty")
       expect story.any(entry => {
-        terminal.app.selected_segment() == entry.segment
-          and terminal.app.plan.slots[terminal.app.selected].part + 1 == entry.part
+        selection.segment == entry.segment
+          and selection.part_index + 1 == entry.part
           and rows_for(entry, story, meeting).any(row => rows.has(row))
       })
     }

@@ -46,9 +46,8 @@ pub fn Plan.part_in(self, slot_index: Size) -> read Part {
   @segment_in(slot_index).parts[@slots[slot_index].part]
 }
 
-// The index of the slot of a segment's first part.
-pub fn Plan.first_slot_index(self, segment: Size) -> Size {
-  @slots.partition_point(slot => slot.segment < segment)
+pub fn Plan.slot_index_of(self, segment_index: Size, part_index: Size) -> Size {
+  @slots.partition_point(slot => slot.segment < segment_index) + part_index
 }
 
 // When the first part of this slot's segment begins, after its looking time.

@@ -110,9 +110,10 @@ fn Terminal.act(edit self, action: Action) {
 // Whether this row of the outline is about the selected part, or is the title above it.
 fn is_row_of_selected(row: Str, app: App) -> Bool {
   meeting = app.plan.meeting
-  part = app.plan.slots[app.selected].part + 1
+  selection = app.selection() else return false
+  part = selection.part_index + 1
   story_of(meeting, app.plan.turns).any(entry => {
-    app.selected_segment() == entry.segment
+    selection.segment == entry.segment
       and entry.part == part
       and (row.starts_with("{clock_time(meeting, entry.at)} {entry.minutes} ")
         or (entry.is_in_parts()
