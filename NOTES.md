@@ -32,7 +32,6 @@
 
 ### Editing
 - A new meeting starts at 10:00, with 30 seconds for each slide, turns of up to 20 minutes, rests of at least 10 and a shortest turn of 1.
-- A longest turn and a rest are each 1 to 1,440 whole minutes, and a slide gets 1 to 3,600 seconds.
 - A change is refused, with a reason, if it would leave a part with no minutes, divide silent reading, or take a segment's totals out of range.
 - Deleting a part takes its minutes and slides with it. The next part of that segment is selected, or else the one before.
 - A segment that's left with one part loses that part's heading. Undo brings it back.

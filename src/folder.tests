@@ -29,7 +29,7 @@ test "a segment that was saved before there were parts is undivided" {
   expect load(reserved) == Meeting { segments: [expected] }
 }
 
-test "parts are read as README.md shows them" {
+test "parts are read with or without a heading" {
   reserved = reserve("review")
   io.save(
     "review/meeting.json",
@@ -40,7 +40,7 @@ test "parts are read as README.md shows them" {
   expect load(reserved)?.segments == talk_in_three_parts().segments
 }
 
-test "the shortest turn is read as README.md shows it, and is 1 if it's left out" {
+test "the shortest turn is read, and is 1 if it's left out" {
   reserved = reserve("review")
   io.save("review/meeting.json", `{"title": "Standup", "shortest_turn": 5}`)
   expect load(reserved)?.shortest_turn == 5
