@@ -14,15 +14,10 @@ import ./wording
 // Rows of the screen that stay or give way together.
 data Band { role: Role, items: List<Item> }
 
-type Item =
-  | heading
-  | rule
-  | workload(Who)
-  | first_steps
-  | outline
-  | sheet(Sheet)
-  | message(Run)
-  | hints(List<Run>)
+type Item = heading | rule | workload(Who) | body(Body) | message(Run) | hints(List<Run>)
+
+// The part of the screen that shows the chosen page.
+type Body = first_steps | outline | sheet(Sheet)
 
 pub fn show(edit app: App, columns: Size, rows: Size) {
   bands = bands_for(app)
@@ -39,7 +34,7 @@ fn bands_for(app: App) -> List<Band> {
     bands.push(Band { role: :totals, items: Who.all.map(who => Item.workload(who)) + [:rule] })
   }
 
-  bands.push(Band { role: :body, items: [body_of(app)] })
+  bands.push(Band { role: :body, items: [:body(body_of(app))] })
   bands.push(Band { role: :frame, items: [:rule] })
   bands.append(messages_for(app))
   if app.page is :outline { bands.push(hints(:outline_hints, outline_hints)) }
@@ -47,8 +42,7 @@ fn bands_for(app: App) -> List<Band> {
   bands
 }
 
-// The body is the part of the screen that shows the chosen page.
-fn body_of(app: App) -> Item {
+fn body_of(app: App) -> Body {
   match app.page {
     :outline => if app.plan.slots.is_empty() { :first_steps } else { :outline }
     :agenda => :sheet(:agenda)
@@ -99,14 +93,14 @@ fn Band.need(self, columns: Size) -> Need {
 
 // Anything that's shown at all has its first row.
 fn Item.least_rows(self) -> Size {
-  if self is :outline { outline.heading_rows + 1 } else { 1 }
+  if self is :body(:outline) { outline.heading_rows + 1 } else { 1 }
 }
 
 fn Item.full_rows(self, columns: Size) -> Size {
   match self {
     :heading | :rule | :workload(_) => 1
-    :outline | :sheet(_) => @least_rows()  // These scroll, so they need no more.
-    :first_steps => tui.wrap([Run { text: first_steps }], columns).size
+    :body(:outline | :sheet(_)) => @least_rows()  // These scroll, so they need no more.
+    :body(:first_steps) => tui.wrap([Run { text: first_steps }], columns).size
     :message(run) => tui.wrap([run], columns).size
     :hints(runs) => tui.wrap(runs, columns).size
   }
@@ -121,9 +115,7 @@ fn draw(item: Item, rows: Size, edit app: App) {
       "{Int(who) + 1} {wording.workload(app.plan.value, who)}",
       style: styles.style_of(who),
     )
-    :first_steps => ui.column(height: :fill, () => ui.text(first_steps))
-    :outline => app.selected = outline.show(app.plan.value, app.selected, edit app.scrolled_to)
-    :sheet(sheet) => draw_sheet(sheet, app.plan.value)
+    :body(_) => draw_body(edit app)
     :message(run) => ui.column(height: :at_most(rows), () => ui.text(run.text, style: run.style))
     :hints(runs) => ui.styled_text(runs)
   }
@@ -138,6 +130,15 @@ fn draw_heading(edit app: App) {
     ui.tabs("page", Page.all.map(page => page.title), edit tab, takes_focus: false)
     app.page = Page.all[tab]
   })
+}
+
+// The heading may just have turned the page, and the old one can take a while to build.
+fn draw_body(edit app: App) {
+  match body_of(app) {
+    :first_steps => ui.column(height: :fill, () => ui.text(first_steps))
+    :outline => app.selected = outline.show(app.plan.value, app.selected, edit app.scrolled_to)
+    :sheet(sheet) => draw_sheet(sheet, app.plan.value)
+  }
 }
 
 fn draw_sheet(sheet: Sheet, plan: Plan) {
